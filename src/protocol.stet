@@ -1,0 +1,45 @@
+// The messages that the relay reads and writes. Each is one line of JSON.
+import json { Json }
+
+pub const max_line_size = 16 << 20
+
+// The name of a plugin, a language or a kind of request.
+pub type Name = Text where 1 <= it.size <= 64
+
+// ## Joining
+
+// The first message on a connection.
+pub type Hello = plugin(Profile)
+pub Hello is Json { tag = :member("type") }
+
+pub data Profile {
+  name: Name,
+  kinds: List<Name>,      // the kinds of request that it answers
+  languages: List<Name>,  // the languages that it covers, where "*" is all of them
+  priority: Int = 0,      // The higher priority wins a collision.
+} where kinds.size <= 64 and languages.size <= 64
+
+// ## What the relay sends
+
+pub type Outgoing = welcome | error(Problem)
+pub Outgoing is Json { tag = :member("type") }
+
+pub data Problem { code: Refusal, message: Text }
+
+pub table Refusal  | message: Str {
+  bad_message      | "that isn't a message that the relay knows"
+  too_long         | "the line is over 16 MiB"
+  name_taken       | "a plugin with that name is already connected"
+  too_many_plugins | "too many plugins are connected"
+  full             | "the relay is out of room"
+  shutting_down    | "the relay is shutting down"
+}
+
+pub fn Refusal.problem(self) -> Problem { Problem { code: self, message: @message } }
+
+pub fn Outgoing.line(self) -> Text { json.encode(self) + "\n" }
+
+// Unknown fields are refused, since a misspelled one would otherwise be lost without a word.
+pub fn parse<T: Json + Owned>(line: [u8]) -> T fails Problem {
+  json.decode_strict<T>(line) catch e { fail Problem { code: :bad_message, message: "{e}" } }
+}
