@@ -8,8 +8,12 @@
 // gives every gap a character on each side.
 import ./span { Span }
 
+// This is past the end of any list. It tells proofs that every position fits in an Int.
+const max_position = 1 << 57
+
 // The characters that were at `start..end` are now `shift` places further on.
 data Run { start: Int, end: Int, shift: Int }
+  where -1 <= start and end <= max_position and -1 <= start + shift and end + shift <= max_position
 
 pub type Drift { runs: List<Run> }
   claim are_in_order(@runs)
@@ -32,7 +36,13 @@ spec fn carry(runs: [Run], was: Int, now: Int) -> Bool {
 }
 
 // Whether the character that was at `was` is still in the document, and is at `now`.
-pub spec fn Drift.carries(self, was: Int, now: Int) -> Bool { carry(@runs, was, now) }
+pub spec fn Drift.carries(self, was: Int, now: Int) -> Bool {
+  opaque
+
+  claim if result { -1 <= was < max_position and -1 <= now < max_position }
+
+  carry(@runs, was, now)
+}
 
 // Whether the text of `span` is unchanged, and is `shift` places further on. An empty span has no
 // text of its own, so it goes by the character on each side.

@@ -1,0 +1,165 @@
+// An open document, and how it has changed since each request that's waiting on it.
+import ./drift { Drift }
+import ./span { Span }
+
+pub const max_size = 1 << 20
+
+pub type ChangeError = out_of_range | too_large
+
+// Numbers a request among all those that the relay has had.
+pub type Ticket = distinct Int
+
+// `asked` is the text that the plugins were shown.
+type Watch { asked: ProofOnly<List<Char>>, drift: Drift }
+
+pub type Document { pub readonly text: List<Char>, watches: Map<Ticket, Watch> = Map() }
+  claim @text.size <= max_size
+
+  // Wherever a drift says that a character is, it's there.
+  claim every _, watch in @watches { fits(watch.drift, watch.asked, @text) }
+
+spec fn fits(drift: Drift, asked: [Char], text: [Char]) -> Bool {
+  every was: Int, now: Int {
+    if drift.carries(was, now) {
+      (was == -1 and now == -1)
+        or (was == asked.size and now == text.size)
+        or (0 <= was < asked.size and 0 <= now < text.size and text[now] == asked[was])
+    }
+  }
+}
+
+pub spec fn Document.is_watched(self, ticket: Ticket) -> Bool { @watches.has(ticket) }
+
+// The text as it was when the request was made.
+pub spec fn Document.asked(self, ticket: Ticket) -> [Char] {
+  if @watches.get(ticket) is some(watch) { watch.asked } else { [] }
+}
+
+// Whether the characters of `span` in that text are all still there, `shift` places further on.
+pub spec fn Document.keeps(self, ticket: Ticket, span: Span, shift: Int) -> Bool {
+  @watches.get(ticket) is some(watch) and watch.drift.keeps(span, shift)
+}
+
+pub fn Document.new(take text: List<Char>) -> Document fails ChangeError {
+  claim fails == (old text.size > max_size)
+  claim if succeeds { result.text == old text }
+
+  if text.size > max_size { fail ChangeError.too_large }
+  Document { text }
+}
+
+// Starts to track changes for a request, and returns the text to show its plugins.
+pub fn Document.watch(edit self, ticket: Ticket) -> Text {
+  claim @is_watched(ticket) and @asked(ticket) == @text and @text == old @text
+  claim result == Text.from_chars(@text)
+  claim every span: Span {
+    if span.end <= @text.size { @keeps(ticket, span, 0) }
+  }
+
+  @watches[ticket] = Watch { asked: proof_only(@text), drift: Drift(@text.size) }
+  Text.from_chars(@text)
+}
+
+pub fn Document.stop_watching(edit self, ticket: Ticket) { @watches.swap_remove(ticket) }
+
+// Replaces `span` with `typed`.
+pub fn Document.change(edit self, span: Span, typed: [Char]) fails ChangeError {
+  claim succeeds
+    == (span.end <= old @text.size and old @text.size - span.size() + typed.size <= max_size)
+  claim if succeeds {
+    @text == (old @text)[..span.start] + typed + (old @text)[span.end..]
+  }
+
+  claim every ticket: Ticket { @asked(ticket) == (old self).asked(ticket) }
+
+  // A change costs no request any text that lies to either side of it.
+  claim every ticket: Ticket, kept: Span, shift: Int {
+    if succeeds and kept.start < kept.end and (old self).keeps(ticket, kept, shift) {
+      (kept.end + shift > span.start or @keeps(ticket, kept, shift))
+        and (kept.start + shift < span.end
+          or @keeps(ticket, kept, shift + typed.size - span.size()))
+    }
+  }
+
+  if span.end > @text.size { fail ChangeError.out_of_range }
+  if @text.size - span.size() + typed.size > max_size { fail ChangeError.too_large }
+
+  // An editor may send a whole line for one key. What's the same at either end hasn't changed.
+  (head, tail) = shared_ends(@text[span.start..span.end], typed)
+  changed = Span { start: span.start + head, end: span.end - tail }
+  inserted = typed.size - head - tail
+  spec before = @text
+  @text.replace_range(span.start, span.end, copy typed)
+  prove differ_only_in(before, @text, changed, inserted)
+  for _, edit watch in @watches {
+    watch.record(changed, inserted, proof_only(before), proof_only(@text))
+  }
+}
+
+spec fn differ_only_in(before: [Char], after: [Char], changed: Span, inserted: Int) -> Bool {
+  changed.end <= before.size
+    and after.size == before.size + changed.start - changed.end + inserted
+    and (every i in 0..changed.start { after[i] == before[i] })
+    and every i in changed.start + inserted..after.size {
+      after[i] == before[i + before.size - after.size]
+    }
+}
+
+fn Watch.record(
+  edit self,
+  changed: Span,
+  inserted: Size,
+  before: ProofOnly<List<Char>>,
+  after: ProofOnly<List<Char>>,
+) {
+  proved require fits(@drift, @asked, before) and differ_only_in(before, after, changed, inserted)
+  claim fits(@drift, @asked, after) and @asked == old @asked
+  claim spares(old @drift, @drift, changed, inserted)
+
+  @drift.record(changed, inserted)
+}
+
+spec fn spares(before: Drift, after: Drift, changed: Span, inserted: Int) -> Bool {
+  every kept: Span, shift: Int {
+    if kept.start < kept.end and before.keeps(kept, shift) {
+      (kept.end + shift > changed.start or after.keeps(kept, shift))
+        and (kept.start + shift < changed.end
+          or after.keeps(kept, shift + inserted + changed.start - changed.end))
+    }
+  }
+}
+
+// Returns where `span` of the text that a request was made about is now, or none if it has changed.
+pub fn Document.follow(self, ticket: Ticket, span: Span) -> Span? {
+  claim if result is some(now) { @keeps(ticket, span, now.start - span.start) }
+  claim if result is some(now) { now.end - now.start == span.end - span.start }
+  claim every shift: Int {
+    if @keeps(ticket, span, shift) { result is some(now) and now.start == span.start + shift }
+  }
+
+  // An edit never destroys text that its plugin didn't see.
+  claim if result is some(now) and span.end <= @asked(ticket).size {
+    now.end <= @text.size and @text[now.start..now.end] == @asked(ticket)[span.start..span.end]
+  }
+
+  watch = @watches.get(ticket) else panic("a request is watched until it has its reply")
+  watch.drift.follow(span)
+}
+
+// Counts the characters that two texts share at their starts, and then, of the rest, at their ends.
+fn shared_ends(first: [Char], second: [Char]) -> (Size, Size) {
+  claim result.0 + result.1 <= min(first.size, second.size)
+  claim every i in 0..result.0 { first[i] == second[i] }
+  claim every i in first.size - result.1..first.size {
+    first[i] == second[i + second.size - first.size]
+  }
+
+  shortest = min(first.size, second.size)
+  var head = 0, tail = 0
+  while head < shortest and first[head] == second[head] { head += 1 }
+  while head + tail < shortest and first[first.size - 1 - tail] == second[second.size - 1 - tail] {
+    tail += 1
+  }
+
+  (head, tail)
+}

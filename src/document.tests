@@ -1,0 +1,50 @@
+const first = Ticket(1)
+const second = Ticket(2)
+
+fn span(start: Size, end: Size) -> Span { Span { start, end } }
+
+fn watched(text: Str) -> Document {
+  var document = Document(text.char_list())
+  expect document.watch(first) == text
+  document
+}
+
+fn Document.type_over(edit self, start: Size, end: Size, text: Str) {
+  @change(span(start, end), text.char_list())
+}
+
+test "each request follows the text from its own moment" {
+  var document = watched("teh cat")
+  document.type_over(0, 0, "é😀 ")
+  expect document.watch(second) == "é😀 teh cat"
+  document.type_over(0, 1, "")
+  expect document.follow(first, span(4, 7)) == span(6, 9)
+  expect document.follow(second, span(7, 10)) == span(6, 9)
+  expect document.follow(second, span(0, 2)) is none
+}
+
+test "text that's sent again as it was hasn't changed" {
+  var document = watched("teh cat sat")
+  document.type_over(0, 11, "teh cat sat")
+  expect document.follow(first, span(0, 11)) == span(0, 11)
+
+  document.type_over(0, 11, "teh horse sat")
+  expect document.follow(first, span(0, 3)) == span(0, 3)
+  expect document.follow(first, span(4, 7)) is none
+  expect document.follow(first, span(8, 11)) == span(10, 13)
+}
+
+test "an edit doesn't land on a twin that took its text's place" {
+  var document = watched("teh teh")
+  document.type_over(0, 4, "")
+  expect document.follow(first, span(0, 3)) is none
+  expect document.follow(first, span(4, 7)) == span(0, 3)
+}
+
+test "a change has to fit" {
+  var document = Document(List.filled(max_size, Char('a')))
+  expect document.type_over(0, 0, "b") fails :too_large
+  expect document.type_over(max_size, max_size + 1, "") fails :out_of_range
+  document.type_over(0, 1, "b")
+  expect Document(List.filled(max_size + 1, Char('a'))) fails :too_large
+}
