@@ -7,3 +7,7 @@ pub data Span { start: Size, end: Size } where start <= end
 pub fn Span.is_empty(self) -> Bool { @start == @end }
 
 pub fn Span.size(self) -> Int { @end - @start }
+
+// Whether this lies wholly before `other`. Spans may touch, but of two empty spans at one place,
+// neither is first.
+pub fn Span.precedes(self, other: Span) -> Bool { @end <= other.start and @start < other.end }

@@ -1,0 +1,131 @@
+// Merges the edits of several plugins, and sets aside the ones that collide.
+import ./span { Span }
+
+// An edit or a hint, in today's positions, with the name of the plugin that made it.
+pub data Suggestion { source: Text, start: Size, end: Size, text: Text } where start <= end
+
+pub fn Suggestion.span(self) -> Span { Span { start: @start, end: @end } }
+
+// An edit that lost to one from the plugin `collides_with`.
+pub data SetAside { suggestion: Suggestion, collides_with: Text }
+
+// Two edits collide if they share a character, if one inserts inside the other, or if both insert
+// at one place. This is for claims, so it's worded apart from `Span.precedes`.
+pub spec fn collide(first: Suggestion, second: Suggestion) -> Bool {
+  max(first.start, second.start) < min(first.end, second.end)
+    or first.start < second.start < first.end
+    or second.start < first.start < second.end
+    or (first.start == first.end and second.start == second.end and first.start == second.start)
+}
+
+// Whether edits are in the document's order, and no two of them collide.
+pub spec fn fit_together(edits: [Suggestion]) -> Bool {
+  every i in 0..edits.size {
+    every j in i + 1..edits.size {
+      edits[i].end <= edits[j].start and not collide(edits[i], edits[j])
+    }
+  }
+}
+
+pub spec fn lost_to_one_of(loser: SetAside, edits: [Suggestion]) -> Bool {
+  any winner in edits {
+    winner.source == loser.collides_with and collide(winner, loser.suggestion)
+  }
+}
+
+pub type Merged {
+  pub readonly edits: List<Suggestion> = [],
+  pub readonly set_aside: List<SetAside> = [],
+}
+  claim fit_together(@edits)
+  claim every loser in @set_aside { lost_to_one_of(loser, @edits) }
+
+pub fn Merged.new() -> Merged { Merged {} }
+
+// Whether an edit is here at all, either to apply or set aside.
+pub spec fn Merged.has(self, suggestion: Suggestion) -> Bool {
+  @edits.has(suggestion) or any loser in @set_aside { loser.suggestion == suggestion }
+}
+
+// Adds one plugin's edits. Those that are already here win any collision, and of the plugin's own,
+// the one that comes first in the document does.
+pub fn Merged.add(edit self, offered: [Suggestion]) {
+  claim every winner in old @edits { @edits.has(winner) }
+  claim every suggestion: Suggestion {
+    @has(suggestion) == ((old self).has(suggestion) or offered.has(suggestion))
+  }
+
+  (accepted, losers) = sift(offered.sorted_by(each => (each.start, each.end)), @edits)
+  @edits = interleave(@edits, accepted)
+  @set_aside.append(losers)
+}
+
+// Splits edits into those that fit among `winners` and each other, and those that don't.
+fn sift(offered: [Suggestion], winners: [Suggestion]) -> (List<Suggestion>, List<SetAside>) {
+  proved require fit_together(winners)
+  proved require every i in 0..offered.size {
+    every j in i + 1..offered.size {
+      (offered[i].start, offered[i].end) <= (offered[j].start, offered[j].end)
+    }
+  }
+
+  claim fit_together(result.0) and are_clear_of(result.0, winners)
+  claim every loser in result.1 {
+    lost_to_one_of(loser, winners) or lost_to_one_of(loser, result.0)
+  }
+
+  claim is_split(offered, result.0, result.1)
+
+  var accepted = List<Suggestion>(), losers = List<SetAside>()
+  for at, suggestion in offered {
+    invariant fit_together(accepted) and are_clear_of(accepted, winners)
+    invariant every loser in losers {
+      lost_to_one_of(loser, winners) or lost_to_one_of(loser, accepted)
+    }
+
+    invariant is_split(offered[..at], accepted, losers)
+
+    if (find_rival(winners, suggestion) else find_rival(accepted, suggestion)) is some(source) {
+      losers.push(SetAside { suggestion, collides_with: source })
+    } else {
+      accepted.push(suggestion)
+    }
+  }
+
+  (accepted, losers)
+}
+
+spec fn are_clear_of(edits: [Suggestion], others: [Suggestion]) -> Bool {
+  every one in edits {
+    every other in others { not collide(one, other) }
+  }
+}
+
+spec fn is_split(offered: [Suggestion], accepted: [Suggestion], losers: [SetAside]) -> Bool {
+  (every each in accepted { offered.has(each) })
+    and (every loser in losers { offered.has(loser.suggestion) })
+    and every each in offered {
+      accepted.has(each) or any loser in losers { loser.suggestion == each }
+    }
+}
+
+// Returns the source of an edit that collides with `suggestion`.
+fn find_rival(edits: [Suggestion], suggestion: Suggestion) -> Text? {
+  proved require fit_together(edits)
+  claim if result is some(source) {
+    any rival in edits { rival.source == source and collide(rival, suggestion) }
+  } else {
+    every other in edits { not collide(other, suggestion) }
+  }
+
+  next = try edits.get(edits.partition_point(each => each.span().precedes(suggestion.span())))
+  if suggestion.span().precedes(next.span()) { none } else { next.source }
+}
+
+fn interleave(first: [Suggestion], second: [Suggestion]) -> List<Suggestion> {
+  proved require fit_together(first) and fit_together(second) and are_clear_of(second, first)
+  claim fit_together(result)
+  claim every each: Suggestion { result.has(each) == (first.has(each) or second.has(each)) }
+
+  (first + second).sorted_by(each => (each.start, each.end))
+}
