@@ -1,0 +1,67 @@
+import ./coverage { Layout, Region }
+
+const ticket = Ticket(1)
+
+fn proposal(start: Size, end: Size, text: Str) -> Proposal { Proposal { start, end, text } }
+
+fn watched(text: Str) -> Document {
+  var document = Document(text.char_list())
+  _ = document.watch(ticket)
+  document
+}
+
+// An answer about "teh cat sat", whose last word is code.
+fn answer(name: Str, priority: Int, edits: List<Proposal>, language: Str = "*") -> Outcome {
+  layout = Layout(11, "prose", [Region { start: 8, end: 11, language: "code" }])
+  Outcome { name, priority, coverage: layout.coverage([copy language]), status: :answered, edits }
+}
+
+test "late edits move, and those whose text has changed are dropped" {
+  var document = watched("teh cat sat")
+  document.change(Span { start: 5, end: 6 }, "oa".char_list())
+  edits: List<Proposal> = [proposal(0, 3, "the"), proposal(4, 7, "dog"), proposal(8, 11, "sits")]
+  combined = combine(document, ticket, [Outcome { ..answer("spell", 0, edits), hints: edits }])
+  expect combined.edits == [
+    Suggestion { source: "spell", start: 0, end: 3, text: "the" },
+    Suggestion { source: "spell", start: 9, end: 12, text: "sits" },
+  ]
+  expect combined.hints == combined.edits
+  expect combined.plugins == [Report { name: "spell", status: :answered, stale: 2, outside: 0 }]
+}
+
+test "a plugin can't edit what it doesn't cover" {
+  edits: List<Proposal> = [proposal(8, 11, "ok"), proposal(7, 9, "no"), proposal(11, 12, "no")]
+  combined = combine(watched("teh cat sat"), ticket, [answer("format", 0, edits, "code")])
+  expect combined.edits.map(each => each.text) == ["ok"]
+  expect combined.plugins[0].outside == 2
+}
+
+test "priority settles a collision, and then the name does" (first: Int, second: Int) {
+  var outcomes = [
+    answer("a", first, [proposal(0, 3, "A")]),
+    answer("b", second, [proposal(2, 5, "B")]),
+  ]
+  if each(true, false) { outcomes.reverse() }
+  combined = combine(watched("teh cat sat"), ticket, outcomes)
+  winner = if first >= second { "a" } else { "b" }
+  expect combined.edits.map(each => each.source) == [winner]
+  expect combined.set_aside.map(each => each.collides_with) == [winner]
+}
+
+test "an edit that's dropped doesn't push another aside" {
+  var document = watched("teh cat sat")
+  document.change(Span { start: 9, end: 10 }, [])
+  outcomes = [
+    answer("format", 9, [proposal(0, 11, "")]),
+    answer("spell", 0, [proposal(0, 3, "the")]),
+  ]
+  expect combine(document, ticket, outcomes).edits.map(each => each.source) == ["spell"]
+}
+
+test "hints may overlap each other and the edits" {
+  hints: List<Proposal> = [proposal(4, 7, "catch"), proposal(4, 7, "cattle")]
+  outcome = Outcome { ..answer("words", 0, [proposal(4, 7, "Cat")]), hints }
+  combined = combine(watched("teh cat sat"), ticket, [outcome])
+  expect combined.hints.map(each => each.text) == ["catch", "cattle"]
+  expect combined.edits.size == 1 and combined.set_aside.is_empty()
+}
