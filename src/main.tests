@@ -83,3 +83,76 @@ test "a shutdown doesn't wait for an idle plugin" with scenarios {
     expect code_of(receive("spell")) == "shutting_down"
   })
 }
+
+// ## Documents
+
+fn open(text: Str, document: Str = "a") -> Text {
+  json.object()
+    .put("type", "open")
+    .put("document", document)
+    .put("language", "prose")
+    .put("version", 1)
+    .put("text", text)
+    .finish()
+}
+
+fn change(version: Int, start: Int, end: Int, text: Str, document: Str = "a") -> Text {
+  json.object()
+    .put("type", "change")
+    .put("document", document)
+    .put("version", version)
+    .put("start", start)
+    .put("end", end)
+    .put("text", text)
+    .finish()
+}
+
+fn join_editor(text: Str, connection: Str = "editor") {
+  expect send(connection, `{"type":"editor"}` + "\n" + open(text)) == welcome
+}
+
+test "a document can be changed from when it's opened until it's closed" with scenarios {
+  with_relay(() => {
+    join_editor("é😀")
+    expect send("editor", change(2, 2, 2, "abc")) == ""
+    expect send("editor", change(3, 0, 5, "")) == ""
+    expect send("editor", `{"type":"close","document":"a"}`) == ""
+    expect send("editor", change(4, 0, 0, "x"))
+      == `{"type":"error","code":"not_open","message":"that document isn't open","document":"a"}`
+  })
+}
+
+test "a change that doesn't fit closes its document" with scenarios {
+  with_relay(() => {
+    join_editor("é😀")
+    expect code_of(send("editor", change(2, 3, 3, "x"))) == "out_of_range"
+    expect code_of(send("editor", change(3, 0, 0, "x"))) == "not_open"
+    expect send("editor", open("again") + "\n" + change(2, 3, 3, "x")) == ""
+  })
+}
+
+test "a backward or negative range closes the connection" with scenarios {
+  with_relay(() => {
+    join_editor("abc")
+    reply = write_bytes("editor", change(2, each(-1, 2), 1, "x") + "\n", 1s)
+    expect code_of(reply.bytes().utf8_lossy()) == "bad_message"
+    expect reply.is_closed()
+  })
+}
+
+test "editors don't see each other's documents" with scenarios {
+  with_relay(() => {
+    join_editor("abc")
+    expect send("other", `{"type":"editor"}`) == welcome
+    expect code_of(send("other", change(2, 0, 0, "x"))) == "not_open"
+  })
+}
+
+test "an editor may have 1,000 documents open" with scenarios {
+  with_relay(() => {
+    join_editor("abc")
+    expect send("editor", List.filled_by(999, i => open("", "{i}")).join("\n")) == ""
+    expect code_of(send("editor", open("", "extra"))) == "too_many_documents"
+    expect send("editor", open("again")) == ""
+  })
+}

@@ -3,6 +3,7 @@ import shared_state
 import server/listener
 import ./protocol { Outgoing, Profile, Refusal }
 import ./switchboard { Board }
+import ./wire
 
 // However the connection ends, even in a panic, its Member is dropped, and that runs the cleanup.
 unique type Member { name: Text } cleanup leave(name)
@@ -15,8 +16,7 @@ pub fn serve(edit connection: listener.Connection, profile: Profile) {
   }
 
   _member = Member { name: profile.name }
-  connection.send(Outgoing.welcome.line())
-  connection.mark_idle()
+  wire.send(edit connection, :welcome)
   _ = connection.read_line(protocol.max_line_size)
   fail Refusal.bad_message.problem()
 }

@@ -9,7 +9,7 @@ pub type Name = Text where 1 <= it.size <= 64
 // ## Joining
 
 // The first message on a connection.
-pub type Hello = plugin(Profile)
+pub type Hello = editor | plugin(Profile)
 pub Hello is Json { tag = :member("type") }
 
 pub data Profile {
@@ -19,23 +19,44 @@ pub data Profile {
   priority: Int = 0,      // The higher priority wins a collision.
 } where kinds.size <= 64 and languages.size <= 64
 
+// ## What an editor sends
+
+pub type FromEditor = open(Open) | change(Change) | close(Close)
+pub FromEditor is Json { tag = :member("type") }
+
+pub type DocumentName = Text where 1 <= it.size <= 4096
+
+pub data Open { document: DocumentName, language: Name, version: Int, text: Text }
+
+// `text` has replaced `start..end`, and `version` numbers the result.
+pub data Change { document: DocumentName, version: Int, start: Size, end: Size, text: Text }
+  where start <= end
+
+pub data Close { document: DocumentName }
+
 // ## What the relay sends
 
 pub type Outgoing = welcome | error(Problem)
 pub Outgoing is Json { tag = :member("type") }
 
-pub data Problem { code: Refusal, message: Text }
+pub data Problem { code: Refusal, message: Text, document: Text? = none }
 
-pub table Refusal  | message: Str {
-  bad_message      | "that isn't a message that the relay knows"
-  too_long         | "the line is over 16 MiB"
-  name_taken       | "a plugin with that name is already connected"
-  too_many_plugins | "too many plugins are connected"
-  full             | "the relay is out of room"
-  shutting_down    | "the relay is shutting down"
+pub table Refusal    | message: Str {
+  bad_message        | "that isn't a message that the relay knows"
+  too_long           | "the line is over 16 MiB"
+  name_taken         | "a plugin with that name is already connected"
+  too_many_plugins   | "too many plugins are connected"
+  not_open           | "that document isn't open"
+  too_many_documents | "too many documents are open"
+  too_large          | "the document would have over 1,048,576 characters"
+  out_of_range       | "that's past the end of the document"
+  full               | "the relay is out of room"
+  shutting_down      | "the relay is shutting down"
 }
 
 pub fn Refusal.problem(self) -> Problem { Problem { code: self, message: @message } }
+
+pub fn Refusal.about(self, document: Str) -> Problem { Problem { ..@problem(), document } }
 
 pub fn Outgoing.line(self) -> Text { json.encode(self) + "\n" }
 

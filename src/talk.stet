@@ -1,6 +1,7 @@
 // Greets each connection, and says why it ended.
 import net
 import server/listener
+import ./editor
 import ./plugin
 import ./protocol { Hello, Outgoing, Problem, Refusal }
 
@@ -22,6 +23,7 @@ fn serve(edit connection: listener.Connection) {
 
   connection.idle_timeout = forever  // Nothing is said while nobody types.
   match hello {
+    :editor => editor.serve(edit connection)
     :plugin(profile) => plugin.serve(edit connection, profile)
   }
 }
