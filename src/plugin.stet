@@ -8,7 +8,9 @@ import ./wire
 // However the connection ends, even in a panic, its Member is dropped, and that runs the cleanup.
 unique type Member { name: Text } cleanup leave(name)
 
-fn leave(name: Str) { shared_state.change(Board, (board, _) => board.leave(name)) }
+fn leave(name: Str) {
+  shared_state.change(Board, (board, tx) => board.leave(edit tx, name))
+}
 
 pub fn serve(edit connection: listener.Connection, profile: Profile) {
   shared_state.change(Board, (board, _) => board.join(profile)) catch refusal {
