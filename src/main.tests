@@ -2,13 +2,14 @@
 import json
 import tasks
 import server/scenarios { checkpoint, close, send_sigterm, wait, write_bytes }
+import ./protocol
 
 const welcome = `{"type":"welcome"}`
 
 fn with_relay(scene: fn()) { scenarios.run(main, settings: ["--port", "8090"], scene) }
 
 // Writes on the named connection, which stays open, and returns what arrives at once. That takes
-// up to 110 ms.
+// up to about 150 ms.
 fn write(connection: Str, text: Str) -> Text {
   write_bytes(connection, text, 10ms).bytes().utf8_lossy().trim()
 }
@@ -154,5 +155,132 @@ test "an editor may have 1,000 documents open" with scenarios {
     expect send("editor", List.filled_by(999, i => open("", "{i}")).join("\n")) == ""
     expect code_of(send("editor", open("", "extra"))) == "too_many_documents"
     expect send("editor", open("again")) == ""
+  })
+}
+
+// ## Requests
+
+fn join_plugin(name: Str, kind: Str = "fix", language: Str = "*", priority: Int = 0) {
+  expect send(name, hello(name, kind, language, priority)) == welcome
+}
+
+fn request(id: Int, start: Int, end: Int, deadline_ms: Int = 5000, regions: Str = "[]") -> Text {
+  "\{\"type\":\"request\",\"id\":{id},\"document\":\"a\",\"kind\":\"fix\",\"start\":{start},"
+    + "\"end\":{end},\"deadline_ms\":{deadline_ms},\"regions\":{regions}}"
+}
+
+fn answer(id: Int, edits: [(Int, Int, Str)]) -> Text {
+  items = edits.map(((start, end, text)) => {
+    json.object().put("start", start).put("end", end).put("text", text).finish()
+  })
+
+  "\{\"type\":\"answer\",\"id\":{id},\"edits\":[{items.join(",")}]}"
+}
+
+// Reads a plugin's next request, and answers it.
+fn respond(plugin: Str, edits: [(Int, Int, Str)]) {
+  id = json.parse(receive(plugin)).at("id").int()
+  expect send(plugin, answer(id, edits)) == ""
+}
+
+fn reply_in(line: Str) -> protocol.Reply {
+  :reply(reply) = json.decode<protocol.Outgoing>(line) else panic("not a reply: {line}")
+  reply
+}
+
+fn edits_in(line: Str) -> List<Text> {
+  reply_in(line).combined.value.edits
+    .map(each => "{each.source} {each.start}..{each.end} {each.text}")
+}
+
+fn statuses_in(line: Str) -> List<Text> {
+  reply_in(line).combined.value.plugins.map(each => "{each.name} {each.status.name}")
+}
+
+test "answers are merged, shifted past typing, and named" with scenarios {
+  with_relay(() => {
+    join_plugin("spell", priority: 1)
+    join_plugin("style")
+    join_editor("teh cat  sat")
+    expect send("editor", request(7, 0, 12)) == ""
+    expect send("editor", change(2, 0, 0, "😀 ") + "\n" + change(3, 12, 13, "i")) == ""
+    respond("style", [(0, 1, "T"), (7, 9, " "), (9, 12, "sits")])
+    expect receive("editor") == ""
+    respond("spell", [(0, 3, "the")])
+
+    expect receive("editor")
+      == `{"type":"reply","id":7,"document":"a","version":3,"edits":[`
+        + `{"source":"spell","start":2,"end":5,"text":"the"},`
+        + `{"source":"style","start":9,"end":11,"text":" "}],"hints":[],"set_aside":[`
+        + `{"suggestion":{"source":"style","start":2,"end":3,"text":"T"},"collides_with":"spell"}],`
+        + `"plugins":[{"name":"spell","status":"answered","stale":0,"outside":0},`
+        + `{"name":"style","status":"answered","stale":1,"outside":0}]}`
+    wait(10s)
+    expect receive("editor") == ""
+  })
+}
+
+test "a plugin hears only of requests about what it covers" with scenarios {
+  with_relay(() => {
+    join_plugin("black", language: "python")
+    join_plugin("spell", language: "prose")
+    join_plugin("words", kind: "complete")
+    join_editor("run x=1 now")
+    regions = `[{"start":4,"end":7,"language":"python"}]`
+    expect send("editor", request(7, 5, 6, regions: regions)) == ""
+    expect receive("spell") == "" and receive("words") == ""
+    expect receive("black")
+      == `{"type":"request","id":1,"kind":"fix","document":"a","start":5,`
+        + `"end":6,"regions":`
+        + regions
+        + `,"deadline_ms":5000,"text":"run x=1 now"}`
+
+    expect send("spell", answer(1, [(0, 3, "unasked")])) == ""
+    expect send("black", answer(1, [(5, 6, " = "), (0, 3, "Run")])) == ""
+    expect edits_in(receive("editor")) == ["black 5..6  = "]
+  })
+}
+
+test "a request that no plugin covers is answered at once" with scenarios {
+  with_relay(() => {
+    join_editor("abc")
+    expect statuses_in(send("editor", request(1, 0, 3))).is_empty()
+  })
+}
+
+// ## Deadlines
+
+// A read in a scene returns some time after its bytes arrive. `lag_ms` is that time, as measured on
+// a request that's refused at once.
+data Stopwatch { started_ms: Int, lag_ms: Int }
+
+fn start_stopwatch() -> Stopwatch {
+  before = checkpoint().at
+  expect code_of(send("editor", request(0, 0, 1 << 30))) == "out_of_range"
+  Stopwatch { started_ms: checkpoint().at, lag_ms: checkpoint().at - before }
+}
+
+// Waits for the editor's next line. A scene resumes each task up to a millisecond late.
+fn Stopwatch.expect_line_at(self, ms: Int) -> Text {
+  line = write_bytes("editor", "", 100s).bytes().utf8_lossy()
+  elapsed_ms = checkpoint().at - @started_ms - @lag_ms
+  expect ms - 2 <= elapsed_ms <= ms + 2
+  line
+}
+
+test "a silent plugin holds a reply until its deadline and no longer" with scenarios {
+  with_relay(() => {
+    join_plugin("quick")
+    join_plugin("silent")
+    join_editor("teh")
+    stopwatch = start_stopwatch()
+    expect send("editor", request(1, 0, 3, deadline_ms: 2000)) == ""
+    respond("quick", [(0, 3, "the")])
+    line = stopwatch.expect_line_at(2000)
+    expect edits_in(line) == ["quick 0..3 the"]
+    expect statuses_in(line) == ["quick answered", "silent timed_out"]
+
+    respond("silent", [(0, 3, "too late")])
+    expect receive("editor") == ""
   })
 }

@@ -1,7 +1,12 @@
 // The messages that the relay reads and writes. Each is one line of JSON.
+import format
 import json { Json }
+import ./coverage { Region }
+import ./reply { Combined, Proposal }
 
 pub const max_line_size = 16 << 20
+pub const max_regions = 10_000
+pub const max_proposals = 10_000
 
 // The name of a plugin, a language or a kind of request.
 pub type Name = Text where 1 <= it.size <= 64
@@ -21,7 +26,7 @@ pub data Profile {
 
 // ## What an editor sends
 
-pub type FromEditor = open(Open) | change(Change) | close(Close)
+pub type FromEditor = open(Open) | change(Change) | close(Close) | request(Request)
 pub FromEditor is Json { tag = :member("type") }
 
 pub type DocumentName = Text where 1 <= it.size <= 4096
@@ -34,12 +39,47 @@ pub data Change { document: DocumentName, version: Int, start: Size, end: Size, 
 
 pub data Close { document: DocumentName }
 
+pub type DeadlineMs = Int where 0 <= it <= 60_000
+
+pub data Request {
+  id: Int,
+  document: DocumentName,
+  kind: Name,
+  start: Size,
+  end: Size,
+  regions: List<Region> = [],  // the parts that aren't in the document's own language
+  deadline_ms: DeadlineMs = 1000,
+} where start <= end and regions.size <= max_regions
+
+// ## What a plugin sends
+
+pub type FromPlugin = | answer(Answer)
+pub FromPlugin is Json { tag = :member("type") }
+
+pub data Answer { id: Int, edits: List<Proposal> = [], hints: List<Proposal> = [] }
+  where edits.size <= max_proposals and hints.size <= max_proposals
+
 // ## What the relay sends
 
-pub type Outgoing = welcome | error(Problem)
+pub type Outgoing = welcome | request(Forwarded) | reply(Reply) | error(Problem)
 pub Outgoing is Json { tag = :member("type") }
 
-pub data Problem { code: Refusal, message: Text, document: Text? = none }
+// A request as a plugin sees it. `regions` are all the parts of the document that it covers.
+pub data Forwarded {
+  id: Int,
+  kind: Text,
+  document: Text,
+  start: Size,
+  end: Size,
+  regions: List<Region>,
+  deadline_ms: Int,
+  text: Text,
+}
+
+// The positions are those of the document at `version`.
+pub data Reply { id: Int, document: Text, version: Int, combined: format.Flat<Combined> }
+
+pub data Problem { code: Refusal, message: Text, document: Text? = none, id: Int? = none }
 
 pub table Refusal    | message: Str {
   bad_message        | "that isn't a message that the relay knows"
@@ -50,13 +90,18 @@ pub table Refusal    | message: Str {
   too_many_documents | "too many documents are open"
   too_large          | "the document would have over 1,048,576 characters"
   out_of_range       | "that's past the end of the document"
+  bad_regions        | "the regions overlap, or run past the end of the document"
+  too_many_requests  | "too many requests are waiting"
+  closed             | "the document was closed before the reply was ready"
   full               | "the relay is out of room"
   shutting_down      | "the relay is shutting down"
 }
 
 pub fn Refusal.problem(self) -> Problem { Problem { code: self, message: @message } }
 
-pub fn Refusal.about(self, document: Str) -> Problem { Problem { ..@problem(), document } }
+pub fn Refusal.about(self, document: Str, id: Int? = none) -> Problem {
+  Problem { ..@problem(), document, id }
+}
 
 pub fn Outgoing.line(self) -> Text { json.encode(self) + "\n" }
 

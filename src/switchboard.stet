@@ -94,10 +94,13 @@ pub fn Switchboard.settle(
 
 // ## For editors
 
-// Queues a question for each plugin that answers its kind and covers that part of the document.
-pub fn Switchboard.ask(edit self, edit tx: Tx, question: Frozen<Question>) -> Ticket {
+pub fn Switchboard.issue_ticket(edit self) -> Ticket {
   @tickets_issued += 1
-  ticket = Ticket(@tickets_issued)
+  Ticket(@tickets_issued)
+}
+
+// Queues a question for each plugin that answers its kind and covers that part of the document.
+pub fn Switchboard.ask(edit self, edit tx: Tx, ticket: Ticket, question: Frozen<Question>) {
   var outcomes = List<Frozen<Outcome>>()
   for name in @plugins.keys() {
     profile = @plugins.at(name).profile
@@ -117,7 +120,6 @@ pub fn Switchboard.ask(edit self, edit tx: Tx, question: Frozen<Question>) -> Ti
   }
 
   @calls.put(ticket, Call { question, outcomes })
-  ticket
 }
 
 fn Call.is_settled(self) -> Bool { @outcomes.all(outcome => outcome.status is not :timed_out) }

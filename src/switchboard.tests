@@ -7,7 +7,8 @@ fn Switchboard.add(edit self, name: Str, kind: Str = "fix", language: Str = "*")
 // Asks about "teh cat sat", whose last word is code.
 fn Switchboard.ask_about(edit self, start: Size, end: Size) -> Ticket {
   var tx = Tx.for_test()
-  @ask(edit tx, Frozen.of(Question {
+  ticket = @issue_ticket()
+  @ask(edit tx, ticket, Frozen.of(Question {
     kind: "fix",
     document: "a",
     span: Span { start, end },
@@ -15,6 +16,8 @@ fn Switchboard.ask_about(edit self, start: Size, end: Size) -> Ticket {
     layout: Layout(11, "prose", [Region { start: 8, end: 11, language: "code" }]),
     deadline: MonotonicTime.distant_future(),
   }))
+
+  ticket
 }
 
 fn Switchboard.answer(edit self, ticket: Ticket, name: Str, text: Str) {

@@ -1,6 +1,28 @@
-// Writes messages on a connection.
-import server/listener { Connection }
+// Reads and writes lines on a connection that also has other things to wait for.
+import tasks
+import server/listener { Connection, EndReason }
 import ./protocol { Outgoing, max_line_size }
+
+const never_woken = tasks.Notify.new()
+
+// `searched` counts the buffered bytes that have no line end, so that a long line which arrives in
+// many pieces is only searched once.
+pub type LineReader { searched: Size = 0 }
+
+pub fn LineReader.new() -> LineReader { LineReader {} }
+
+// Returns the next line if all of it has arrived. This never waits for the peer.
+pub fn LineReader.poll(edit self, edit connection: Connection) -> List<u8>? {
+  if connection.buffered()[@searched..].find('\n') is none {
+    @searched = connection.buffered().size
+    if @searched > max_line_size + "\r".size { fail EndReason.too_long }
+    return none
+  }
+
+  // Unlike read_line, this lets the other connections run between the lines of a burst.
+  @searched = 0
+  connection.read_line_or(max_line_size, never_woken, () => false)
+}
 
 // Reading goes on meanwhile, since a peer with one thread may finish a long line of its own before
 // it reads this one.
