@@ -1,7 +1,9 @@
 // These tests run the real main on a simulated network and clock.
 import json
 import tasks
-import server/scenarios { checkpoint, close, send_sigterm, wait, write_bytes }
+import server/scenarios {
+  checkpoint, close, move_clock, send_sigterm, wait, write_bytes, write_bytes_until,
+}
 import ./protocol
 
 const welcome = `{"type":"welcome"}`
@@ -255,15 +257,15 @@ test "a request that no plugin covers is answered at once" with scenarios {
 data Stopwatch { started_ms: Int, lag_ms: Int }
 
 fn start_stopwatch() -> Stopwatch {
-  before = checkpoint().at
+  before = checkpoint().since
   expect code_of(send("editor", request(0, 0, 1 << 30))) == "out_of_range"
-  Stopwatch { started_ms: checkpoint().at, lag_ms: checkpoint().at - before }
+  Stopwatch { started_ms: checkpoint().since, lag_ms: checkpoint().since - before }
 }
 
 // Waits for the editor's next line. A scene resumes each task up to a millisecond late.
 fn Stopwatch.expect_line_at(self, ms: Int) -> Text {
   line = write_bytes("editor", "", 100s).bytes().utf8_lossy()
-  elapsed_ms = checkpoint().at - @started_ms - @lag_ms
+  elapsed_ms = checkpoint().since - @started_ms - @lag_ms
   expect ms - 2 <= elapsed_ms <= ms + 2
   line
 }
@@ -282,5 +284,186 @@ test "a silent plugin holds a reply until its deadline and no longer" with scena
 
     respond("silent", [(0, 3, "too late")])
     expect receive("editor") == ""
+  })
+}
+
+test "each request has its own deadline" with scenarios {
+  with_relay(() => {
+    join_plugin("silent")
+    join_editor("teh")
+    stopwatch = start_stopwatch()
+    lines = request(1, 0, 3, deadline_ms: 60_000) + "\n" + request(2, 0, 3, deadline_ms: 500)
+    expect send("editor", lines) == ""
+    expect reply_in(stopwatch.expect_line_at(500)).id == 2
+    expect reply_in(stopwatch.expect_line_at(60_000)).id == 1
+    expect reply_in(send("editor", request(3, 0, 3, deadline_ms: 0))).id == 3
+  })
+}
+
+test "typing, half a line and a change of date don't move a deadline" with scenarios {
+  with_relay(() => {
+    join_plugin("mumbler")
+    join_editor("teh")
+    stopwatch = start_stopwatch()
+    expect send("editor", request(1, 0, 3, deadline_ms: 3000)) == ""
+    _ = write("mumbler", `{"type":"answer","id":1,`)
+    for version in 2..=9 { expect send("editor", change(version, 0, 0, "x")) == "" }
+    expect write("editor", `{"type":"close",`) == ""
+    move_clock(each(-1h, 1h))
+    expect reply_in(stopwatch.expect_line_at(3000)).version == 9
+
+    expect send("editor", `"document":"a"}`) == ""
+    expect code_of(send("editor", request(2, 0, 0))) == "not_open"
+  })
+}
+
+test "a plugin that has stopped reading holds up nobody" with scenarios {
+  with_relay(() => {
+    join_plugin("stuck", language: "prose")
+    join_plugin("quick", kind: "complete")
+    join_editor("a".repeat(100_000))
+    stopwatch = start_stopwatch()
+    lines = request(1, 0, 3, deadline_ms: 2000) + "\n" + request(2, 0, 3, deadline_ms: 3000)
+    expect send("editor", lines) == ""
+
+    expect send("editor", open("teh", "b")) == ""
+    expect send(
+      "editor",
+      `{"type":"request","id":3,"document":"b","kind":"complete","start":0,"end":0}`,
+    ) == ""
+    respond("quick", [(0, 3, "the")])
+    expect edits_in(receive("editor")) == ["quick 0..3 the"]
+    expect statuses_in(stopwatch.expect_line_at(2000)) == ["stuck timed_out"]
+    expect statuses_in(stopwatch.expect_line_at(3000)) == ["stuck timed_out"]
+  })
+}
+
+// ## When things go wrong
+
+test "a plugin that leaves or talks nonsense isn't waited for" with scenarios {
+  with_relay(() => {
+    join_plugin("flaky")
+    join_editor("teh")
+    expect send("editor", request(1, 0, 3)) == ""
+    _ = receive("flaky")
+    nonsense = each("", "oops", answer(1, [(2, 1, "x")]), `{"type":"answer","id":1,"edtis":[]}`)
+    if nonsense.is_empty() {
+      close("flaky")
+    } else {
+      expect code_of(send("flaky", nonsense)) == "bad_message"
+    }
+
+    expect statuses_in(receive("editor")) == ["flaky disconnected"]
+  })
+}
+
+test "an edit far past the end is counted, and the rest still land" with scenarios {
+  with_relay(() => {
+    join_plugin("wild")
+    join_editor("teh")
+    expect send("editor", request(1, 0, 3)) == ""
+    respond("wild", [(0, 1 << 56, ""), (1 << 56, 1 << 56, ""), (4, 4, ""), (3, 3, "!")])
+    line = receive("editor")
+    expect edits_in(line) == ["wild 3..3 !"]
+    expect reply_in(line).combined.value.plugins[0].outside == 3
+  })
+}
+
+test "a request whose document is closed, reopened or lost gets one error" with scenarios {
+  with_relay(() => {
+    join_plugin("slow")
+    join_editor("teh")
+    expect send("editor", request(7, 0, 3)) == ""
+    ending = each(`{"type":"close","document":"a"}`, open("new"), change(2, 9, 9, ""))
+    responses = send("editor", ending)
+    about_request = responses.lines().filter(line => line.contains(`"id":7`))
+    expect about_request.map(line => code_of(line)) == ["closed"]
+
+    respond("slow", [(0, 3, "the")])
+    wait(10s)
+    expect receive("editor") == ""
+  })
+}
+
+test "a request that's refused says which it was" with scenarios {
+  with_relay(() => {
+    join_plugin("silent")
+    join_editor("teh")
+    expect send("editor", request(1, 0, 4))
+      == `{"type":"error","code":"out_of_range","message":"that's past the end of the document",`
+        + `"document":"a","id":1}`
+    regions = `[{"start":0,"end":4,"language":"js"}]`
+    expect code_of(send("editor", request(2, 0, 3, regions: regions))) == "bad_regions"
+
+    expect send("editor", List.filled_by(128, id => request(id, 0, 3)).join("\n")) == ""
+    expect code_of(send("editor", request(128, 0, 3))) == "too_many_requests"
+    wait(5s)
+    expect receive("editor").lines().map(line => reply_in(line).id) == List.filled_by(128, id => id)
+  })
+}
+
+test "an answer for an editor that has left reaches nobody else" with scenarios {
+  with_relay(() => {
+    join_plugin("slow")
+    join_editor("teh")
+    expect send("editor", request(1, 0, 3)) == ""
+    id = json.parse(receive("slow")).at("id").int()
+    close("editor")
+
+    join_editor("new")
+    expect send("editor", request(1, 0, 3)) == ""
+    _ = send("slow", answer(id, [(0, 3, "the")]))
+    expect receive("editor") == ""
+  })
+}
+
+// ## Everyone at once
+
+fn read_lines(connection: Str, text: Str, count: Int) -> List<Text> {
+  reply = write_bytes_until(
+    connection,
+    text,
+    30s,
+    so_far => so_far.bytes().count(byte => byte == '\n') >= count,
+  )
+  reply.bytes().utf8_lossy().lines().map(line => copy line)
+}
+
+// Plays a plugin that puts the first word of each of two documents in brackets.
+fn bracket_first_words(name: Str) {
+  answers = read_lines(name, "", 2).map(line => {
+    asked = json.parse(line)
+    word = asked.at("text").text()[..3]
+    answer(asked.at("id").int(), [(0, 3, "[{word}]")]) + "\n"
+  })
+
+  _ = write_bytes(name, answers.join(""), 10ms)
+}
+
+// Plays an editor that types at the start while its request is out, and checks the reply against
+// whichever version it names.
+fn ask_and_type(name: Str) {
+  early = write_bytes(name, request(1, 0, 3, deadline_ms: 20_000) + "\n", 1ms).bytes().utf8_lossy()
+  late = read_lines(name, change(2, 0, 0, "..") + "\n", if early.is_empty() { 1 } else { 0 })
+  line = early + late.join("\n")
+  at = if reply_in(line).version == 2 { 2 } else { 0 }
+  expect edits_in(line) == ["first {at}..{at + 3} [{name}]"]
+  expect reply_in(line).combined.value.set_aside.map(each => each.suggestion.source) == ["second"]
+}
+
+test "editors and plugins that act at once each get what's theirs" with scenarios {
+  with_relay(() => {
+    join_plugin("first")
+    join_plugin("second")
+    join_editor("ann", "ann")
+    join_editor("bob", "bob")
+    simulate(only: [], () => {
+      _ = tasks.all(
+        () => ask_and_type("ann"),
+        () => ask_and_type("bob"),
+        () => bracket_first_words("first"),
+        () => bracket_first_words("second"),
+      )
+    })
   })
 }
