@@ -20,8 +20,6 @@ fn send(connection: Str, line: Str) -> Text { write(connection, "{line}\n") }
 
 fn receive(connection: Str) -> Text { write(connection, "") }
 
-fn is_closed(connection: Str) -> Bool { write_bytes(connection, "", 10ms).is_closed() }
-
 fn code_of(line: Str) -> Text { json.parse(line).at("code").text() }
 
 fn hello(name: Str, kind: Str = "fix", language: Str = "*", priority: Int = 0) -> Text {
@@ -69,11 +67,47 @@ test "there's room for 32 plugins" with scenarios {
 
 test "a bad first line closes the connection" with scenarios {
   with_relay(() => {
-    line = each("hello", "", `{"type":"plugin","name":"spell"}`, `{"type":"welcome"}`)
+    line = each(
+      "hello",
+      "",
+      `{"type":"plugin","name":"spell"}`,
+      `{"type":"welcome"}`,
+      hello(""),
+      `{"type":"plugin","name":"a","kinds":[],"languages":[],"priorty":1}`,
+    )
     reply = write_bytes("stranger", "{line}\n{hello("spell")}\n", 1s)
     expect code_of(reply.bytes().utf8_lossy()) == "bad_message"
     expect reply.is_closed()
   })
+}
+
+fn with_token(line: Str, token: Str) -> Text { "{line.trim_suffix("}")},\"token\":\"{token}\"}" }
+
+test "with TOKENS, each name needs its own token" with scenarios {
+  (editors, spells) = ("e".repeat(32), "s".repeat(32))
+  scenarios.run(
+    main,
+    settings: ["--port", "8090", "TOKENS=editor:{editors},spell:{spells}"],
+    () => {
+      editor = `{"type":"editor"}`
+      refused = [
+        copy editor,
+        with_token(editor, spells),
+        hello("spell"),
+        with_token(hello("spell"), "wrong"),
+        with_token(hello("spell"), editors),
+        with_token(hello("format"), spells),
+      ]
+      for i, line in refused {
+        reply = write_bytes("stranger-{i}", "{line}\n", 1s)
+        expect code_of(reply.bytes().utf8_lossy()) == "bad_token"
+        expect reply.is_closed()
+      }
+
+      expect send("editor", with_token(editor, editors)) == welcome
+      expect send("spell", with_token(hello("spell"), spells)) == welcome
+    },
+  )
 }
 
 test "a shutdown doesn't wait for an idle plugin" with scenarios {

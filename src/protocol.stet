@@ -4,6 +4,7 @@ import json { Json }
 import ./coverage { Region }
 import ./reply { Combined, Proposal }
 
+pub const max_hello_size = 64 << 10
 pub const max_line_size = 16 << 20
 pub const max_regions = 10_000
 pub const max_proposals = 10_000
@@ -14,8 +15,11 @@ pub type Name = Text where 1 <= it.size <= 64
 // ## Joining
 
 // The first message on a connection.
-pub type Hello = editor | plugin(Profile)
+pub type Hello = editor(EditorHello) | plugin(PluginHello)
 pub Hello is Json { tag = :member("type") }
+
+pub data EditorHello { token: Text = "" }
+pub data PluginHello { token: Text = "", profile: format.Flat<Profile> }
 
 pub data Profile {
   name: Name,
@@ -83,7 +87,8 @@ pub data Problem { code: Refusal, message: Text, document: Text? = none, id: Int
 
 pub table Refusal    | message: Str {
   bad_message        | "that isn't a message that the relay knows"
-  too_long           | "the line is over 16 MiB"
+  too_long           | "the line is too long"
+  bad_token          | "that token isn't for that name"
   name_taken         | "a plugin with that name is already connected"
   too_many_plugins   | "too many plugins are connected"
   not_open           | "that document isn't open"

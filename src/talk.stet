@@ -1,9 +1,11 @@
 // Greets each connection, and says why it ended.
 import net
+import server/auth_throttle
+import server/config { Tokens }
 import server/listener
 import ./editor
 import ./plugin
-import ./protocol { Hello, Outgoing, Problem, Refusal }
+import ./protocol { EditorHello, Hello, Outgoing, PluginHello, Problem, Refusal }
 
 pub const options: listener.Options = listener.Options {
   shutdown_timeout: 4s,
@@ -12,20 +14,34 @@ pub const options: listener.Options = listener.Options {
   memory_per_connection: 4 << 20,
 }
 
-pub fn handle_connection(edit connection: listener.Connection) {
+pub fn handle_connection(edit connection: listener.Connection, tokens: Tokens?) {
   // A problem that gets this far closes the connection, since the two sides no longer agree.
-  serve(edit connection) catch Problem(problem) { connection.send(Outgoing.error(problem).line()) }
+  serve(edit connection, tokens) catch Problem(problem) {
+    connection.send(Outgoing.error(problem).line())
+  }
 }
 
-fn serve(edit connection: listener.Connection) {
+fn serve(edit connection: listener.Connection, tokens: Tokens?) {
   connection.mark_idle()
-  hello = protocol.parse<Hello>(connection.read_line(protocol.max_line_size))
+  hello = protocol.parse<Hello>(connection.read_line(protocol.max_hello_size))
 
   connection.idle_timeout = forever  // Nothing is said while nobody types.
   match hello {
-    :editor => editor.serve(edit connection)
-    :plugin(profile) => plugin.serve(edit connection, profile)
+    :editor(EditorHello { token }) => {
+      check_token(connection, tokens, token, "editor")
+      editor.serve(edit connection)
+    }
+    :plugin(PluginHello { token, profile }) => {
+      check_token(connection, tokens, token, profile.value.name)
+      plugin.serve(edit connection, profile.value)
+    }
   }
+}
+
+// Without `tokens`, anyone on this machine may join under any name.
+fn check_token(connection: listener.Connection, tokens: Tokens?, token: Str, name: Str) {
+  outcome = auth_throttle.verify_token_text(connection.socket, token, tokens else return)
+  if not (outcome is :valid(owner) and owner == name) { fail Refusal.bad_token.problem() }
 }
 
 // The listener calls this whenever a connection ends, unless handle_connection returned normally.
