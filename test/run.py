@@ -1,0 +1,186 @@
+#!/usr/bin/env python3
+"""Drives the built relay on real sockets: random typing against a model, and the largest sizes."""
+import json
+import os
+import random
+import socket
+import subprocess
+import time
+from concurrent.futures import ThreadPoolExecutor
+
+PORT = int(os.environ["PORT"])
+MAX_SIZE = 1 << 20
+MAX_LINE = 16 << 20
+
+
+class Peer:
+    def __init__(self, **hello):
+        self.socket = socket.create_connection(("127.0.0.1", PORT), timeout=60)
+        self.socket.setsockopt(socket.IPPROTO_TCP, socket.TCP_NODELAY, 1)
+        self.lines = self.socket.makefile("rb")
+        self.send(**hello)
+        assert self.receive() == {"type": "welcome"}
+
+    def send(self, **message):
+        self.socket.sendall(json.dumps(message).encode() + b"\n")
+
+    def receive(self):
+        return json.loads(self.lines.readline())
+
+    def ask(self, id, end, **more):
+        self.send(type="request", id=id, document="a", kind="fix", start=0, end=end, **more)
+
+    def close(self):
+        self.socket.shutdown(socket.SHUT_WR)
+        self.lines.read()  # The relay closes its side once the name is free.
+        self.lines.close()
+        self.socket.close()
+
+
+def plugin(name, priority=0):
+    return Peer(type="plugin", name=name, kinds=["fix"], languages=["*"], priority=priority)
+
+
+def editor_with(text):
+    editor = Peer(type="editor")
+    editor.send(type="open", document="a", language="prose", version=0, text=text)
+    return editor
+
+
+def edit(start, end, text="x"):
+    return {"start": start, "end": end, "text": text}
+
+
+def wait_until_read(editor):
+    editor.send(type="request", id=-1, document="none", kind="fix", start=0, end=0)
+    assert editor.receive()["code"] == "not_open"
+
+
+def random_typing():
+    """No character is ever used twice, so a plain search says where an edit has to land."""
+    rng = random.Random(1)
+    plugins = {name: plugin(name, -rank) for rank, name in enumerate(["c", "a", "b"])}
+    for _ in range(500):
+        fresh = (chr(code) for code in range(0x1F300, 0x1F400))
+        text = shown = "".join(next(fresh) for _ in range(rng.randrange(20)))
+        editor = editor_with(text)
+        editor.ask(1, len(text), deadline_ms=60_000)
+
+        def random_span(size):
+            start = rng.randint(0, size)
+            return start, min(size, start + rng.randrange(4))
+
+        changes = rng.randrange(6)
+        for version in range(1, changes + 1):
+            start, end = random_span(len(text))
+            typed = "".join(next(fresh) for _ in range(rng.randrange(3)))
+            editor.send(type="change", document="a", version=version, **edit(start, end, typed))
+            text = text[:start] + typed + text[end:]
+        wait_until_read(editor)
+
+        expected, losers, taken = [], 0, set()
+        for name, peer in plugins.items():
+            request = peer.receive()
+            assert request["text"] == shown
+            spans = [random_span(len(shown)) for _ in range(4)]
+            peer.send(type="answer", id=request["id"], edits=[edit(*span) for span in spans])
+            for start, end in sorted(spans):
+                if start == end:
+                    at = f"^{text}$".find(f"^{shown}$"[start : start + 2])
+                else:
+                    at = text.find(shown[start:end])
+                if at < 0:
+                    continue
+                cells = set(range(2 * at + 1, 2 * (at + end - start))) or {2 * at}
+                if cells & taken:
+                    losers += 1
+                else:
+                    taken |= cells
+                    expected.append({"source": name, **edit(at, at + end - start)})
+
+        reply = editor.receive()
+        assert reply["version"] == changes
+        assert reply["edits"] == sorted(expected, key=lambda each: (each["start"], each["end"]))
+        assert len(reply["set_aside"]) == losers
+        editor.close()
+    for peer in plugins.values():
+        peer.close()
+
+
+def most_plugins_and_edits():
+    """32 plugins send 10,000 edits and hints each, after 10,000 changes to the largest document."""
+    plugins = [plugin(f"plugin-{i}") for i in range(32)]
+    editor = editor_with("😀" * MAX_SIZE)
+    regions = [{"start": i * 100, "end": i * 100 + 50, "language": "js"} for i in range(10_000)]
+    editor.ask(1, MAX_SIZE, deadline_ms=60_000, regions=regions)
+    ids = [peer.receive()["id"] for peer in plugins]
+    for i in range(10_000):
+        editor.send(type="change", document="a", version=i + 1, **edit(i * 99, i * 99 + 1, ""))
+    wait_until_read(editor)
+
+    for n, peer in enumerate(plugins):
+        edits = [edit(i * 100 + n, i * 100 + n + 1) for i in range(10_000)]
+        peer.send(type="answer", id=ids[n], edits=edits, hints=edits)
+    reply = editor.receive()
+    assert [report["status"] for report in reply["plugins"]] == ["answered"] * 32
+    assert len(reply["edits"]) == len(reply["hints"]) == 31 * 10_000
+    assert reply["edits"][-1] == {"source": "plugin-31", **edit(989_931, 989_932)}
+    for peer in plugins + [editor]:
+        peer.close()
+
+
+def long_lines_both_ways():
+    """A plugin with one thread writes long answers while long requests are queued for it."""
+    text = "😀" * MAX_SIZE
+    formatter, editor = plugin("format"), editor_with(text)
+
+    def answer_each():
+        for _ in range(6):
+            request = formatter.receive()
+            formatter.send(type="answer", id=request["id"], edits=[edit(0, MAX_SIZE, text)])
+
+    with ThreadPoolExecutor() as pool:
+        answering = pool.submit(answer_each)
+        for id in range(6):
+            editor.ask(id, MAX_SIZE, deadline_ms=30_000)
+        for id in range(6):
+            assert editor.receive()["edits"] == [{"source": "format", **edit(0, MAX_SIZE, text)}]
+        answering.result()
+
+    formatter.socket.sendall(b'{"type":"answer","id":0}'.ljust(MAX_LINE) + b"\n")
+    editor.ask(6, 0)
+    assert formatter.receive()["type"] == "request"
+    formatter.socket.sendall(b" " * (MAX_LINE + 2))
+    assert formatter.receive()["code"] == "too_long"
+    formatter.close()
+    editor.close()
+
+
+def deadline_with_a_stuck_plugin():
+    """The plugin never reads, so its socket fills up."""
+    stuck, editor = plugin("stuck"), editor_with("😀" * MAX_SIZE)
+    wait_until_read(editor)
+    delays = []
+    for id in range(9):
+        started = time.monotonic()
+        editor.ask(id, 0, deadline_ms=200)
+        assert editor.receive()["plugins"][0]["status"] == "timed_out"
+        delays.append(time.monotonic() - started)
+
+    # The median, since a busy machine may hold up any one of them.
+    assert 0.199 <= sorted(delays)[4] < 0.3, delays
+    editor.close()
+    stuck.close()
+
+
+relay = subprocess.Popen([os.environ["PROGRAM"], "--port", str(PORT)], stdout=subprocess.PIPE)
+try:
+    assert relay.stdout.readline().startswith(b"listening")
+    for check in random_typing, most_plugins_and_edits, long_lines_both_ways, deadline_with_a_stuck_plugin:
+        started = time.monotonic()
+        check()
+        print(f"{check.__name__}: {time.monotonic() - started:.1f} s")
+    relay.terminate()
+    assert relay.wait(10) == 0
+finally:
+    relay.kill()
