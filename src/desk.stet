@@ -1,8 +1,10 @@
 // One editor's open documents, and its requests that are waiting for a reply. They belong to its
 // connection, and no other editor sees them.
+import cores
 import format
 import shared_state
 import server/config
+import server/listener
 import ./coverage { Layout }
 import ./document { ChangeError, Document, Ticket }
 import ./protocol { Change, Open, Outgoing, Refusal, Reply, Request }
@@ -109,8 +111,10 @@ pub fn Desk.tickets(self) -> List<Ticket> { @pending.map(request => request.tick
 
 // Returns a response that can't wait: an error that's owed, or a reply whose deadline has come.
 pub fn Desk.next_due(edit self, now: MonotonicTime) -> Outgoing? {
-  claim (result is none)
-    == (old @abandoned.is_empty() and every request in old @pending { now < request.deadline })
+  claim if succeeds {
+    (result is none)
+      == (old @abandoned.is_empty() and every request in old @pending { now < request.deadline })
+  }
 
   if not @abandoned.is_empty() { return @abandoned.remove(0) }
   @finish(try @pending.find_where(request => request.deadline <= now))
@@ -127,7 +131,10 @@ fn Desk.finish(edit self, at: Int) -> Outgoing {
   ticket = request.ticket
   outcomes = shared_state.read(Board, board => board.outcomes(ticket)).map(each => each.value)
   edit file = @files.get(request.document) else panic("a pending request's document is open")
-  combined = reply.combine(file.document, ticket, outcomes)
+
+  // The largest answers take most of a second to combine, which mustn't delay other connections.
+  combined = cores.compute(() => reply.combine(file.document, ticket, outcomes))
+    else fail listener.EndReason.aborted  // The connection's task was canceled.
   file.document.stop_watching(ticket)
   :reply(Reply {
     id: request.id,

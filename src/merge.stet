@@ -56,7 +56,7 @@ pub fn Merged.add(edit self, offered: [Suggestion]) {
   }
 
   (accepted, losers) = sift(offered.sorted_by(each => (each.start, each.end)), @edits)
-  @edits = interleave(@edits, accepted)
+  interleave(edit @edits, accepted)
   @set_aside.append(losers)
 }
 
@@ -122,10 +122,14 @@ fn find_rival(edits: [Suggestion], suggestion: Suggestion) -> Text? {
   if suggestion.span().precedes(next.span()) { none } else { next.source }
 }
 
-fn interleave(first: [Suggestion], second: [Suggestion]) -> List<Suggestion> {
-  proved require fit_together(first) and fit_together(second) and are_clear_of(second, first)
-  claim fit_together(result)
-  claim every each: Suggestion { result.has(each) == (first.has(each) or second.has(each)) }
+// The edits are moved and not copied, since this runs once for each plugin.
+fn interleave(edit edits: List<Suggestion>, take more: List<Suggestion>) {
+  proved require fit_together(edits) and fit_together(more) and are_clear_of(more, edits)
+  claim fit_together(edits)
+  claim every each: Suggestion {
+    edits.has(each) == ((old edits).has(each) or (old more).has(each))
+  }
 
-  (first + second).sorted_by(each => (each.start, each.end))
+  edits.append(more)
+  edits.sort_by_int(each => each.start + each.end)
 }
