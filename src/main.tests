@@ -451,6 +451,31 @@ test "an answer for an editor that has left reaches nobody else" with scenarios 
   })
 }
 
+test "a shutdown tells an editor that's waiting for a reply" with scenarios {
+  with_relay(() => {
+    join_plugin("silent")
+    join_editor("teh")
+    expect send("editor", request(1, 0, 3, deadline_ms: 60_000)) == ""
+    since = checkpoint()
+    send_sigterm()
+    expect since.exit_codes() == [0]
+    expect checkpoint().at - since.at < 1000
+    expect code_of(receive("editor")) == "shutting_down"
+  })
+}
+
+test "an answer with too many edits closes its plugin's connection" with scenarios {
+  with_relay(() => {
+    join_plugin("chatty")
+    join_editor("teh")
+    expect send("editor", request(1, 0, 3)) == ""
+    _ = receive("chatty")
+    line = answer(1, List.filled(10_001, (0, 0, "")))
+    expect code_of(write_bytes("chatty", "{line}\n", 1s).bytes().utf8_lossy()) == "bad_message"
+    expect statuses_in(receive("editor")) == ["chatty disconnected"]
+  })
+}
+
 // ## Everyone at once
 
 fn read_lines(connection: Str, text: Str, count: Int) -> List<Text> {
