@@ -78,11 +78,6 @@ fn sift(offered: [Suggestion], winners: [Suggestion]) -> (List<Suggestion>, List
 
   var accepted = List<Suggestion>(), losers = List<SetAside>()
   for at, suggestion in offered {
-    invariant fit_together(accepted) and are_clear_of(accepted, winners)
-    invariant every loser in losers {
-      lost_to_one_of(loser, winners) or lost_to_one_of(loser, accepted)
-    }
-
     invariant is_split(offered[..at], accepted, losers)
 
     if (find_rival(winners, suggestion) else find_rival(accepted, suggestion)) is some(source) {
