@@ -14,3 +14,20 @@
 4. I get exactly one response to each request, and each suggestion in it names the plugin that made it.
 5. A plugin is asked only about the parts of a document that it covers, and can't edit any other part.
 6. An edit is set aside only if it collides with one that's in the reply.
+
+## Other rules that a user would notice
+- A deadline counts from when the relay reads the request. Combining the answers comes after it, and takes about 5 ms for 6,000 suggestions and 0.7 s at the limits. That editor's other replies wait meanwhile.
+- A typo that's deleted again doesn't change the text around it. But text that's deleted and then typed again has changed, even by an undo.
+- A change counts only from its first differing character to its last, so an editor may resend a whole line.
+- Edits that only touch don't collide. Two insertions at one place do, even from one plugin, and so do two identical edits.
+- Of one plugin's edits that collide, the one that starts first wins, then the shorter, then the one listed first.
+- A plugin may suggest something outside the request's range, such as an import, if it's within the regions that the plugin covers.
+- A cursor on the border of two regions concerns the plugins of both, and either may insert there.
+- Hints come in order of their plugins' priority, and then as each plugin listed them.
+- Only a plugin's first answer to a request counts. One that comes after the reply is ignored, and plugins aren't told when a request is over.
+- A change that's refused closes its document, since the editor's text would no longer match the relay's. The editor has to open it again.
+- When a document is closed or opened again, each request that's waiting on it gets the error `closed`.
+- The relay doesn't check that request ids or versions are unique. It only passes them back.
+- A message with an unknown field, a backward range, or a list or a name that's over its limit is `bad_message`, and ends the connection.
+- When an editor's connection ends, even by closing just its sending side or by a shutdown, its documents and waiting requests go with it.
+- A peer may be silent for as long as it likes between messages. It's disconnected after 60 s of silence before its first message or within a line, or of not reading what it's sent.
