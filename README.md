@@ -78,7 +78,7 @@ In a reply:
 These are about the code that keeps a document and combines the answers to a request.
 - The edits in a reply never overlap, and no two insert at one place.
 - A suggestion that's moved lands on the same characters that its plugin was shown, in the same order and with nothing between them.
-- A change never costs a suggestion its text if that text lies wholly before or after the change.
+- A change never costs a suggestion its text if that text lies wholly before or after the change. For an insertion, which has no text, that's only tested.
 - Each suggestion whose text is intact, and that passes the test of its plugin's regions, is in the reply or set aside, under that plugin's name. Nothing else is.
 - An edit is set aside only if it collides with one that's in the reply, from the plugin that `collides_with` names.
 - The wait that's worked out for an editor never runs past any of its deadlines, and a request whose deadline has come is always found to be due.

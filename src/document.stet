@@ -56,11 +56,22 @@ pub fn Document.watch(edit self, ticket: Ticket) -> Text {
     if span.end <= @text.size { @keeps(ticket, span, 0) }
   }
 
+  claim every other: Ticket {
+    other == ticket or @watches.get(other) == (old @watches).get(other)
+  }
+
   @watches[ticket] = Watch { asked: proof_only(@text), drift: Drift(@text.size) }
   Text.from_chars(@text)
 }
 
-pub fn Document.stop_watching(edit self, ticket: Ticket) { @watches.swap_remove(ticket) }
+pub fn Document.stop_watching(edit self, ticket: Ticket) {
+  claim not @is_watched(ticket) and @text == old @text
+  claim every other: Ticket {
+    other == ticket or @watches.get(other) == (old @watches).get(other)
+  }
+
+  @watches.swap_remove(ticket)
+}
 
 // Replaces `span` with `typed`.
 pub fn Document.change(edit self, span: Span, typed: [Char]) fails ChangeError {

@@ -7,7 +7,11 @@ import ./span { Span }
 // An edit or a hint as its plugin sent it, in the positions of the text that the plugin was shown.
 pub data Proposal { start: Size, end: Size, text: Text } where start <= end
 
-pub fn Proposal.span(self) -> Span { Span { start: @start, end: @end } }
+pub fn Proposal.span(self) -> Span {
+  claim result.start == @start and result.end == @end
+
+  Span { start: @start, end: @end }
+}
 
 pub type Status = answered | timed_out | disconnected
 

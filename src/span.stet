@@ -6,7 +6,11 @@ pub data Span { start: Size, end: Size } where start <= end
 
 pub fn Span.is_empty(self) -> Bool { @start == @end }
 
-pub fn Span.size(self) -> Int { @end - @start }
+pub fn Span.size(self) -> Int {
+  claim @start + result == @end
+
+  @end - @start
+}
 
 // Whether this lies wholly before `other`. Spans may touch, but of two empty spans at one place,
 // neither is first.
