@@ -9,24 +9,36 @@ import ./wire { LineReader }
 pub fn serve(edit connection: Connection) {
   wire.send(edit connection, :welcome)
   var desk = Desk(), lines = LineReader()
+  loop { take_turn(edit connection, edit desk, edit lines) }
+}
 
-  // A reply that's due goes out before anything else. One that's early waits for the lines that
-  // have arrived, so that it fits the latest text.
-  loop {
-    if desk.next_due(Clock.monotonic()) is some(response) {
-      wire.send(edit connection, response)
-    } else if lines.poll(edit connection) is some(line) {
-      message = protocol.parse<FromEditor>(line)
-      handle(edit desk, message) catch Problem(problem) {
-        wire.send(edit connection, :error(problem))
-      }
+// Does the one thing that's most urgent.
+fn take_turn(edit connection: Connection, edit desk: Desk, edit lines: LineReader) {
+  // A reply that's due goes out before another line is read.
+  claim before LineReader.poll(_, _) { Desk.next_due returned none }
+  claim LineReader.poll.calls.size <= 1
 
-      connection.mark_idle()
-    } else if desk.next_settled() is some(response) {
-      wire.send(edit connection, response)
-    } else {
-      wait_for_work(edit connection, desk)
+  // One that's early waits for the lines that have been received, so that it fits the latest text.
+  claim before Desk.next_settled(_) { LineReader.poll returned none }
+
+  // A response that's taken from the desk is sent, and a turn sends nothing beside it.
+  claim after Desk.next_due(_, _) returned some(due) { wire.send(message: due) called }
+  claim after Desk.next_settled(_) returned some(early) { wire.send(message: early) called }
+  claim wire.send.calls.size <= 1
+
+  if desk.next_due(Clock.monotonic()) is some(response) {
+    wire.send(edit connection, response)
+  } else if lines.poll(edit connection) is some(line) {
+    message = protocol.parse<FromEditor>(line)
+    handle(edit desk, message) catch Problem(problem) {
+      wire.send(edit connection, :error(problem))
     }
+
+    connection.mark_idle()
+  } else if desk.next_settled() is some(response) {
+    wire.send(edit connection, response)
+  } else {
+    wait_for_work(edit connection, desk)
   }
 }
 
@@ -43,6 +55,10 @@ fn handle(edit desk: Desk, message: FromEditor) fails Problem {
 
 // Waits for input, for a request's last answer or for the next deadline.
 fn wait_for_work(edit connection: Connection, desk: Desk) {
+  claim before Connection.wait_for_more_input_or(_, _, timeout, _) {
+    any Desk.time_left(_, _) returned left { timeout == left }
+  }
+
   tickets = desk.tickets()
   _ = connection.wait_for_more_input_or(
     switchboard.call_settled,

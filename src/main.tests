@@ -351,6 +351,27 @@ test "typing, half a line and a change of date don't move a deadline" with scena
   })
 }
 
+// A change that's sent along with a request has arrived by the time that the reply is ready.
+fn version_of_reply_before_typing(deadline_ms: Int) -> Int {
+  burst = [request(1, 0, 3, deadline_ms), change(2, 0, 0, "x"), change(3, 0, 0, "y")]
+  reply_in(send("editor", burst.join("\n"))).version
+}
+
+test "a reply that's due doesn't wait for changes that have arrived" with scenarios {
+  with_relay(() => {
+    if each(true, false) { join_plugin("silent") }
+    join_editor("teh")
+    expect version_of_reply_before_typing(deadline_ms: 0) == 1
+  })
+}
+
+test "a reply that's early waits for changes that have arrived" with scenarios {
+  with_relay(() => {
+    join_editor("teh")
+    expect version_of_reply_before_typing(deadline_ms: 5000) == 3
+  })
+}
+
 test "a plugin that has stopped reading holds up nobody" with scenarios {
   with_relay(() => {
     join_plugin("stuck", language: "prose")
