@@ -23,6 +23,9 @@ unique type Pending { ticket: Ticket, id: Int, document: Text, deadline: Monoton
   cleanup hang_up(ticket)
 
 fn hang_up(ticket: Ticket) {
+  claim before switchboard.Switchboard.hang_up(_, freed) { freed == ticket }
+  claim switchboard.Switchboard.hang_up called
+
   shared_state.change(Board, (board, _) => board.hang_up(ticket))
 }
 

@@ -393,6 +393,43 @@ test "a plugin that has stopped reading holds up nobody" with scenarios {
   })
 }
 
+fn time_left_in(line: Str) -> Int { json.parse(line).at("deadline_ms").int() }
+
+test "a plugin is told how long it has" with scenarios {
+  with_relay(() => {
+    join_plugin("spell")
+    join_editor("teh")
+    deadline_ms = each(20, 999, 60_000)
+    _ = send("editor", request(1, 0, 3, deadline_ms))
+    expect deadline_ms - 2 <= time_left_in(receive("spell")) <= deadline_ms
+  })
+}
+
+test "a plugin that has fallen behind is sent only what's still wanted" with scenarios {
+  with_relay(() => {
+    join_plugin("behind")
+    join_editor("a".repeat(100_000))  // The first request fills the plugin's socket.
+    expect send("editor", request(1, 0, 1, deadline_ms: 10_000)) == ""
+
+    // Each of these ends in its own way.
+    expect reply_in(send("editor", request(2, 0, 2, deadline_ms: 0))).id == 2
+    join_editor("teh", "closer")
+    expect send("closer", request(3, 0, 3)) == ""
+    expect code_of(send("closer", `{"type":"close","document":"a"}`)) == "closed"
+    join_editor("teh", "leaver")
+    expect send("leaver", request(4, 0, 3)) == ""
+    close("leaver")
+
+    before = checkpoint().since
+    expect send("editor", request(5, 0, 5, deadline_ms: 4000)) == ""
+    wait(3s)
+    lines = read_lines("behind", "", 2)
+    expect lines.map(line => json.parse(line).at("end").int()) == [1, 5]
+    expect 4000 - (checkpoint().since - before) <= time_left_in(lines[1]) <= 1000
+    expect receive("behind") == ""
+  })
+}
+
 // ## When things go wrong
 
 test "a plugin that leaves or talks nonsense isn't waited for" with scenarios {

@@ -56,6 +56,15 @@ fn forwarded(
   profile: Profile,
   now: MonotonicTime,
 ) -> Forwarded {
+  claim result.id == Int(ticket) and result.text == question.text
+  claim result.start == question.span.start and result.end == question.span.end
+  claim result.regions == question.layout.regions_in(profile.languages)
+
+  // A plugin is never promised time that it doesn't have, and is short by under a millisecond.
+  spec left = max(question.deadline - now, 0s)
+  claim Duration.from_ms(result.deadline_ms) <= left
+  claim left - Duration.from_ms(result.deadline_ms) < 1ms
+
   Forwarded {
     id: Int(ticket),
     kind: question.kind,
