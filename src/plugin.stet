@@ -15,6 +15,9 @@ fn leave(name: Str) {
 }
 
 pub fn serve(edit connection: Connection, profile: Profile) {
+  claim before pass_on(name, _) { name == profile.name }
+  claim before next_question(name) { name == profile.name }
+
   shared_state.change(Board, (board, _) => board.join(profile)) catch refusal {
     fail refusal.problem()
   }
@@ -40,6 +43,14 @@ pub fn serve(edit connection: Connection, profile: Profile) {
 
 // The name comes from the connection, so a plugin can't speak for another.
 fn pass_on(name: Str, answer: Answer) {
+  claim before switchboard.Switchboard.settle(_, _, ticket, source, status, edits, hints) {
+    ticket == Ticket(answer.id)
+      and source == name
+      and status is :answered
+      and edits == answer.edits
+      and hints == answer.hints
+  }
+
   if not config.has_memory_for_growth(protocol.max_line_size) { fail Refusal.full.problem() }
   shared_state.change(Board, (board, tx) => {
     board.settle(edit tx, Ticket(answer.id), name, :answered, answer.edits, answer.hints)

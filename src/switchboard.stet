@@ -65,6 +65,13 @@ pub fn Switchboard.has_question_for(self, name: Str) -> Bool {
 }
 
 pub fn Switchboard.next_question(edit self, name: Str) -> (Ticket, Frozen<Question>)? {
+  claim if result is some((ticket, question)) {
+    (old @plugins).at(name).unsent == [ticket] + @plugins.at(name).unsent
+      and question == @calls.at(ticket).question
+  } else {
+    (old @plugins).at(name).unsent.is_empty()
+  }
+
   if not @has_question_for(name) { return none }
   ticket = @plugins.at_to_edit(name).unsent.remove(0)
   (ticket, @calls.at(ticket).question)
@@ -81,6 +88,33 @@ pub fn Switchboard.settle(
   edits: List<Proposal>,
   hints: List<Proposal>,
 ) {
+  claim every other: Ticket {
+    other == ticket or identical(@calls.get(other), (old @calls).get(other))
+  }
+
+  // Only that plugin's own outcome changes, and only once.
+  claim if (old @calls).get(ticket) is some(was) {
+    @calls.get(ticket) is some(now)
+      and now.outcomes.size == was.outcomes.size
+      and every i, before in was.outcomes {
+        now.outcomes[i] == before
+          or (before.name == name
+            and before.status is :timed_out
+            and now.outcomes[i].value == Outcome { ..before.value, status, edits, hints })
+      }
+  }
+
+  // An answer that's awaited is kept.
+  claim if (old @calls).get(ticket) is some(was)
+      and (any before in was.outcomes { before.name == name and before.status is :timed_out }) {
+    @calls.get(ticket) is some(now) and any after in now.outcomes {
+      after.name == name
+        and after.status == status
+        and after.edits == edits
+        and after.hints == hints
+    }
+  }
+
   edit call = @calls.get_to_edit(ticket) else return
   at = call.outcomes.find_where(each => each.name == name and each.status is :timed_out) else return
   call.outcomes[at].edit_value(outcome => {
@@ -95,31 +129,93 @@ pub fn Switchboard.settle(
 // ## For editors
 
 pub fn Switchboard.issue_ticket(edit self) -> Ticket {
+  claim Int(result) == @tickets_issued and @tickets_issued > old @tickets_issued
+
   @tickets_issued += 1
   Ticket(@tickets_issued)
 }
 
 // Queues a question for each plugin that answers its kind and covers that part of the document.
 pub fn Switchboard.ask(edit self, edit tx: Tx, ticket: Ticket, question: Frozen<Question>) {
+  claim @calls.get(ticket) is some(call) and call.question == question
+  claim every other: Ticket {
+    other == ticket or identical(@calls.get(other), (old @calls).get(other))
+  }
+
+  // It's queued once for each plugin that it concerns, and for no other.
+  claim every name: Text {
+    if (old @plugins).get(name) is some(was) {
+      @plugins.get(name) is some(now) and is_queued(was, now, ticket, question.value)
+    }
+  }
+
+  // The call waits for just those plugins.
+  claim @calls.get(ticket) is some(call) and every outcome: Outcome {
+    call.outcomes.any(each => each.value == outcome) == any name: Text {
+      (old @plugins).get(name) is some(plugin)
+        and invite(plugin.profile.value, question.value) == outcome
+    }
+  }
+
   var outcomes = List<Frozen<Outcome>>()
-  for name in @plugins.keys() {
-    profile = @plugins.at(name).profile
-    if not profile.kinds.any(kind => kind == question.kind) { continue }
-    coverage = question.layout.coverage(profile.languages)
-    if not coverage.meets(question.span) { continue }
+  names = @plugins.keys()
+  prove every name: Text { names.has(name) == @plugins.has(name) }
+  prove every i in 0..names.size { not names[..i].has(names[i]) }
+  for at, name in names {
+    invariant every each: Text {
+      if (old @plugins).get(each) is some(was) {
+        @plugins.get(each) is some(now)
+          and if names[..at].has(each) {
+            is_queued(was, now, ticket, question.value)
+          } else {
+            now == was
+          }
+      }
+    }
 
-    outcomes.push(Frozen.of(Outcome {
-      name,
-      priority: profile.priority,
-      coverage,
-      status: :timed_out,
-    }))
+    invariant every outcome: Outcome {
+      outcomes.any(each => each.value == outcome) == any each in names[..at] {
+        (old @plugins).get(each) is some(plugin)
+          and invite(plugin.profile.value, question.value) == outcome
+      }
+    }
 
+    outcome = invite(@plugins.at(name).profile.value, question.value) else continue
+    outcomes.push(Frozen.of(outcome))
     @plugins.at_to_edit(name).unsent.push(ticket)
     tx.wake_all(question_added.derive_from_text(name))
   }
 
   @calls.put(ticket, Call { question, outcomes })
+}
+
+spec fn concerns(question: Question, profile: Profile) -> Bool {
+  (any kind in profile.kinds { kind == question.kind })
+    and question.layout.coverage(profile.languages).meets(question.span)
+}
+
+spec fn is_queued(was: Plugin, now: Plugin, ticket: Ticket, question: Question) -> Bool {
+  now.profile == was.profile
+    and now.unsent
+      == if concerns(question, was.profile.value) { was.unsent + [ticket] } else { was.unsent }
+}
+
+// Returns the outcome that stands until a plugin answers, or none if it's not to be asked.
+fn invite(profile: Profile, question: Question) -> Outcome? {
+  claim (result is not none) == concerns(question, profile)
+  claim if result is some(outcome) {
+    outcome.name == profile.name
+      and outcome.priority == profile.priority
+      and outcome.coverage.is_of(question.layout, profile.languages)
+      and outcome.status is :timed_out
+      and outcome.edits.is_empty()
+      and outcome.hints.is_empty()
+  }
+
+  if not profile.kinds.any(kind => kind == question.kind) { return none }
+  coverage = question.layout.coverage(profile.languages)
+  if not coverage.meets(question.span) { return none }
+  Outcome { name: profile.name, priority: profile.priority, coverage, status: :timed_out }
 }
 
 fn Call.is_settled(self) -> Bool { @outcomes.all(outcome => outcome.status is not :timed_out) }
@@ -128,13 +224,29 @@ fn Call.is_settled(self) -> Bool { @outcomes.all(outcome => outcome.status is no
 pub fn Switchboard.is_settled(self, ticket: Ticket) -> Bool { @calls.at(ticket).is_settled() }
 
 pub fn Switchboard.outcomes(self, ticket: Ticket) -> List<Frozen<Outcome>> {
+  claim @calls.get(ticket) is some(call) and result == call.outcomes
+
   @calls.at(ticket).outcomes
 }
 
 // Forgets a call, so that it's not sent to a plugin that has fallen behind. It's safe to repeat.
 pub fn Switchboard.hang_up(edit self, ticket: Ticket) {
+  claim not @calls.has(ticket)
+  claim every other: Ticket {
+    other == ticket or identical(@calls.get(other), (old @calls).get(other))
+  }
+
+  claim every name: Text {
+    if @plugins.get(name) is some(plugin) { not plugin.unsent.has(ticket) }
+  }
+
   @calls.remove(ticket)
-  for name in @plugins.keys_where((_, plugin) => plugin.unsent.has(ticket)) {
+  behind = @plugins.keys_where((_, plugin) => plugin.unsent.has(ticket))
+  for at, name in behind {
+    invariant every each: Text {
+      if @plugins.get(each) is some(plugin) and plugin.unsent.has(ticket) { behind[at..].has(each) }
+    }
+
     @plugins.at_to_edit(name).unsent.retain(each => each != ticket)
   }
 }
