@@ -40,7 +40,16 @@ pub spec fn Document.keeps(self, ticket: Ticket, span: Span, shift: Int) -> Bool
   @watches.get(ticket) is some(watch) and watch.drift.keeps(span, shift)
 }
 
+// Whether the character that was at `was` in that text is still there, and is at `now`.
+spec fn Document.carries(self, ticket: Ticket, was: Int, now: Int) -> Bool {
+  @watches.get(ticket) is some(watch) and watch.drift.carries(was, now)
+}
+
 pub fn Document.new(take text: List<Char>) -> Document fails ChangeError {
+  claim if succeeds {
+    every ticket: Ticket { not result.is_watched(ticket) }
+  }
+
   claim fails == (old text.size > max_size)
   claim if succeeds { result.text == old text }
 
@@ -82,6 +91,8 @@ pub fn Document.change(edit self, span: Span, typed: [Char]) fails ChangeError {
   }
 
   claim every ticket: Ticket { @asked(ticket) == (old self).asked(ticket) }
+  claim every ticket: Ticket { @is_watched(ticket) == (old self).is_watched(ticket) }
+  claim if fails { identical(self, old self) }
 
   // A change costs no request any text that lies to either side of it.
   claim every ticket: Ticket, kept: Span, shift: Int {
@@ -89,6 +100,35 @@ pub fn Document.change(edit self, span: Span, typed: [Char]) fails ChangeError {
       (kept.end + shift > span.start or @keeps(ticket, kept, shift))
         and (kept.start + shift < span.end
           or @keeps(ticket, kept, shift + typed.size - span.size()))
+    }
+  }
+
+  // Nor does it cost an insertion its place, if it leaves the character on each side alone.
+  claim every ticket: Ticket, gap: Span, shift: Int {
+    if succeeds and gap.start == gap.end and (old self).keeps(ticket, gap, shift) {
+      (gap.start + shift >= span.start or @keeps(ticket, gap, shift))
+        and (gap.start + shift <= span.end or @keeps(ticket, gap, shift + typed.size - span.size()))
+    }
+  }
+
+  // What's in the way of the part that really differs is lost, and nothing else is.
+  claim if succeeds {
+    real = difference(old @text, span, typed)
+    every ticket: Ticket, kept: Span, shift: Int {
+      if (old self).keeps(ticket, kept, shift) {
+        if real.shift_of(kept, shift) is some(moved) {
+          @keeps(ticket, kept, moved)
+        } else {
+          every anywhere: Int { not @keeps(ticket, kept, anywhere) }
+        }
+      }
+    }
+  }
+
+  // A character that's gone never comes back, even if the same one is typed in its place.
+  claim every ticket: Ticket, was: Int, now: Int {
+    if @carries(ticket, was, now) {
+      any earlier: Int { (old self).carries(ticket, was, earlier) }
     }
   }
 
@@ -100,11 +140,57 @@ pub fn Document.change(edit self, span: Span, typed: [Char]) fails ChangeError {
   changed = Span { start: span.start + head, end: span.end - tail }
   inserted = typed.size - head - tail
   spec before = @text
+  prove difference(before, span, typed)
+    == Difference { start: changed.start, end: changed.end, inserted }
   @text.replace_range(span.start, span.end, copy typed)
   prove differ_only_in(before, @text, changed, inserted)
   for _, edit watch in @watches {
     watch.record(changed, inserted, proof_only(before), proof_only(@text))
   }
+}
+
+// The part of a change that really differs: `start..end` gave way to `inserted` characters.
+spec data Difference { start: Int, end: Int, inserted: Int }
+
+// A change counts only from its first differing character to its last.
+spec fn difference(text: [Char], span: Span, typed: [Char]) -> Difference {
+  replaced = text[min(span.start, text.size)..min(span.end, text.size)]
+  head = shared_start(replaced, typed)
+  tail = shared_end(replaced[head..], typed[head..])
+  Difference { start: span.start + head, end: span.end - tail, inserted: typed.size - head - tail }
+}
+
+spec fn shared_start(first: [Char], second: [Char]) -> Int {
+  claim 0 <= result <= min(first.size, second.size)
+  claim every i in 0..result { first[i] == second[i] }
+  claim result == min(first.size, second.size) or first[result] != second[result]
+
+  if first.size == 0 or second.size == 0 or first[0] != second[0] { return 0 }
+  1 + shared_start(first[1..], second[1..])
+}
+
+spec fn shared_end(first: [Char], second: [Char]) -> Int {
+  claim 0 <= result <= min(first.size, second.size)
+  claim every i in first.size - result..first.size {
+    first[i] == second[i + second.size - first.size]
+  }
+
+  claim result == min(first.size, second.size)
+    or first[first.size - 1 - result] != second[second.size - 1 - result]
+
+  if first.size == 0 or second.size == 0 or first[first.size - 1] != second[second.size - 1] {
+    return 0
+  }
+
+  1 + shared_end(first[..first.size - 1], second[..second.size - 1])
+}
+
+// How far a span that had moved by `shift` has moved now, or none if it was in the way. An empty
+// span needs the character on each side of it.
+spec fn Difference.shift_of(self, kept: Span, shift: Int) -> Int? {
+  margin = if kept.start == kept.end { 1 } else { 0 }
+  if (@start == @end and @inserted == 0) or kept.end + shift + margin <= @start { return shift }
+  if kept.start + shift - margin >= @end { shift + @inserted + @start - @end } else { none }
 }
 
 spec fn differ_only_in(before: [Char], after: [Char], changed: Span, inserted: Int) -> Bool {
@@ -126,7 +212,10 @@ fn Watch.record(
   proved require fits(@drift, @asked, before) and differ_only_in(before, after, changed, inserted)
   claim fits(@drift, @asked, after) and @asked == old @asked
   claim spares(old @drift, @drift, changed, inserted)
+  claim loses(old @drift, @drift, Difference { start: changed.start, end: changed.end, inserted })
+  claim revives_nothing(old @drift, @drift)
 
+  proof @drift.carries_once()
   @drift.record(changed, inserted)
 }
 
@@ -136,6 +225,26 @@ spec fn spares(before: Drift, after: Drift, changed: Span, inserted: Int) -> Boo
       (kept.end + shift > changed.start or after.keeps(kept, shift))
         and (kept.start + shift < changed.end
           or after.keeps(kept, shift + inserted + changed.start - changed.end))
+    }
+  }
+}
+
+spec fn loses(before: Drift, after: Drift, real: Difference) -> Bool {
+  every kept: Span, shift: Int {
+    if before.keeps(kept, shift) {
+      if real.shift_of(kept, shift) is some(moved) {
+        after.keeps(kept, moved)
+      } else {
+        every anywhere: Int { not after.keeps(kept, anywhere) }
+      }
+    }
+  }
+}
+
+spec fn revives_nothing(before: Drift, after: Drift) -> Bool {
+  every was: Int, now: Int {
+    if after.carries(was, now) {
+      any earlier: Int { before.carries(was, earlier) }
     }
   }
 }
@@ -153,6 +262,21 @@ pub fn Document.follow(self, ticket: Ticket, span: Span) -> Span? {
     now.end <= @text.size and @text[now.start..now.end] == @asked(ticket)[span.start..span.end]
   }
 
+  // An insertion lands between the characters that its plugin saw, or at the same edge.
+  claim if result is some(now) and span.start == span.end and span.end <= @asked(ticket).size {
+    asked = @asked(ticket)
+    (if span.start == 0 {
+      now.start == 0
+    } else {
+      now.start > 0 and @text[now.start - 1] == asked[span.start - 1]
+    })
+      and if span.end == asked.size {
+        now.end == @text.size
+      } else {
+        now.end < @text.size and @text[now.end] == asked[span.end]
+      }
+  }
+
   watch = @watches.get(ticket) else panic("a request is watched until it has its reply")
   watch.drift.follow(span)
 }
@@ -164,6 +288,9 @@ fn shared_ends(first: [Char], second: [Char]) -> (Size, Size) {
   claim every i in first.size - result.1..first.size {
     first[i] == second[i + second.size - first.size]
   }
+
+  claim result.0 == shared_start(first, second)
+  claim result.1 == shared_end(first[result.0..], second[result.0..])
 
   shortest = min(first.size, second.size)
   var head = 0, tail = 0

@@ -41,6 +41,30 @@ test "an edit doesn't land on a twin that took its text's place" {
   expect document.follow(first, span(4, 7)) == span(0, 3)
 }
 
+test "an insertion survives a line that's sent again, unless a neighbor differs" {
+  var document = watched("a+b")
+  document.type_over(0, 3, "a-b")
+  expect document.follow(first, span(0, 0)) == span(0, 0)
+  expect document.follow(first, span(1, 1)) is none
+  expect document.follow(first, span(2, 2)) is none
+  expect document.follow(first, span(3, 3)) == span(3, 3)
+}
+
+test "where a change could have dropped either of two twins, the first is kept" {
+  var document = watched("aab")
+  document.type_over(0, 3, "ab")
+  expect document.follow(first, span(0, 1)) == span(0, 1)
+  expect document.follow(first, span(1, 2)) is none
+  expect document.follow(first, span(2, 3)) == span(1, 2)
+}
+
+test "text that's deleted and typed again has changed" {
+  var document = watched("teh cat")
+  document.type_over(0, 3, "")
+  document.type_over(0, 0, "teh")
+  expect document.follow(first, span(0, 3)) is none
+}
+
 test "a change has to fit" {
   var document = Document(List.filled(max_size, Char('a')))
   expect document.type_over(0, 0, "b") fails :too_large

@@ -54,6 +54,13 @@ pub spec fn Drift.keeps(self, span: Span, shift: Int) -> Bool {
   }
 }
 
+// A character is never in two places.
+pub proof fn Drift.carries_once(self) {
+  claim every was: Int, one: Int, other: Int {
+    if @carries(was, one) and @carries(was, other) { one == other }
+  }
+}
+
 // The drift of a document of `size` characters in which nothing has been typed yet.
 pub fn Drift.new(size: Size) -> Drift {
   claim every was: Int, now: Int {
