@@ -42,6 +42,18 @@ pub type Merged {
 
 pub fn Merged.new() -> Merged { Merged {} }
 
+// How many times an edit is here, either to apply or set aside.
+pub spec fn copies(suggestion: Suggestion, edits: [Suggestion], set_aside: [SetAside]) -> Int {
+  edits.count_of(suggestion) + set_aside.count(loser => loser.suggestion == suggestion)
+}
+
+// Of one plugin's edits that collide, the one that starts first wins, and then the shorter.
+pub spec fn beats_own(winner: Suggestion, loser: SetAside) -> Bool {
+  winner.source == loser.collides_with
+    and collide(winner, loser.suggestion)
+    and (winner.start, winner.end) <= (loser.suggestion.start, loser.suggestion.end)
+}
+
 // Whether an edit is here at all, either to apply or set aside.
 pub spec fn Merged.has(self, suggestion: Suggestion) -> Bool {
   @edits.has(suggestion) or any loser in @set_aside { loser.suggestion == suggestion }
@@ -53,6 +65,18 @@ pub fn Merged.add(edit self, offered: [Suggestion]) {
   claim every winner in old @edits { @edits.has(winner) }
   claim every suggestion: Suggestion {
     @has(suggestion) == ((old self).has(suggestion) or offered.has(suggestion))
+  }
+
+  claim every each: Suggestion {
+    copies(each, @edits, @set_aside)
+      == copies(each, old @edits, old @set_aside) + offered.count_of(each)
+  }
+
+  claim every loser in @set_aside {
+    (old @set_aside).has(loser)
+      or (offered.has(loser.suggestion)
+        and (lost_to_one_of(loser, old @edits)
+          or any winner in offered { @edits.has(winner) and beats_own(winner, loser) }))
   }
 
   (accepted, losers) = sift(offered.sorted_by(each => (each.start, each.end)), @edits)
@@ -75,10 +99,21 @@ fn sift(offered: [Suggestion], winners: [Suggestion]) -> (List<Suggestion>, List
   }
 
   claim is_split(offered, result.0, result.1)
+  claim every each: Suggestion { copies(each, result.0, result.1) == offered.count_of(each) }
+  claim every loser in result.1 {
+    lost_to_one_of(loser, winners) or any winner in result.0 { beats_own(winner, loser) }
+  }
 
   var accepted = List<Suggestion>(), losers = List<SetAside>()
   for at, suggestion in offered {
     invariant is_split(offered[..at], accepted, losers)
+    invariant every each: Suggestion {
+      copies(each, accepted, losers) == offered[..at].count_of(each)
+    }
+
+    invariant every loser in losers {
+      lost_to_one_of(loser, winners) or any winner in accepted { beats_own(winner, loser) }
+    }
 
     if (find_rival(winners, suggestion) else find_rival(accepted, suggestion)) is some(source) {
       losers.push(SetAside { suggestion, collides_with: source })
@@ -123,6 +158,10 @@ fn interleave(edit edits: List<Suggestion>, take more: List<Suggestion>) {
   claim fit_together(edits)
   claim every each: Suggestion {
     edits.has(each) == ((old edits).has(each) or (old more).has(each))
+  }
+
+  claim every each: Suggestion {
+    edits.count_of(each) == (old edits).count_of(each) + (old more).count_of(each)
   }
 
   edits.append(more)

@@ -1,7 +1,7 @@
 // Combines the plugins' answers into one reply that fits the text as it now stands.
 import ./coverage { Coverage }
 import ./document { Document, Ticket }
-import ./merge { Merged, SetAside, Suggestion, fit_together, lost_to_one_of }
+import ./merge { Merged, SetAside, Suggestion, beats_own, copies, fit_together, lost_to_one_of }
 import ./span { Span }
 
 // An edit or a hint as its plugin sent it, in the positions of the text that the plugin was shown.
@@ -74,6 +74,88 @@ spec fn is_hint_of(
   }
 }
 
+// How many of `proposals` belong in the reply as `placed`.
+spec fn times_placed(
+  placed: Suggestion,
+  proposals: [Proposal],
+  outcome: Outcome,
+  document: Document,
+  ticket: Ticket,
+) -> Int {
+  proposals.count(proposal => is_placed(placed, proposal, outcome, document, ticket))
+}
+
+// The higher priority comes first, and then the name that sorts first.
+spec fn outranks(first: Outcome, second: Outcome) -> Bool {
+  first.priority > second.priority
+    or (first.priority == second.priority and first.name < second.name)
+}
+
+spec fn has_outranked(winner: Text, loser: Text, outcomes: [Outcome]) -> Bool {
+  any first in outcomes {
+    any second in outcomes {
+      first.name == winner and second.name == loser and outranks(first, second)
+    }
+  }
+}
+
+// Whether it lost to an edit in `edits` from a plugin of higher rank, or to an earlier one of its
+// own.
+spec fn lost_fairly(loser: SetAside, edits: [Suggestion], outcomes: [Outcome]) -> Bool {
+  opaque
+
+  if loser.collides_with == loser.suggestion.source {
+    any winner in edits { beats_own(winner, loser) }
+  } else {
+    has_outranked(loser.collides_with, loser.suggestion.source, outcomes)
+  }
+}
+
+pub spec fn have_own_names(outcomes: [Outcome]) -> Bool {
+  every i in 0..outcomes.size {
+    every j in i + 1..outcomes.size { outcomes[i].name != outcomes[j].name }
+  }
+}
+
+spec fn count_outside(proposals: [Proposal], outcome: Outcome) -> Int {
+  proposals.count(proposal => not outcome.coverage.holds(proposal.span()))
+}
+
+spec fn is_stale(proposal: Proposal, outcome: Outcome, document: Document, ticket: Ticket) -> Bool {
+  outcome.coverage.holds(proposal.span())
+    and every shift: Int { not document.keeps(ticket, proposal.span(), shift) }
+}
+
+spec fn count_stale(
+  proposals: [Proposal],
+  outcome: Outcome,
+  document: Document,
+  ticket: Ticket,
+) -> Int {
+  proposals.count(proposal => is_stale(proposal, outcome, document, ticket))
+}
+
+spec fn accounts_for(report: Report, outcome: Outcome, document: Document, ticket: Ticket) -> Bool {
+  report.name == outcome.name
+    and report.status == outcome.status
+    and report.outside
+      == count_outside(outcome.edits, outcome) + count_outside(outcome.hints, outcome)
+    and report.stale
+      == count_stale(outcome.edits, outcome, document, ticket)
+        + count_stale(outcome.hints, outcome, document, ticket)
+}
+
+// Puts outcomes in the order in which they win collisions.
+fn rank(outcomes: [Outcome]) -> List<Outcome> {
+  claim is_permutation(result, outcomes)
+  claim every i in 0..result.size {
+    every j in i + 1..result.size { not outranks(result[j], result[i]) }
+  }
+
+  // `~` reverses the order of Ints, and unlike `-` it can't overflow.
+  outcomes.sorted_by(outcome => (~outcome.priority, outcome.name[..]))
+}
+
 pub fn combine(document: Document, ticket: Ticket, outcomes: [Outcome]) -> Combined {
   claim fit_together(result.edits)
   claim every loser in result.set_aside { lost_to_one_of(loser, result.edits) }
@@ -88,8 +170,30 @@ pub fn combine(document: Document, ticket: Ticket, outcomes: [Outcome]) -> Combi
     is_hint_of(placed, outcomes, document, ticket) == result.hints.has(placed)
   }
 
-  // `~` reverses the order of Ints, and unlike `-` it can't overflow.
-  ranked = outcomes.sorted_by(outcome => (~outcome.priority, outcome.name[..]))
+  // Each comes just as many times as it was proposed.
+  claim every placed: Suggestion {
+    copies(placed, result.edits, result.set_aside)
+      == outcomes.sum(outcome => times_placed(placed, outcome.edits, outcome, document, ticket))
+  }
+
+  claim every placed: Suggestion {
+    result.hints.count_of(placed)
+      == outcomes.sum(outcome => times_placed(placed, outcome.hints, outcome, document, ticket))
+  }
+
+  // The switchboard gives no two outcomes one name.
+  claim if have_own_names(outcomes) {
+    every loser in result.set_aside { lost_fairly(loser, result.edits, outcomes) }
+  }
+
+  // There's one report for each plugin, in order of rank.
+  claim result.plugins.size == outcomes.size
+  claim every i, outcome in rank(outcomes) {
+    accounts_for(result.plugins[i], outcome, document, ticket)
+  }
+
+  ranked = rank(outcomes)
+  prove if have_own_names(outcomes) { have_own_names(ranked) }
   var merged = Merged(), hints = List<Suggestion>(), plugins = List<Report>()
   for at, outcome in ranked {
     invariant every placed: Suggestion {
@@ -100,8 +204,42 @@ pub fn combine(document: Document, ticket: Ticket, outcomes: [Outcome]) -> Combi
       is_hint_of(placed, ranked[..at], document, ticket) == hints.has(placed)
     }
 
+    invariant every placed: Suggestion {
+      copies(placed, merged.edits, merged.set_aside)
+        == ranked[..at].sum(each => times_placed(placed, each.edits, each, document, ticket))
+    }
+
+    invariant every placed: Suggestion {
+      hints.count_of(placed)
+        == ranked[..at].sum(each => times_placed(placed, each.hints, each, document, ticket))
+    }
+
+    invariant if have_own_names(ranked) {
+      every loser in merged.set_aside { lost_fairly(loser, merged.edits, ranked) }
+    }
+
+    invariant plugins.size == at
+    invariant every i in 0..at { accounts_for(plugins[i], ranked[i], document, ticket) }
+
     var report = Report { name: outcome.name, status: outcome.status, stale: 0, outside: 0 }
-    merged.add(place(outcome.edits, outcome, document, ticket, edit report))
+    offered = place(outcome.edits, outcome, document, ticket, edit report)
+    spec before = merged
+    prove every each in offered { each.source == outcome.name }
+    prove every each in before.edits {
+      any earlier in ranked[..at] { earlier.name == each.source }
+    }
+
+    prove if have_own_names(ranked) {
+      every each in before.edits {
+        each.source != outcome.name and has_outranked(each.source, outcome.name, ranked)
+      }
+    }
+
+    merged.add(offered)
+    prove if have_own_names(ranked) {
+      every loser in before.set_aside { lost_fairly(loser, merged.edits, ranked) }
+    }
+
     hints.append(place(outcome.hints, outcome, document, ticket, edit report))
     plugins.push(report)
   }
@@ -122,12 +260,29 @@ fn place(
       == any proposal in proposals { is_placed(placed, proposal, outcome, document, ticket) }
   }
 
+  claim every placed: Suggestion {
+    result.count_of(placed) == times_placed(placed, proposals, outcome, document, ticket)
+  }
+
+  claim report.name == old report.name and report.status == old report.status
+  claim report.outside == old report.outside + count_outside(proposals, outcome)
+  claim report.stale == old report.stale + count_stale(proposals, outcome, document, ticket)
+
   var suggestions = List<Suggestion>()
   for at, proposal in proposals {
     invariant every placed: Suggestion {
       suggestions.has(placed)
         == any done in proposals[..at] { is_placed(placed, done, outcome, document, ticket) }
     }
+
+    invariant every placed: Suggestion {
+      suggestions.count_of(placed)
+        == times_placed(placed, proposals[..at], outcome, document, ticket)
+    }
+
+    invariant report.outside == old report.outside + count_outside(proposals[..at], outcome)
+    invariant report.stale
+      == old report.stale + count_stale(proposals[..at], outcome, document, ticket)
 
     if not outcome.coverage.holds(proposal.span()) {
       report.outside += 1

@@ -65,3 +65,32 @@ test "hints may overlap each other and the edits" {
   expect combined.hints.map(each => each.text) == ["catch", "cattle"]
   expect combined.edits.size == 1 and combined.set_aside.is_empty()
 }
+
+test "hints come by rank, and then as they were listed, repeats and all" {
+  listed: List<Proposal> = [proposal(8, 11, "z"), proposal(0, 3, "a"), proposal(8, 11, "z")]
+  outcomes = [("b", 0), ("c", 1), ("a", 0)].map(((name, priority)) => Outcome {
+    ..answer(name, priority, []),
+    hints: listed,
+  })
+
+  combined = combine(watched("teh cat sat"), ticket, outcomes)
+  expect combined.hints.map(each => each.source + each.text)
+    == ["cz", "ca", "cz", "az", "aa", "az", "bz", "ba", "bz"]
+  expect combined.plugins.map(each => each.name) == ["c", "a", "b"]
+}
+
+test "of a plugin's edits of the same text, the one that's listed first wins" {
+  at = each(0, 3)
+  edits = ["m", "z", "a", "m"].map(text => proposal(at, 3, text))
+  combined = combine(watched("teh cat sat"), ticket, [answer("spell", 0, edits)])
+  expect combined.edits.map(each => each.text) == ["m"]
+  expect combined.set_aside.map(each => each.suggestion.text) == ["z", "a", "m"]
+}
+
+test "a suggestion that's both outside and stale is counted once" {
+  var document = watched("teh cat sat")
+  document.change(Span { start: 0, end: 11 }, [])
+  edits: List<Proposal> = [proposal(0, 3, "the"), proposal(8, 11, "sits")]
+  expect combine(document, ticket, [answer("format", 0, edits, "code")]).plugins
+    == [Report { name: "format", status: :answered, stale: 1, outside: 1 }]
+}

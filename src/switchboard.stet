@@ -5,7 +5,7 @@ import tasks
 import ./coverage { Layout }
 import ./document { Ticket }
 import ./protocol { Profile, Refusal }
-import ./reply { Outcome, Proposal, Status }
+import ./reply { Outcome, Proposal, Status, have_own_names }
 import ./span { Span }
 
 pub const max_plugins = 32
@@ -28,7 +28,8 @@ data Plugin { profile: Frozen<Profile>, unsent: List<Ticket> = [] }
 
 // There's an outcome for each plugin that was asked. It says `:timed_out` until something better
 // is known, so that a call can be collected at any moment.
-data Call { question: Frozen<Question>, outcomes: List<Frozen<Outcome>> }
+type Call { question: Frozen<Question>, outcomes: List<Frozen<Outcome>> }
+  claim have_own_names(@outcomes.map(each => each.value))
 
 pub shared port Board = SharedState<Switchboard>
 
@@ -153,7 +154,7 @@ pub fn Switchboard.ask(edit self, edit tx: Tx, ticket: Ticket, question: Frozen<
   claim @calls.get(ticket) is some(call) and every outcome: Outcome {
     call.outcomes.any(each => each.value == outcome) == any name: Text {
       (old @plugins).get(name) is some(plugin)
-        and invite(plugin.profile.value, question.value) == outcome
+        and invite(name, plugin.profile.value, question.value) == outcome
     }
   }
 
@@ -176,11 +177,14 @@ pub fn Switchboard.ask(edit self, edit tx: Tx, ticket: Ticket, question: Frozen<
     invariant every outcome: Outcome {
       outcomes.any(each => each.value == outcome) == any each in names[..at] {
         (old @plugins).get(each) is some(plugin)
-          and invite(plugin.profile.value, question.value) == outcome
+          and invite(each, plugin.profile.value, question.value) == outcome
       }
     }
 
-    outcome = invite(@plugins.at(name).profile.value, question.value) else continue
+    invariant have_own_names(outcomes.map(each => each.value))
+    invariant every each in outcomes { names[..at].has(each.name) }
+
+    outcome = invite(name, @plugins.at(name).profile.value, question.value) else continue
     outcomes.push(Frozen.of(outcome))
     @plugins.at_to_edit(name).unsent.push(ticket)
     tx.wake_all(question_added.derive_from_text(name))
@@ -201,10 +205,10 @@ spec fn is_queued(was: Plugin, now: Plugin, ticket: Ticket, question: Question) 
 }
 
 // Returns the outcome that stands until a plugin answers, or none if it's not to be asked.
-fn invite(profile: Profile, question: Question) -> Outcome? {
+fn invite(name: Str, profile: Profile, question: Question) -> Outcome? {
   claim (result is not none) == concerns(question, profile)
   claim if result is some(outcome) {
-    outcome.name == profile.name
+    outcome.name == name
       and outcome.priority == profile.priority
       and outcome.coverage.is_of(question.layout, profile.languages)
       and outcome.status is :timed_out
@@ -215,7 +219,7 @@ fn invite(profile: Profile, question: Question) -> Outcome? {
   if not profile.kinds.any(kind => kind == question.kind) { return none }
   coverage = question.layout.coverage(profile.languages)
   if not coverage.meets(question.span) { return none }
-  Outcome { name: profile.name, priority: profile.priority, coverage, status: :timed_out }
+  Outcome { name, priority: profile.priority, coverage, status: :timed_out }
 }
 
 fn Call.is_settled(self) -> Bool { @outcomes.all(outcome => outcome.status is not :timed_out) }
@@ -225,6 +229,7 @@ pub fn Switchboard.is_settled(self, ticket: Ticket) -> Bool { @calls.at(ticket).
 
 pub fn Switchboard.outcomes(self, ticket: Ticket) -> List<Frozen<Outcome>> {
   claim @calls.get(ticket) is some(call) and result == call.outcomes
+  claim have_own_names(result.map(each => each.value))
 
   @calls.at(ticket).outcomes
 }
