@@ -29,13 +29,30 @@ fn hang_up(ticket: Ticket) {
   shared_state.change(Board, (board, _) => board.hang_up(ticket))
 }
 
-// A pending request's document is always open. `abandoned` has the errors that are owed to the
-// requests whose document was closed.
+// `abandoned` has the errors that are owed to the requests whose document was closed.
 pub unique type Desk {
   files: Map<Text, File> = Map(),
   pending: List<Pending> = [],
   abandoned: List<Outgoing> = [],
 }
+  // A request's document is open, and tracks changes for it until it's over, and no longer.
+  claim every request in @pending {
+    @files.get(request.document) is some(file) and file.document.is_watched(request.ticket)
+  }
+
+  claim every name, file in @files {
+    every ticket: Ticket {
+      if file.document.is_watched(ticket) {
+        any request in @pending { request.document == name and request.ticket == ticket }
+      }
+    }
+  }
+
+  claim every i in 0..@pending.size {
+    every j in i + 1..@pending.size {
+      @pending[i].document != @pending[j].document or @pending[i].ticket != @pending[j].ticket
+    }
+  }
 
 pub fn Desk.new() -> Desk { Desk {} }
 
@@ -137,12 +154,12 @@ fn Desk.finish(edit self, at: Int) -> Outgoing {
 
   // The largest answers take most of a second to combine, which mustn't delay other connections.
   combined = cores.compute(() => reply.combine(file.document, ticket, outcomes))
-    else fail listener.EndReason.aborted  // The connection's task was canceled.
   file.document.stop_watching(ticket)
+  value = combined else fail listener.EndReason.aborted  // The connection's task was canceled.
   :reply(Reply {
     id: request.id,
     document: request.document,
     version: file.version,
-    combined: format.Flat { value: combined },
+    combined: format.Flat { value },
   })
 }

@@ -59,6 +59,7 @@ pub fn Document.new(take text: List<Char>) -> Document fails ChangeError {
 
 // Starts to track changes for a request, and returns the text to show its plugins.
 pub fn Document.watch(edit self, ticket: Ticket) -> Text {
+  require not @watches.has(ticket)
   claim @is_watched(ticket) and @asked(ticket) == @text and @text == old @text
   claim result == Text.from_chars(@text)
   claim every span: Span {
