@@ -10,7 +10,7 @@ import ./document { ChangeError, Document, Ticket }
 import ./protocol { Change, Open, Outgoing, Refusal, Reply, Request }
 import ./reply
 import ./span { Span }
-import ./switchboard { Board, Question }
+import ./switchboard { Board, Question, Switchboard }
 
 pub const max_documents = 1000
 pub const max_pending = 128
@@ -23,8 +23,8 @@ unique type Pending { ticket: Ticket, id: Int, document: Text, deadline: Monoton
   cleanup hang_up(ticket)
 
 fn hang_up(ticket: Ticket) {
-  claim before switchboard.Switchboard.hang_up(_, freed) { freed == ticket }
-  claim switchboard.Switchboard.hang_up called
+  claim before Switchboard.hang_up(_, freed) { freed == ticket }
+  claim Switchboard.hang_up called
 
   shared_state.change(Board, (board, _) => board.hang_up(ticket))
 }
@@ -56,9 +56,56 @@ pub unique type Desk {
 
 pub fn Desk.new() -> Desk { Desk {} }
 
+spec fn responds_to(response: Outgoing, id: Int) -> Bool {
+  match response {
+    :reply(sent) => sent.id == id
+    :error(problem) => problem.id == id
+    :welcome | :request(_) => false
+  }
+}
+
+// How many responses the editor is still owed under `id`.
+spec fn Desk.owed(self, id: Int) -> Int {
+  @pending.count(request => request.id == id) + @abandoned.count(error => responds_to(error, id))
+}
+
+// Whether just the responses that were owed before are owed now, apart from `given`.
+spec fn Desk.owes_as(self, before: Desk, given: Outgoing?) -> Bool {
+  every id: Int {
+    @owed(id) == before.owed(id) - Int(given is some(response) and responds_to(response, id))
+  }
+}
+
+spec fn Desk.differs_only_in(self, before: Desk, name: Str) -> Bool {
+  every other: Text {
+    other == name or identical(@files.get(other), before.files.get(other))
+  }
+}
+
+// Whether every document has the text and the version that it had.
+spec fn Desk.has_texts_of(self, before: Desk) -> Bool {
+  every name: Text {
+    if before.files.get(name) is some(was) {
+      @files.get(name) is some(now)
+        and now.version == was.version
+        and now.document.text == was.document.text
+    } else {
+      not @files.has(name)
+    }
+  }
+}
+
 // ## Documents
 
 pub fn Desk.open(edit self, open: Open) fails Refusal {
+  claim @owes_as(old self, none) and @differs_only_in(old self, open.document)
+  claim if succeeds {
+    @files.get(open.document) is some(file)
+      and file.document.text == open.text.char_list()
+      and file.version == open.version
+      and file.language == open.language
+  }
+
   @close(open.document)
   if @files.size >= max_documents { fail Refusal.too_many_documents }
   document = Document(open.text.char_list()) catch error { fail refusal_for(error) }
@@ -68,6 +115,24 @@ pub fn Desk.open(edit self, open: Open) fails Refusal {
 // A change that's refused closes its document. The editor's text is no longer the same as this
 // one, so any position in a later reply could be wrong.
 pub fn Desk.change(edit self, change: Change) fails Refusal {
+  claim @owes_as(old self, none) and @differs_only_in(old self, change.document)
+  claim if succeeds {
+    (old @files).get(change.document) is some(was)
+      and @files.get(change.document) is some(now)
+      and now.version == change.version
+      and now.document.text
+        == was.document.text[..change.start]
+          + change.text.char_list()
+          + was.document.text[change.end..]
+      and every ticket: Ticket { now.document.asked(ticket) == was.document.asked(ticket) }
+  } else {
+    not @files.has(change.document)
+  }
+
+  claim before Document.change(_, span, typed) {
+    span == Span { start: change.start, end: change.end } and typed == change.text.char_list()
+  }
+
   edit file = @files.get(change.document) else fail Refusal.not_open
   file.version = change.version
   span = Span { start: change.start, end: change.end }
@@ -78,7 +143,15 @@ pub fn Desk.change(edit self, change: Change) fails Refusal {
 }
 
 pub fn Desk.close(edit self, name: Str) {
-  for request in @pending {
+  claim @owes_as(old self, none) and @differs_only_in(old self, name) and not @files.has(name)
+
+  for at, request in @pending {
+    invariant every id: Int {
+      @abandoned.count(error => responds_to(error, id))
+        == (old @abandoned).count(error => responds_to(error, id))
+          + @pending[..at].count(each => each.document == name and each.id == id)
+    }
+
     if request.document == name {
       @abandoned.push(:error(Refusal.closed.about(name, request.id)))
     }
@@ -96,6 +169,29 @@ table refusal_for(error: ChangeError) -> Refusal {
 // ## Requests
 
 pub fn Desk.ask(edit self, request: Request, now: MonotonicTime) fails Refusal {
+  claim every id: Int {
+    @owed(id) == (old self).owed(id) + Int(succeeds and id == request.id)
+  }
+
+  claim @has_texts_of(old self)
+
+  // The plugins are asked about the text that's watched, under the same ticket and deadline.
+  claim if succeeds {
+    @pending.last() is some(added)
+      and added.document == request.document
+      and added.deadline == now + Duration.from_ms(request.deadline_ms)
+      and @files.get(request.document) is some(file)
+      and file.document.asked(added.ticket) == file.document.text
+      and any Switchboard.ask(_, _, ticket, question) returned _ {
+        ticket == added.ticket
+          and question.deadline == added.deadline
+          and question.kind == request.kind
+          and question.span == Span { start: request.start, end: request.end }
+          and question.text == Text.from_chars(file.document.text)
+          and question.layout.divides(file.document.text.size, file.language, request.regions)
+      }
+  }
+
   edit file = @files.get(request.document) else fail Refusal.not_open
   size = file.document.text.size
   if request.end > size { fail Refusal.out_of_range }
@@ -122,6 +218,9 @@ pub fn Desk.ask(edit self, request: Request, now: MonotonicTime) fails Refusal {
 pub fn Desk.time_left(self, now: MonotonicTime) -> Duration {
   claim every request in @pending { result <= max(request.deadline - now, 0s) }
 
+  // It's no shorter than it has to be, or the connection would spin.
+  claim result == forever or any request in @pending { result == max(request.deadline - now, 0s) }
+
   next = @pending.min_by(request => request.deadline) else return forever
   max(next.deadline - now, 0s)
 }
@@ -136,24 +235,62 @@ pub fn Desk.next_due(edit self, now: MonotonicTime) -> Outgoing? {
       == (old @abandoned.is_empty() and every request in old @pending { now < request.deadline })
   }
 
+  claim if succeeds { @owes_as(old self, result) and @has_texts_of(old self) }
+
+  // No reply is cut short by another's deadline.
+  claim if succeeds and result is some(response) {
+    (old @abandoned).first() == response or any request in old @pending {
+      request.deadline <= now and is_reply_to(request, response, old @files)
+    }
+  }
+
   if not @abandoned.is_empty() { return @abandoned.remove(0) }
   @finish(try @pending.find_where(request => request.deadline <= now))
 }
 
 // Returns a reply that no plugin has anything more to add to.
 pub fn Desk.next_settled(edit self) -> Outgoing? {
+  claim if succeeds { @owes_as(old self, result) and @has_texts_of(old self) }
+  claim if succeeds and result is some(response) {
+    any request in old @pending { is_reply_to(request, response, old @files) }
+  }
+
   tickets = @tickets()
   @finish(try shared_state.read(Board, board => tickets.find_where(each => board.is_settled(each))))
 }
 
+// Whether `response` combines the answers that the switchboard gave for this request's ticket, on
+// its own document, and names that document's version.
+spec fn is_reply_to(request: Pending, response: Outgoing, files: Map<Text, File>) -> Bool {
+  response is :reply(sent)
+    and files.get(request.document) is some(file)
+    and sent.id == request.id
+    and sent.document == request.document
+    and sent.version == file.version
+    and any Switchboard.outcomes(_, ticket) returned outcomes {
+      ticket == request.ticket
+        and sent.combined.value
+          == reply.combine(file.document, ticket, outcomes.map(each => each.value))
+    }
+}
+
 fn Desk.finish(edit self, at: Int) -> Outgoing {
+  claim if succeeds { is_reply_to((old @pending)[at], result, old @files) }
+  claim if succeeds { @owes_as(old self, result) and @has_texts_of(old self) }
+
   request = @pending.remove(at)
   ticket = request.ticket
   outcomes = shared_state.read(Board, board => board.outcomes(ticket)).map(each => each.value)
+  prove any Switchboard.outcomes(_, asked) returned found {
+    asked == ticket and outcomes == found.map(each => each.value)
+  }
+
   edit file = @files.get(request.document) else panic("a pending request's document is open")
+  spec was = file.document
 
   // The largest answers take most of a second to combine, which mustn't delay other connections.
   combined = cores.compute(() => reply.combine(file.document, ticket, outcomes))
+  prove if combined is some(each) { each == reply.combine(was, ticket, outcomes) }
   file.document.stop_watching(ticket)
   value = combined else fail listener.EndReason.aborted  // The connection's task was canceled.
   :reply(Reply {

@@ -256,6 +256,28 @@ test "answers are merged, shifted past typing, and named" with scenarios {
   })
 }
 
+test "requests on two documents each get their own text, answers and version" with scenarios {
+  with_relay(() => {
+    join_plugin("spell")
+    join_editor("teh")
+    about_b = request(2, 0, 3).replace(`"document":"a"`, `"document":"b"`)
+    lines = [open("dgo", "b"), request(1, 0, 3), about_b, change(8, 0, 0, "a ", "b")]
+    expect send("editor", lines.join("\n")) == ""
+    asked = receive("spell").lines().map(line => json.parse(line))
+    expect asked.map(each => each.at("text").text()) == ["teh", "dgo"]
+
+    expect send("spell", answer(asked[1].at("id").int(), [(0, 3, "dog")])) == ""
+    second = receive("editor")
+    expect second.starts_with(`{"type":"reply","id":2,"document":"b","version":8,`)
+    expect edits_in(second) == ["spell 2..5 dog"]
+
+    expect send("spell", answer(asked[0].at("id").int(), [(0, 3, "the")])) == ""
+    first = receive("editor")
+    expect first.starts_with(`{"type":"reply","id":1,"document":"a","version":1,`)
+    expect edits_in(first) == ["spell 0..3 the"]
+  })
+}
+
 test "a plugin hears only of requests about what it covers" with scenarios {
   with_relay(() => {
     join_plugin("black", language: "python")
