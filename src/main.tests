@@ -97,6 +97,7 @@ test "with TOKENS, each name needs its own token" with scenarios {
         with_token(hello("spell"), "wrong"),
         with_token(hello("spell"), editors),
         with_token(hello("format"), spells),
+        with_token(hello("editor"), editors),  // It would be shown other editors' documents.
       ]
       for i, line in refused {
         reply = write_bytes("stranger-{i}", "{line}\n", 1s)
@@ -108,6 +109,20 @@ test "with TOKENS, each name needs its own token" with scenarios {
       expect send("spell", with_token(hello("spell"), spells)) == welcome
     },
   )
+}
+
+test "a stranger is told the same, whatever the token is and whoever has joined" with scenarios {
+  token = each("s".repeat(32), "s".repeat(31) + "t", "u".repeat(40))
+  scenarios.run(main, settings: ["--port", "8090", "TOKENS=spell:{token}"], () => {
+    if each(true, false) {
+      expect send("spell", with_token(hello("spell"), token)) == welcome
+    }
+
+    for i, line in [hello("spell"), hello("unknown"), `{"type":"editor"}`] {
+      expect send("stranger-{i}", with_token(line, "s".repeat(31) + "x"))
+        == `{"type":"error","code":"bad_token","message":"that token isn't for that name"}`
+    }
+  })
 }
 
 test "a shutdown doesn't wait for an idle plugin" with scenarios {
@@ -557,6 +572,40 @@ test "an answer with too many edits closes its plugin's connection" with scenari
 }
 
 // ## Everyone at once
+
+// All that one editor is sent, while another has a document called "a" or has nothing.
+fn transcript_beside(secret: Str?) -> List<Text> {
+  var transcript = List<Text>()
+  with_relay(() => {
+    join_plugin("silent")
+    if secret is some(text) {
+      join_editor(text, "ann")
+      expect send("ann", List.filled_by(128, id => request(id, 0, 3, 60_000)).join("\n")) == ""
+    }
+
+    lines = [
+      `{"type":"editor"}`,
+      request(1, 0, 0),
+      change(2, 0, 0, "x"),
+      `{"type":"close","document":"a"}`,
+      open("mine"),
+      request(1, 0, 5),
+      request(1, 0, 4, deadline_ms: 0),
+      request(2, 0, 4),
+      open("again"),
+    ]
+    for line in lines { transcript.push(send("bob", line)) }
+    if secret is not none { expect receive("ann") == "" }
+  })
+
+  transcript
+}
+
+test "nothing that an editor is sent depends on another's documents or requests" with scenarios {
+  alone = transcript_beside(none)
+  expect alone.count(line => not line.is_empty()) == 6
+  expect transcript_beside("Ann's diary") == alone
+}
 
 fn read_lines(connection: Str, text: Str, count: Int) -> List<Text> {
   reply = write_bytes_until(
