@@ -5,12 +5,14 @@ import os
 import random
 import socket
 import subprocess
+import threading
 import time
 from concurrent.futures import ThreadPoolExecutor
 
 PORT = int(os.environ["PORT"])
 MAX_SIZE = 1 << 20
 MAX_LINE = 16 << 20
+MAX_LATENESS = 0.1
 
 
 class Peer:
@@ -156,27 +158,89 @@ def long_lines_both_ways():
     editor.close()
 
 
+def largest_document():
+    editor = editor_with("😀" * (MAX_SIZE + 1))
+    assert editor.receive()["code"] == "too_large"
+    editor.send(type="open", document="a", language="prose", version=0, text="😀" * MAX_SIZE)
+    editor.send(type="change", document="a", version=1, **edit(0, 0))
+    assert editor.receive()["code"] == "too_large"
+    editor.ask(1, 0)
+    assert editor.receive()["code"] == "not_open"
+    editor.close()
+
+
+def time_reply(editor, deadline_ms, then=b""):
+    """Asks a silent plugin, sends `then`, and returns the reply and how long it took.
+
+    No reply may be early, or over MAX_LATENESS late. A busy machine can hold up any process, so a
+    thread that only sleeps measures how long it's held up meanwhile, and just that is excused.
+    """
+    replied = threading.Event()
+
+    def measure_stalls():
+        stalled, last = 0, started
+        while True:
+            is_over = replied.wait(0.005)
+            now = time.monotonic()
+            stalled, last = stalled + max(now - last - 0.007, 0), now
+            if is_over:
+                return stalled
+
+    with ThreadPoolExecutor() as pool:
+        started = time.monotonic()
+        stalls = pool.submit(measure_stalls)
+        try:
+            editor.ask(1, 0, deadline_ms=deadline_ms)
+            pool.submit(editor.socket.sendall, then)
+            reply = editor.receive()
+            delay = time.monotonic() - started
+        finally:
+            replied.set()
+
+    assert reply["plugins"][0]["status"] == "timed_out"
+    lateness = delay - deadline_ms / 1000
+    assert -0.001 <= lateness < MAX_LATENESS + stalls.result(), (lateness, stalls.result())
+    return reply, delay
+
+
 def deadline_with_a_stuck_plugin():
     """The plugin never reads, so its socket fills up."""
     stuck, editor = plugin("stuck"), editor_with("😀" * MAX_SIZE)
     wait_until_read(editor)
-    delays = []
-    for id in range(9):
-        started = time.monotonic()
-        editor.ask(id, 0, deadline_ms=200)
-        assert editor.receive()["plugins"][0]["status"] == "timed_out"
-        delays.append(time.monotonic() - started)
-
-    # The median, since a busy machine may hold up any one of them.
-    assert 0.199 <= sorted(delays)[4] < 0.3, delays
+    delays = [time_reply(editor, 200)[1] for _ in range(9)]
+    assert sorted(delays)[4] < 0.3, delays  # Most are on time with nothing excused.
     editor.close()
     stuck.close()
 
 
+def deadline_in_a_burst_of_changes():
+    """Each change moves the whole of the largest document, so the burst outlasts the deadline."""
+    silent, editor = plugin("silent"), editor_with("😀" * (MAX_SIZE - 1))
+    changes = [edit(0, 0), edit(0, 1, "")] * 2000
+    burst = "".join(
+        json.dumps({"type": "change", "document": "a", "version": version, **change}) + "\n"
+        for version, change in enumerate(changes, 1)
+    )
+    for _ in range(5):
+        wait_until_read(editor)
+        time_reply(editor, 50, then=burst.encode())
+    editor.close()
+    silent.close()
+
+
+CHECKS = [
+    random_typing,
+    most_plugins_and_edits,
+    long_lines_both_ways,
+    largest_document,
+    deadline_with_a_stuck_plugin,
+    deadline_in_a_burst_of_changes,
+]
+
 relay = subprocess.Popen([os.environ["PROGRAM"], "--port", str(PORT)], stdout=subprocess.PIPE)
 try:
     assert relay.stdout.readline().startswith(b"listening")
-    for check in random_typing, most_plugins_and_edits, long_lines_both_ways, deadline_with_a_stuck_plugin:
+    for check in CHECKS:
         started = time.monotonic()
         check()
         print(f"{check.__name__}: {time.monotonic() - started:.1f} s")
