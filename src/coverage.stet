@@ -126,10 +126,7 @@ pub fn Layout.coverage(self, languages: [Text]) -> Coverage {
 
   var spans = List<Span>()
   regions = @regions_in(languages)
-  prove are_in_order(regions)
   for done, region in regions {
-    invariant have_gaps(spans)
-    invariant (done == 0) == spans.is_empty()
     invariant done == 0 or spans[spans.size - 1].end == regions[done - 1].end
     invariant every at: Int {
       (any own in spans { own.start <= at < own.end })

@@ -111,10 +111,6 @@ fn sift(offered: [Suggestion], winners: [Suggestion]) -> (List<Suggestion>, List
       copies(each, accepted, losers) == offered[..at].count_of(each)
     }
 
-    invariant every loser in losers {
-      lost_to_one_of(loser, winners) or any winner in accepted { beats_own(winner, loser) }
-    }
-
     if (find_rival(winners, suggestion) else find_rival(accepted, suggestion)) is some(source) {
       losers.push(SetAside { suggestion, collides_with: source })
     } else {

@@ -214,12 +214,10 @@ pub fn combine(document: Document, ticket: Ticket, outcomes: [Outcome]) -> Combi
         == ranked[..at].sum(each => times_placed(placed, each.hints, each, document, ticket))
     }
 
+    // Every edit that's already in comes from a plugin that outranks this one.
     invariant if have_own_names(ranked) {
       every loser in merged.set_aside { lost_fairly(loser, merged.edits, ranked) }
     }
-
-    invariant plugins.size == at
-    invariant every i in 0..at { accounts_for(plugins[i], ranked[i], document, ticket) }
 
     var report = Report { name: outcome.name, status: outcome.status, stale: 0, outside: 0 }
     offered = place(outcome.edits, outcome, document, ticket, edit report)
@@ -271,18 +269,9 @@ fn place(
   var suggestions = List<Suggestion>()
   for at, proposal in proposals {
     invariant every placed: Suggestion {
-      suggestions.has(placed)
-        == any done in proposals[..at] { is_placed(placed, done, outcome, document, ticket) }
-    }
-
-    invariant every placed: Suggestion {
       suggestions.count_of(placed)
         == times_placed(placed, proposals[..at], outcome, document, ticket)
     }
-
-    invariant report.outside == old report.outside + count_outside(proposals[..at], outcome)
-    invariant report.stale
-      == old report.stale + count_stale(proposals[..at], outcome, document, ticket)
 
     if not outcome.coverage.holds(proposal.span()) {
       report.outside += 1

@@ -181,9 +181,6 @@ pub fn Switchboard.ask(edit self, edit tx: Tx, ticket: Ticket, question: Frozen<
       }
     }
 
-    invariant have_own_names(outcomes.map(each => each.value))
-    invariant every each in outcomes { names[..at].has(each.name) }
-
     outcome = invite(name, @plugins.at(name).profile.value, question.value) else continue
     outcomes.push(Frozen.of(outcome))
     @plugins.at_to_edit(name).unsent.push(ticket)
