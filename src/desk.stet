@@ -6,7 +6,7 @@ import shared_state
 import server/config
 import server/listener
 import ./coverage { Layout }
-import ./document { ChangeError, Document, Ticket }
+import ./document { ChangeError, Document, Ticket, max_size }
 import ./protocol { Change, Open, Outgoing, Refusal, Reply, Request }
 import ./reply
 import ./span { Span }
@@ -129,6 +129,12 @@ pub fn Desk.change(edit self, change: Change) fails Refusal {
     not @files.has(change.document)
   }
 
+  // Every change that fits an open document is accepted, and is passed on as it came.
+  claim succeeds
+    == ((old @files).get(change.document) is some(was)
+      and change.end <= was.document.text.size
+      and was.document.text.size - (change.end - change.start) + change.text.char_list().size
+        <= max_size)
   claim before Document.change(_, span, typed) {
     span == Span { start: change.start, end: change.end } and typed == change.text.char_list()
   }

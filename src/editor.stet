@@ -15,11 +15,15 @@ pub fn serve(edit connection: Connection) {
 // Does the one thing that's most urgent.
 fn take_turn(edit connection: Connection, edit desk: Desk, edit lines: LineReader) {
   // A reply that's due goes out before another line is read.
+  claim Desk.next_due called
   claim before LineReader.poll(_, _) { Desk.next_due returned none }
   claim LineReader.poll.calls.size <= 1
 
   // One that's early waits for the lines that have been received, so that it fits the latest text.
   claim before Desk.next_settled(_) { LineReader.poll returned none }
+
+  // It only waits when there's nothing to send.
+  claim before wait_for_work(_, _) { Desk.next_settled returned none }
 
   // A response that's taken from the desk is sent, and a turn sends nothing beside it.
   claim after Desk.next_due(_, _) returned some(due) { wire.send(message: due) called }
