@@ -16,7 +16,8 @@
 6. An edit is set aside only if it collides with one that's in the reply.
 
 ## Other rules that a user would notice
-- A deadline counts from when the relay reads the request. Combining the answers comes after it, and takes about 5 ms for 6,000 suggestions and 0.7 s at the limits. That editor's other replies wait meanwhile.
+- A deadline counts from when the relay reads the request. Combining the answers comes after it, and takes about 5 ms for 6,000 suggestions and 0.7 s at the limits. That editor's other replies wait meanwhile. Writing out the very largest reply then holds up every editor, for about 0.35 s.
+- A reply that's due goes out before any more of the editor's lines are read. One that's early waits for the lines that the relay has already taken from the socket, but not for the rest of a long burst.
 - A typo that's deleted again doesn't change the text around it. But text that's deleted and then typed again has changed, even by an undo.
 - A change counts only from its first differing character to its last, so an editor may resend a whole line.
 - Edits that only touch don't collide. Two insertions at one place do, even from one plugin, and so do two identical edits.
@@ -24,6 +25,7 @@
 - A plugin may suggest something outside the request's range, such as an import, if it's within the regions that the plugin covers.
 - A cursor on the border of two regions concerns the plugins of both, and either may insert there.
 - Hints come in order of their plugins' priority, and then as each plugin listed them.
+- A plugin that has fallen behind isn't sent a request that's over. Its answers are read only between writes to it, so one that answers and then stops reading partway through a long request is reported as `timed_out`.
 - Only a plugin's first answer to a request counts. One that comes after the reply is ignored, and plugins aren't told when a request is over.
 - A change that's refused closes its document, since the editor's text would no longer match the relay's. The editor has to open it again.
 - When a document is closed or opened again, each request that's waiting on it gets the error `closed`.

@@ -75,21 +75,51 @@ In a reply:
 | An answer | 10,000 edits and 10,000 hints |
 
 ## What's proved
-These are about the code that keeps a document and combines the answers to a request.
-- The edits in a reply never overlap, and no two insert at one place.
-- A suggestion that's moved lands on the same characters that its plugin was shown, in the same order and with nothing between them.
-- A change never costs a suggestion its text if that text lies wholly before or after the change. For an insertion, which has no text, that's only tested.
-- Each suggestion whose text is intact, and that passes the test of its plugin's regions, is in the reply or set aside, under that plugin's name. Nothing else is.
-- An edit is set aside only if it collides with one that's in the reply, from the plugin that `collides_with` names.
-- The wait that's worked out for an editor never runs past any of its deadlines, and a request whose deadline has come is always found to be due.
+Each rule in NOTES.md is proved in pieces, one function at a time. The proofs start from a parsed message and stop at the one that's handed over to be written.
+
+**Late edits**
+- A suggestion that's moved lands on the same characters that its plugin was shown, in the same order and with nothing between them. An insertion lands between the same two characters, or at the same edge of the document.
+- A change counts from its first differing character to its last. It costs a suggestion its place exactly when that part replaces some of its text or splits it. An insertion goes by the character on each side. A character that's gone never comes back.
+- Every change that fits an open document is applied, and gives it its version. One that's refused closes it.
+
+**Regions**
+- A request's regions are refused exactly when they overlap or run past the end. The rest of the document is in its own language.
+- A request is queued once for each plugin that answers its kind and covers some of its range, and for no other. The plugin's message has the request's text and range, and just the regions in its languages.
+- A suggestion passes the test of its plugin's regions exactly when each character that it replaces is in one of them. An insertion has to be in one, or on its border.
+
+**A reply**
+- It's the combination of the answers that were read for that request, on that request's document, and it names the version that the document then has.
+- Its edits never overlap, and no two insert at one place.
+- Each suggestion whose text is intact, and that passes the test of its regions, is in the reply or set aside, under its plugin's name, as many times as it was proposed. Nothing else is.
+- An edit is set aside only if it collides with one that's in the reply, from the plugin that `collides_with` names. That's a plugin of higher priority, or of equal priority and an earlier name. Or it's the same plugin, whose other edit starts first, or starts at the same place and is no longer.
+- `plugins` has one report for each plugin that was asked, in that order of rank, with its status and exact counts.
+- An answer is recorded under the name of the connection that it came on. It changes no other plugin's answer, and no earlier one of its own.
+
+**Deadlines and responses**
+- The wait for an editor is the time to its first deadline, as worked out just before, and a request whose deadline has come is always found to be due.
+- A response that's due is sent before another line is read. An early reply is sent only after a look for another line has found none.
+- A request that's accepted is owed one response, until one with its id is taken to be sent. Opening, changing or closing a document neither adds nor loses one.
+- A plugin is told the time that was left when its message was made, rounded down to a millisecond.
+- A document tracks changes for just the requests that are waiting on it. Hanging up on a request takes it off the switchboard and out of every plugin's queue.
+
+**Tokens**
+- With TOKENS, a connection is served only after the library has found a token to be valid for its name, and the editors' token never admits a plugin.
+
+## What's checked as it runs
+The sizes and ranges in a message are checked as it's read. So is the rule that a document's waiting requests have different tickets, which only a bug could break. That, like any other panic, would end the one connection: the relay isn't proved free of panics.
 
 ## What's only tested
-- That a reply really goes out at its deadline, beside plugins that are silent, stop halfway through a line or stop reading, and that each request gets exactly one response.
-- Which plugins are asked, the test of a plugin's regions, and who wins a collision.
-- That text which a change resends as it was counts as unchanged.
-- Reading and writing messages, tokens, the limits, and handing the right document and answers to the proved code.
+- That a reply really goes out at its deadline, beside plugins that are silent, stop halfway through a line or stop reading, and during a burst of changes. On real sockets, each has to be within 100 ms, plus any time for which the machine stalled the test.
+- That an early reply goes out when the last plugin has answered or left, and no sooner, and that connections wake each other.
+- That a request which ends in any way is hung up on, that a refused one gets one error, and that a valid `open` or `request` is accepted.
+- That a typo which is deleted again changes nothing.
+- The order of hints, and which wins of one plugin's edits of the very same text.
+- That an editor is told nothing about another's documents, and a stranger nothing about the tokens or who has joined.
+- Reading and writing messages, passing each to the proved code, comparing tokens, and the limits.
 
-src/main.tests runs the whole relay on a simulated network. test/run.py runs the built one, against a model with random typing, and at the largest sizes.
+Nothing tests the refusal `full`, which comes when memory runs short.
+
+src/main.tests runs the whole relay on a simulated network. test/run.py runs the built one, against a model with random typing, at the largest sizes, and against the clock.
 
 ## The source
 | In src/ | |
