@@ -228,7 +228,16 @@ def deadline_in_a_burst_of_changes():
     silent.close()
 
 
+def unusable_tokens():
+    """The relay mustn't start, or it would let anyone in. A scene can't set an empty variable."""
+    for tokens in ["", " ", "editor", "editor:"]:
+        command = [os.environ["PROGRAM"], "--port", str(PORT + 1)]
+        run = subprocess.run(command, env={"TOKENS": tokens}, capture_output=True, timeout=5)
+        assert run.returncode == 2 and b"TOKENS" in run.stderr, run
+
+
 CHECKS = [
+    unusable_tokens,
     random_typing,
     most_plugins_and_edits,
     long_lines_both_ways,
