@@ -29,6 +29,7 @@
 - Only a plugin's first answer to a request counts. One that comes after the reply is ignored, and plugins aren't told when a request is over.
 - A change that's refused closes its document, since the editor's text would no longer match the relay's. The editor has to open it again.
 - When a document is closed or opened again, each request that's waiting on it gets the error `closed`.
+- The relay won't start if TOKENS is set but empty.
 - With TOKENS, no plugin may be called `editor`, since that's the editors' token, and a plugin sees every editor's documents.
 - The relay doesn't check that request ids or versions are unique. It only passes them back.
 - A message with an unknown field, a backward range, or a list or a name that's over its limit is `bad_message`, and ends the connection.

@@ -4,7 +4,6 @@
 
 import cli
 import net
-import settings
 import tasks
 import server/config
 import server/listener
@@ -18,7 +17,9 @@ data Options is cli.Cli {
 // The exit code is 2 for a bad option, and 1 for any other failure.
 fn main() {
   options = cli.read<Options>("relay")
-  tokens = if settings.has("TOKENS") { config.tokens_from_env("TOKENS") } else { none }
+
+  // `settings.has` takes an empty TOKENS for none at all, which would let anyone in.
+  tokens = if Env.names().has("TOKENS") { config.tokens_from_env("TOKENS") } else { none }
   with Board = switchboard.new() {
     has_listened = listener.serve(
       "127.0.0.1",
