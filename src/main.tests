@@ -531,6 +531,16 @@ test "a request that's refused says which it was" with scenarios {
   })
 }
 
+test "a region's language has a name's limit" with scenarios {
+  with_relay(() => {
+    join_plugin("spell")
+    join_editor("teh")
+    regions = `[{"start":0,"end":1,"language":"LANGUAGE"}]`.replace("LANGUAGE", "x".repeat(65))
+    expect send("editor", request(1, 0, 3, regions: regions)).contains("bad_message")
+    expect receive("spell") == ""
+  })
+}
+
 test "an answer for an editor that has left reaches nobody else" with scenarios {
   with_relay(() => {
     join_plugin("slow")
