@@ -169,6 +169,22 @@ def largest_document():
     editor.close()
 
 
+def longest_request():
+    """Everything in it is at its limit, in characters that take six bytes to write."""
+    name, document = "\1" * 64, "\1" * 4096
+    reader = Peer(type="plugin", name="reader", kinds=[name], languages=["*"])
+    editor = Peer(type="editor")
+    editor.send(type="open", document=document, language=name, version=0, text="\1" * MAX_SIZE)
+    starts = range(MAX_SIZE - 20_000, MAX_SIZE, 2)
+    regions = [{"start": at, "end": at + 1, "language": name} for at in starts]
+    request = dict(id=1, document=document, kind=name, start=0, end=0, deadline_ms=60_000)
+    editor.send(type="request", regions=regions, **request)
+    line = reader.lines.readline()
+    assert len(json.loads(line)["regions"]) == 20_001 and len(line) <= MAX_LINE
+    editor.close()
+    reader.close()
+
+
 def time_reply(editor, deadline_ms, then=b""):
     """Asks a silent plugin, sends `then`, and returns the reply and how long it took.
 
@@ -242,6 +258,7 @@ CHECKS = [
     most_plugins_and_edits,
     long_lines_both_ways,
     largest_document,
+    longest_request,
     deadline_with_a_stuck_plugin,
     deadline_in_a_burst_of_changes,
 ]
