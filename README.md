@@ -128,4 +128,4 @@ src/main.tests runs the whole relay on a simulated network. test/run.py runs the
 | coverage, merge, reply | Who covers what, collisions, and the combined reply |
 | switchboard | What the connections share: plugins, questions and answers |
 | desk | One editor's documents and deadlines |
-| protocol, wire, talk, editor, plugin, main | Messages and connections |
+| name, protocol, wire, talk, editor, plugin, main | Messages and connections |

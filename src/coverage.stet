@@ -1,8 +1,9 @@
 // Which parts of a document a plugin covers.
+import ./name { Name }
 import ./span { Span }
 
 // A stretch of a document that's in one language.
-pub data Region { start: Size, end: Size, language: Text } where start <= end
+pub data Region { start: Size, end: Size, language: Name } where start <= end
 
 // The regions overlap, or run past the end of the document.
 pub data BadRegions {}
@@ -37,7 +38,7 @@ pub spec fn Layout.divides(self, size: Int, own: Str, embedded: [Region]) -> Boo
 }
 
 // Whatever `embedded` leaves out is in the document's own `language`.
-pub fn Layout.new(size: Size, language: Str, embedded: [Region]) -> Layout fails BadRegions {
+pub fn Layout.new(size: Size, language: Name, embedded: [Region]) -> Layout fails BadRegions {
   claim succeeds == (are_apart(embedded) and every region in embedded { region.end <= size })
   claim if succeeds { result.divides(size, language, embedded) }
 
@@ -184,7 +185,7 @@ pub fn Coverage.holds(self, span: Span) -> Bool {
 // or that's in a language which it doesn't know.
 pub proof fn changes_only_what_it_knows(
   size: Size,
-  own: Str,
+  own: Name,
   embedded: [Region],
   languages: [Text],
   span: Span,

@@ -7,6 +7,7 @@ import server/config
 import server/listener
 import ./coverage { Layout }
 import ./document { ChangeError, Document, Ticket, max_size }
+import ./name { Name }
 import ./protocol { Change, Open, Outgoing, Refusal, Reply, Request }
 import ./reply
 import ./span { Span }
@@ -16,7 +17,7 @@ pub const max_documents = 1000
 pub const max_pending = 128
 
 // `version` is the editor's own number for the text, which the relay only passes on.
-data File { document: Document, language: Text, version: Int }
+data File { document: Document, language: Name, version: Int }
 
 // However a request ends, even with its editor's connection, dropping this frees its call.
 unique type Pending { ticket: Ticket, id: Int, document: Text, deadline: MonotonicTime }

@@ -2,15 +2,13 @@
 import format
 import json { Json }
 import ./coverage { Region }
+import ./name { Name }
 import ./reply { Combined, Proposal }
 
 pub const max_hello_size = 64 << 10
 pub const max_line_size = 16 << 20
 pub const max_regions = 10_000
 pub const max_proposals = 10_000
-
-// The name of a plugin, a language or a kind of request.
-pub type Name = Text where 1 <= it.size <= 64
 
 // ## Joining
 
