@@ -53,6 +53,13 @@ def edit(start, end, text="x"):
     return {"start": start, "end": end, "text": text}
 
 
+def burst_of(changes):
+    return "".join(
+        json.dumps({"type": "change", "document": "a", "version": version, **change}) + "\n"
+        for version, change in enumerate(changes, 1)
+    ).encode()
+
+
 def wait_until_read(editor):
     editor.send(type="request", id=-1, document="none", kind="fix", start=0, end=0)
     assert editor.receive()["code"] == "not_open"
@@ -107,6 +114,20 @@ def random_typing():
         editor.close()
     for peer in plugins.values():
         peer.close()
+
+
+def typing_before_an_answer():
+    """All 100 changes are sent before the plugin answers, so the reply has to fit them."""
+    spell, editor = plugin("spell"), editor_with("teh".ljust(MAX_SIZE // 2))
+    editor.ask(1, 3, deadline_ms=60_000)
+    id = spell.receive()["id"]
+    editor.socket.sendall(burst_of([edit(0, 0)] * 100))
+    spell.send(type="answer", id=id, edits=[edit(0, 3)])
+    reply = editor.receive()
+    assert reply["version"] == 100, reply
+    assert reply["edits"] == [{"source": "spell", **edit(100, 103)}]
+    editor.close()
+    spell.close()
 
 
 def most_plugins_and_edits():
@@ -232,14 +253,10 @@ def deadline_with_a_stuck_plugin():
 def deadline_in_a_burst_of_changes():
     """Each change moves the whole of the largest document, so the burst outlasts the deadline."""
     silent, editor = plugin("silent"), editor_with("😀" * (MAX_SIZE - 1))
-    changes = [edit(0, 0), edit(0, 1, "")] * 2000
-    burst = "".join(
-        json.dumps({"type": "change", "document": "a", "version": version, **change}) + "\n"
-        for version, change in enumerate(changes, 1)
-    )
+    burst = burst_of([edit(0, 0), edit(0, 1, "")] * 2000)
     for _ in range(5):
         wait_until_read(editor)
-        time_reply(editor, 50, then=burst.encode())
+        time_reply(editor, 50, then=burst)
     editor.close()
     silent.close()
 
@@ -255,6 +272,7 @@ def unusable_tokens():
 CHECKS = [
     unusable_tokens,
     random_typing,
+    typing_before_an_answer,
     most_plugins_and_edits,
     long_lines_both_ways,
     largest_document,
