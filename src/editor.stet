@@ -19,8 +19,8 @@ fn take_turn(edit connection: Connection, edit desk: Desk, edit lines: LineReade
   claim before LineReader.poll(_, _) { Desk.next_due returned none }
   claim LineReader.poll.calls.size <= 1
 
-  // One that's early waits for the lines that have been received, so that it fits the latest text.
-  claim before Desk.next_settled(_) { LineReader.poll returned none }
+  // One that's early waits for all that has arrived, so that it fits the latest text.
+  claim before Desk.next_settled(_) { LineReader.poll returned none and Net.peek returned :quiet }
 
   // It only waits when there's nothing to send.
   claim before wait_for_work(_, _) { Desk.next_settled returned none }

@@ -409,6 +409,16 @@ test "a reply that's early waits for changes that have arrived" with scenarios {
   })
 }
 
+test "a reply that's early waits for a burst or a paste of any size" with scenarios {
+  (count, size) = each((1, 5000), (1, 50_000), (40, 1), (60, 1), (500, 1), (20, 2000))
+  with_relay(() => {
+    join_editor("teh")
+    changes = List.filled_by(count, i => change(2 + i, 0, 0, "x".repeat(size)))
+    line = send("editor", "{request(1, 0, 3)}\n{changes.join("\n")}")
+    expect reply_in(line).version == 1 + count
+  })
+}
+
 test "a plugin that has stopped reading holds up nobody" with scenarios {
   with_relay(() => {
     join_plugin("stuck", language: "prose")
