@@ -97,7 +97,7 @@ Each rule in NOTES.md is proved in pieces, one function at a time. The proofs st
 
 **Deadlines and responses**
 - The wait for an editor is the time to its first deadline, as worked out just before, and a request whose deadline has come is always found to be due.
-- A response that's due is sent before another line is read. An early reply is sent only after a look for another line has found none.
+- A response that's due is sent before another line is read. An early reply is made only after a look for another line has found none, and nothing more was waiting in the socket.
 - A request that's accepted is owed one response, until one with its id is taken to be sent. Opening, changing or closing a document neither adds nor loses one.
 - A plugin is told the time that was left when its message was made, rounded down to a millisecond.
 - A document tracks changes for just the requests that are waiting on it. Hanging up on a request takes it off the switchboard and out of every plugin's queue.

@@ -39,6 +39,8 @@ fn take_turn(edit connection: Connection, edit desk: Desk, edit lines: LineReade
     }
 
     connection.mark_idle()
+  } else if Net.peek(connection.socket) is not :quiet {
+    connection.fill_buffer()
   } else if desk.next_settled() is some(response) {
     wire.send(edit connection, response)
   } else {
