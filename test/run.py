@@ -179,6 +179,33 @@ def long_lines_both_ways():
     editor.close()
 
 
+def check_answer_counts(size, queued, then):
+    """A plugin answers the first of many requests at once, and then does `then`."""
+    slow, editor = plugin("slow"), editor_with("a" * size)
+    editor.ask(0, 0, deadline_ms=10_000)
+    id = slow.receive()["id"]
+    for later in range(1, queued + 1):
+        editor.ask(later, 0, deadline_ms=60_000)
+    wait_until_read(editor)
+    time.sleep(0.1)  # The plugin's socket fills up.
+    slow.send(type="answer", id=id, edits=[edit(0, 1)])
+    then(slow)
+
+    reply = next(each for each in iter(editor.receive, None) if each["id"] == 0)
+    assert reply["edits"] == [{"source": "slow", **edit(0, 1)}], (size, queued, then, reply)
+    editor.close()
+    if not slow.lines.closed:
+        slow.close()
+
+
+def hang(peer):
+    pass
+
+
+def answers_of_a_plugin_that_is_behind():
+    check_answer_counts(MAX_SIZE, 20, hang)
+
+
 def largest_document():
     editor = editor_with("😀" * (MAX_SIZE + 1))
     assert editor.receive()["code"] == "too_large"
@@ -275,6 +302,7 @@ CHECKS = [
     typing_before_an_answer,
     most_plugins_and_edits,
     long_lines_both_ways,
+    answers_of_a_plugin_that_is_behind,
     largest_document,
     longest_request,
     deadline_with_a_stuck_plugin,
