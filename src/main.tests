@@ -496,6 +496,43 @@ test "a plugin that leaves or talks nonsense isn't waited for" with scenarios {
   })
 }
 
+test "a plugin that talks nonsense is sent the rest of its line, and then why" with scenarios {
+  with_relay(() => {
+    join_plugin("flaky")
+    join_editor("a".repeat(100_000))  // The request fills the plugin's socket.
+    expect send("editor", request(1, 0, 3)) == ""
+    lines = read_lines("flaky", "oops\n", 2)
+    expect json.parse(lines[0]).at("text").text().size == 100_000
+    expect code_of(lines[1]) == "bad_message"
+  })
+}
+
+test "a peer may be silent between messages, but for only 60 s within one" with scenarios {
+  with_relay(() => {
+    join_plugin("plugin")
+    join_editor("teh")
+    peer = each("editor", "plugin", "stranger")
+    if peer != "stranger" { wait(5m) }
+    expect write(peer, if peer == "stranger" { "" } else { `{"type":` }) == ""
+    wait(58s)
+    expect not write_bytes(peer, "", 10ms).is_closed()
+    wait(3s)
+    expect write_bytes(peer, "", 10ms).is_closed()
+  })
+}
+
+test "a plugin that reads nothing for 60 s is disconnected" with scenarios {
+  with_relay(() => {
+    join_plugin("stuck")
+    join_editor("a".repeat(100_000))
+    expect reply_in(read_lines("editor", request(1, 0, 3, deadline_ms: 100) + "\n", 1)[0]).id == 1
+    wait(55s)
+    expect code_of(send("early", hello("stuck"))) == "name_taken"
+    wait(10s)
+    expect send("late", hello("stuck")) == welcome
+  })
+}
+
 test "an edit far past the end is counted, and the rest still land" with scenarios {
   with_relay(() => {
     join_plugin("wild")

@@ -181,7 +181,8 @@ def long_lines_both_ways():
 
 def check_answer_counts(size, queued, then):
     """A plugin answers the first of many requests at once, and then does `then`."""
-    slow, editor = plugin("slow"), editor_with("a" * size)
+    name = f"{then.__name__}-{size}"
+    slow, editor = plugin(name), editor_with("a" * size)
     editor.ask(0, 0, deadline_ms=10_000)
     id = slow.receive()["id"]
     for later in range(1, queued + 1):
@@ -192,7 +193,7 @@ def check_answer_counts(size, queued, then):
     then(slow)
 
     reply = next(each for each in iter(editor.receive, None) if each["id"] == 0)
-    assert reply["edits"] == [{"source": "slow", **edit(0, 1)}], (size, queued, then, reply)
+    assert reply["edits"] == [{"source": name, **edit(0, 1)}], reply
     editor.close()
     if not slow.lines.closed:
         slow.close()
@@ -202,8 +203,24 @@ def hang(peer):
     pass
 
 
+def read_one_more(peer):
+    peer.receive()
+
+
+def talk_nonsense(peer):
+    peer.socket.sendall(b"oops\n")
+
+
+def crash(peer):
+    peer.lines.close()
+    peer.socket.close()
+
+
 def answers_of_a_plugin_that_is_behind():
-    check_answer_counts(MAX_SIZE, 20, hang)
+    """A timely answer counts, however far behind its plugin is and whatever it does next."""
+    for size, queued in [(10, 1), (100_000, 127), (MAX_SIZE, 20)]:
+        for then in [hang, read_one_more, talk_nonsense, crash]:
+            check_answer_counts(size, queued, then)
 
 
 def largest_document():
