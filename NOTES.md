@@ -25,7 +25,7 @@
 - A plugin may suggest something outside the request's range, such as an import, if it's within the regions that the plugin covers.
 - A cursor on the border of two regions concerns the plugins of both, and either may insert there.
 - Hints come in order of their plugins' priority, and then as each plugin listed them.
-- A plugin that has fallen behind isn't sent a request that's over. Its answers are read only between writes to it, so one that answers and then stops reading partway through a long request is reported as `timed_out`.
+- A plugin that has fallen behind isn't sent a request that's over. Its answers count however far behind it is, and even if it then leaves. When its connection is ending, it has 1 s to read the rest of a request, or it isn't told why.
 - Only a plugin's first answer to a request counts. One that comes after the reply is ignored, and plugins aren't told when a request is over.
 - A change that's refused closes its document, since the editor's text would no longer match the relay's. The editor has to open it again.
 - When a document is closed or opened again, each request that's waiting on it gets the error `closed`.

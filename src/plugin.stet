@@ -1,11 +1,15 @@
 // Serves one plugin's connection.
+import net
 import shared_state
+import tasks
 import server/config
 import server/listener { Connection }
 import ./document { Ticket }
-import ./protocol { Answer, Forwarded, FromPlugin, Profile, Refusal }
+import ./protocol { Answer, Forwarded, FromPlugin, Outgoing, Profile, Refusal }
 import ./switchboard { Board, Question }
-import ./wire { LineReader }
+import ./wire
+
+const time_to_finish_line = 1s
 
 // However the connection ends, even in a panic, its Member is dropped, and that runs the cleanup.
 unique type Member { name: Text } cleanup leave(name)
@@ -14,6 +18,8 @@ fn leave(name: Str) {
   shared_state.change(Board, (board, tx) => board.leave(edit tx, name))
 }
 
+// Reading and writing are separate tasks, so that an answer never waits behind a request that the
+// plugin hasn't read yet.
 pub fn serve(edit connection: Connection, profile: Profile) {
   claim before pass_on(name, _) { name == profile.name }
   claim before next_question(name) { name == profile.name }
@@ -24,19 +30,35 @@ pub fn serve(edit connection: Connection, profile: Profile) {
 
   member = Member { name: profile.name }
   wire.send(edit connection, :welcome)
-  var lines = LineReader()
+  socket = connection.socket
+  tasks.cancel_when(
+    () => read_answers(edit connection, member.name),
+    () => send_questions(socket, profile),
+  )
+}
+
+fn read_answers(edit connection: Connection, name: Str) {
   loop {
-    if lines.poll(edit connection) is some(line) {
-      :answer(answer) = protocol.parse<FromPlugin>(line)
-      pass_on(member.name, answer)
-      connection.mark_idle()
-    } else if next_question(member.name) is some((ticket, question)) {
-      wire.send(
-        edit connection,
-        :request(forwarded(ticket, question.value, profile, Clock.monotonic())),
-      )
-    } else {
-      wait_for_work(edit connection, member.name)
+    :answer(answer) = protocol.parse<FromPlugin>(connection.read_line(protocol.max_line_size))
+    pass_on(name, answer)
+    connection.mark_idle()
+  }
+}
+
+// Returns once the plugin has left, or has read nothing for too long.
+fn send_questions(socket: net.ConnId, profile: Profile) {
+  added = switchboard.question_added.derive_from_text(profile.name)
+  while added.wait_for_item(() => next_question(profile.name)) is :ok((ticket, question)) {
+    line = Outgoing.request(forwarded(ticket, question.value, profile, Clock.monotonic())).line()
+    (ending, sent) = net.write_counted(socket, line, protocol.max_silence)
+    match ending {
+      :sent => {}
+      :closed => _ = tasks.sleep(forever)  // Reading ends too, after any answers that came first.
+      :canceled => {
+        // The connection is ending, and the error that says why has to start on a line of its own.
+        _ = tasks.uncanceled(time_to_finish_line, () => Net.write(socket, line.bytes[sent..]))
+      }
+      :timed_out | :malformed => return
     }
   }
 }
@@ -86,12 +108,4 @@ fn forwarded(
     deadline_ms: max((question.deadline - now).ms(), 0),
     text: question.text,
   }
-}
-
-fn wait_for_work(edit connection: Connection, name: Str) {
-  _ = connection.wait_for_more_input_or(
-    switchboard.question_added.derive_from_text(name),
-    forever,
-    () => shared_state.read(Board, board => board.has_question_for(name)),
-  )
 }

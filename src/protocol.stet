@@ -10,6 +10,9 @@ pub const max_line_size = 16 << 20
 pub const max_regions = 10_000
 pub const max_proposals = 10_000
 
+// How long a peer may stall within a line, whether it's writing or reading it.
+pub const max_silence = 60s
+
 // ## Joining
 
 // The first message on a connection.

@@ -9,7 +9,8 @@ import ./protocol { EditorHello, Hello, Outgoing, PluginHello, Problem, Refusal 
 
 pub const options: listener.Options = listener.Options {
   shutdown_timeout: 4s,
-  read_timeout: 60s,
+  read_timeout: protocol.max_silence,
+  write_timeout: protocol.max_silence,
   files_per_connection: 0,
   memory_per_connection: 4 << 20,
 }
