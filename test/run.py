@@ -8,6 +8,7 @@ import subprocess
 import threading
 import time
 from concurrent.futures import ThreadPoolExecutor
+from contextlib import contextmanager
 
 PORT = int(os.environ["PORT"])
 MAX_SIZE = 1 << 20
@@ -29,8 +30,8 @@ class Peer:
     def receive(self):
         return json.loads(self.lines.readline())
 
-    def ask(self, id, end, **more):
-        self.send(type="request", id=id, document="a", kind="fix", start=0, end=end, **more)
+    def ask(self, id, end, kind="fix", **more):
+        self.send(type="request", id=id, document="a", kind=kind, start=0, end=end, **more)
 
     def close(self):
         self.socket.shutdown(socket.SHUT_WR)
@@ -250,7 +251,7 @@ def longest_request():
     reader.close()
 
 
-def time_reply(editor, deadline_ms, then=b""):
+def time_reply(editor, deadline_ms, then=b"", kind="fix"):
     """Asks a silent plugin, sends `then`, and returns the reply and how long it took.
 
     No reply may be early, or over MAX_LATENESS late. A busy machine can hold up any process, so a
@@ -271,7 +272,7 @@ def time_reply(editor, deadline_ms, then=b""):
         started = time.monotonic()
         stalls = pool.submit(measure_stalls)
         try:
-            editor.ask(1, 0, deadline_ms=deadline_ms)
+            editor.ask(1, 0, kind, deadline_ms=deadline_ms)
             pool.submit(editor.socket.sendall, then)
             reply = editor.receive()
             delay = time.monotonic() - started
@@ -305,6 +306,46 @@ def deadline_in_a_burst_of_changes():
     silent.close()
 
 
+@contextmanager
+def bystander():
+    """Meanwhile, another editor keeps asking a silent plugin, and each reply has to be on time."""
+    silent = Peer(type="plugin", name="silent", kinds=["other"], languages=["*"])
+    editor, is_over = editor_with("teh"), threading.Event()
+
+    def keep_asking():
+        while not is_over.is_set():
+            time_reply(editor, 10, kind="other")
+
+    with ThreadPoolExecutor() as pool:
+        asking = pool.submit(keep_asking)
+        try:
+            yield
+        finally:
+            is_over.set()
+        asking.result()
+    editor.close()
+    silent.close()
+
+
+def deadline_beside_the_largest_reply():
+    plugins, editor = [plugin(f"plugin-{i}") for i in range(31)], editor_with("a" * 5000)
+    editor.ask(1, 0, deadline_ms=60_000)
+    (id,) = {peer.receive()["id"] for peer in plugins}
+    edits = [edit(i, i + 1, "\n" * 750) for i in range(5000)]
+    answer = json.dumps(dict(type="answer", id=id, edits=edits, hints=edits)).encode() + b"\n"
+    with bystander():
+        for peer in plugins:
+            peer.socket.sendall(answer)
+        size = 0
+        while not (piece := editor.lines.readline(1 << 20)).endswith(b"\n"):
+            assert piece
+            size += len(piece)
+        wait_until_read(editor)
+    assert size > 31 * 10_000 * 1500
+    for peer in plugins + [editor]:
+        peer.close()
+
+
 def unusable_tokens():
     """The relay mustn't start, or it would let anyone in. A scene can't set an empty variable."""
     for tokens in ["", " ", "editor", "editor:"]:
@@ -324,6 +365,7 @@ CHECKS = [
     longest_request,
     deadline_with_a_stuck_plugin,
     deadline_in_a_burst_of_changes,
+    deadline_beside_the_largest_reply,
 ]
 
 relay = subprocess.Popen([os.environ["PROGRAM"], "--port", str(PORT)], stdout=subprocess.PIPE)
