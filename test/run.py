@@ -346,6 +346,53 @@ def deadline_beside_the_largest_reply():
         peer.close()
 
 
+def deadline_beside_long_lines():
+    """Many peers finish a line at once, of the sort that takes longest to read."""
+    junk = b'{"junk":[' + b"0," * (MAX_LINE // 2 - 50) + b'0],"type":"close"}'
+    for join in [plugin, lambda _: editor_with("")]:
+        peers = [join(f"plugin-{i}") for i in range(12)]
+        with bystander():
+            for peer in peers:
+                peer.socket.sendall(junk)
+            time.sleep(0.1)
+            for peer in peers:
+                peer.socket.sendall(b"\n")
+            assert [peer.receive()["code"] for peer in peers] == ["bad_message"] * 12
+        for peer in peers:
+            peer.close()
+
+
+def deadline_beside_long_requests():
+    """Each of many plugins is sent the document that takes longest to write."""
+    plugins, editor = [plugin(f"plugin-{i}") for i in range(31)], editor_with("\1" * MAX_SIZE)
+    wait_until_read(editor)
+    with bystander():
+        time_reply(editor, 20)
+    for peer in plugins + [editor]:
+        peer.close()
+
+
+def deadline_beside_many_edits():
+    """Eight replies of 600,000 suggestions are combined at once, when the last plugin leaves."""
+    last, *plugins = [plugin(f"plugin-{i}") for i in range(31)]
+    editors = [editor_with("a" * 10_000) for _ in range(8)]
+    edits = json.dumps([edit(i, i + 1) for i in range(10_000)])
+    for editor in editors:
+        editor.ask(1, 0, deadline_ms=60_000)
+        for peer in plugins:
+            id = peer.receive()["id"]
+            answer = f'{{"type":"answer","id":{id},"edits":{edits},"hints":{edits}}}'
+            peer.socket.sendall(answer.encode() + b"\n")
+    for peer in plugins:
+        peer.close()
+    with bystander():
+        last.close()
+        for editor in editors:
+            assert editor.lines.readline().count(b'"answered"') == 30
+    for editor in editors:
+        editor.close()
+
+
 def unusable_tokens():
     """The relay mustn't start, or it would let anyone in. A scene can't set an empty variable."""
     for tokens in ["", " ", "editor", "editor:"]:
@@ -366,6 +413,9 @@ CHECKS = [
     deadline_with_a_stuck_plugin,
     deadline_in_a_burst_of_changes,
     deadline_beside_the_largest_reply,
+    deadline_beside_long_lines,
+    deadline_beside_long_requests,
+    deadline_beside_many_edits,
 ]
 
 relay = subprocess.Popen([os.environ["PROGRAM"], "--port", str(PORT)], stdout=subprocess.PIPE)
