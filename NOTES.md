@@ -16,7 +16,7 @@
 6. An edit is set aside only if it collides with one that's in the reply.
 
 ## Other rules that a user would notice
-- A deadline counts from when the relay reads the request. Combining the answers comes after it, and takes about 5 ms for 6,000 suggestions and 0.7 s at the limits. That editor's other replies wait meanwhile. Writing out the very largest reply then holds up every editor, for about 0.35 s.
+- A deadline counts from when the relay reads the request. Making the reply comes after it, and takes about 5 ms for 6,000 suggestions and up to 2 s at the limits. That editor's other replies wait meanwhile, but other editors' don't.
 - A reply that's due goes out before any more of the editor's lines are read. One that's early waits for every line that has reached the relay, but not for the rest of one that's still being sent.
 - A typo that's deleted again doesn't change the text around it. But text that's deleted and then typed again has changed, even by an undo.
 - A change counts only from its first differing character to its last, so an editor may resend a whole line.

@@ -129,3 +129,4 @@ src/main.tests runs the whole relay on a simulated network. test/run.py runs the
 | switchboard | What the connections share: plugins, questions and answers |
 | desk | One editor's documents and deadlines |
 | name, protocol, wire, talk, editor, plugin, main | Messages and connections |
+| work | Keeps long work off the core that serves them |

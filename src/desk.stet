@@ -1,6 +1,5 @@
 // One editor's open documents, and its requests that are waiting for a reply. They belong to its
 // connection, and no other editor sees them.
-import cores
 import format
 import shared_state
 import server/config
@@ -9,9 +8,10 @@ import ./coverage { Layout }
 import ./document { ChangeError, Document, Ticket, max_size }
 import ./name { Name }
 import ./protocol { Change, Open, Outgoing, Refusal, Reply, Request }
-import ./reply
+import ./reply { Outcome }
 import ./span { Span }
 import ./switchboard { Board, Question, Switchboard }
+import ./work
 
 pub const max_documents = 1000
 pub const max_pending = 128
@@ -71,9 +71,9 @@ spec fn Desk.owed(self, id: Int) -> Int {
 }
 
 // Whether just the responses that were owed before are owed now, apart from `given`.
-spec fn Desk.owes_as(self, before: Desk, given: Outgoing?) -> Bool {
+spec fn Desk.owes_as(self, before: Desk, given: Frozen<Outgoing>?) -> Bool {
   every id: Int {
-    @owed(id) == before.owed(id) - Int(given is some(response) and responds_to(response, id))
+    @owed(id) == before.owed(id) - Int(given is some(response) and responds_to(response.value, id))
   }
 }
 
@@ -236,7 +236,7 @@ pub fn Desk.time_left(self, now: MonotonicTime) -> Duration {
 pub fn Desk.tickets(self) -> List<Ticket> { @pending.map(request => request.ticket) }
 
 // Returns a response that can't wait: an error that's owed, or a reply whose deadline has come.
-pub fn Desk.next_due(edit self, now: MonotonicTime) -> Outgoing? {
+pub fn Desk.next_due(edit self, now: MonotonicTime) -> Frozen<Outgoing>? {
   claim if succeeds {
     (result is none)
       == (old @abandoned.is_empty() and every request in old @pending { now < request.deadline })
@@ -246,20 +246,20 @@ pub fn Desk.next_due(edit self, now: MonotonicTime) -> Outgoing? {
 
   // No reply is cut short by another's deadline.
   claim if succeeds and result is some(response) {
-    (old @abandoned).first() == response or any request in old @pending {
-      request.deadline <= now and is_reply_to(request, response, old @files)
+    (old @abandoned).first() == response.value or any request in old @pending {
+      request.deadline <= now and is_reply_to(request, response.value, old @files)
     }
   }
 
-  if not @abandoned.is_empty() { return @abandoned.remove(0) }
+  if not @abandoned.is_empty() { return Frozen.of(@abandoned.remove(0)) }
   @finish(try @pending.find_where(request => request.deadline <= now))
 }
 
 // Returns a reply that no plugin has anything more to add to.
-pub fn Desk.next_settled(edit self) -> Outgoing? {
+pub fn Desk.next_settled(edit self) -> Frozen<Outgoing>? {
   claim if succeeds { @owes_as(old self, result) and @has_texts_of(old self) }
   claim if succeeds and result is some(response) {
-    any request in old @pending { is_reply_to(request, response, old @files) }
+    any request in old @pending { is_reply_to(request, response.value, old @files) }
   }
 
   tickets = @tickets()
@@ -269,41 +269,52 @@ pub fn Desk.next_settled(edit self) -> Outgoing? {
 // Whether `response` combines the answers that the switchboard gave for this request's ticket, on
 // its own document, and names that document's version.
 spec fn is_reply_to(request: Pending, response: Outgoing, files: Map<Text, File>) -> Bool {
-  response is :reply(sent)
-    and files.get(request.document) is some(file)
-    and sent.id == request.id
-    and sent.document == request.document
-    and sent.version == file.version
+  files.get(request.document) is some(file)
     and any Switchboard.outcomes(_, ticket) returned outcomes {
-      ticket == request.ticket
-        and sent.combined.value
-          == reply.combine(file.document, ticket, outcomes.map(each => each.value))
+      ticket == request.ticket and is_made_from(response, request, file, outcomes)
     }
 }
 
-fn Desk.finish(edit self, at: Int) -> Outgoing {
-  claim if succeeds { is_reply_to((old @pending)[at], result, old @files) }
+spec fn is_made_from(
+  response: Outgoing,
+  request: Pending,
+  file: File,
+  outcomes: [Frozen<Outcome>],
+) -> Bool {
+  response is :reply(sent)
+    and sent.id == request.id
+    and sent.document == request.document
+    and sent.version == file.version
+    and sent.combined.value
+      == reply.combine(file.document, request.ticket, outcomes.map(each => each.value))
+}
+
+fn Desk.finish(edit self, at: Int) -> Frozen<Outgoing> {
+  claim if succeeds { is_reply_to((old @pending)[at], result.value, old @files) }
   claim if succeeds { @owes_as(old self, result) and @has_texts_of(old self) }
 
   request = @pending.remove(at)
   ticket = request.ticket
-  outcomes = shared_state.read(Board, board => board.outcomes(ticket)).map(each => each.value)
-  prove any Switchboard.outcomes(_, asked) returned found {
-    asked == ticket and outcomes == found.map(each => each.value)
-  }
+  outcomes = shared_state.read(Board, board => board.outcomes(ticket))
+  prove any Switchboard.outcomes(_, asked) returned found { asked == ticket and outcomes == found }
 
   edit file = @files.get(request.document) else panic("a pending request's document is open")
-  spec was = file.document
-
-  // The largest answers take most of a second to combine, which mustn't delay other connections.
-  combined = cores.compute(() => reply.combine(file.document, ticket, outcomes))
-  prove if combined is some(each) { each == reply.combine(was, ticket, outcomes) }
+  spec was = file
+  weight = outcomes.sum(each => each.value.weight())
+  response = work.run(weight, () => reply_to(request, file, outcomes))
+  prove if response is some(frozen) { is_made_from(frozen.value, request, was, outcomes) }
   file.document.stop_watching(ticket)
-  value = combined else fail listener.EndReason.aborted  // The connection's task was canceled.
+  response else fail listener.EndReason.aborted  // The connection's task was canceled.
+}
+
+fn reply_to(request: Pending, file: File, outcomes: [Frozen<Outcome>]) -> Outgoing {
+  claim is_made_from(result, request, file, outcomes)
+
+  combined = reply.combine(file.document, request.ticket, outcomes.map(each => each.value))
   :reply(Reply {
     id: request.id,
     document: request.document,
     version: file.version,
-    combined: format.Flat { value },
+    combined: format.Flat { value: combined },
   })
 }

@@ -26,15 +26,15 @@ fn take_turn(edit connection: Connection, edit desk: Desk, edit lines: LineReade
   claim before wait_for_work(_, _) { Desk.next_settled returned none }
 
   // A response that's taken from the desk is sent, and a turn sends nothing beside it.
-  claim after Desk.next_due(_, _) returned some(due) { wire.send(message: due) called }
-  claim after Desk.next_settled(_) returned some(early) { wire.send(message: early) called }
+  claim after Desk.next_due(_, _) returned some(due) { wire.send(message: due.value) called }
+  claim after Desk.next_settled(_) returned some(early) { wire.send(message: early.value) called }
   claim wire.send.calls.size <= 1
 
   if desk.next_due(Clock.monotonic()) is some(response) {
-    wire.send(edit connection, response)
+    wire.send(edit connection, response.value)
   } else if lines.poll(edit connection) is some(line) {
-    message = protocol.parse<FromEditor>(line)
-    handle(edit desk, message) catch Problem(problem) {
+    message = wire.decode<FromEditor>(line)
+    handle(edit desk, message.value) catch Problem(problem) {
       wire.send(edit connection, :error(problem))
     }
 
@@ -42,7 +42,7 @@ fn take_turn(edit connection: Connection, edit desk: Desk, edit lines: LineReade
   } else if Net.peek(connection.socket) is not :quiet {
     connection.fill_buffer()
   } else if desk.next_settled() is some(response) {
-    wire.send(edit connection, response)
+    wire.send(edit connection, response.value)
   } else {
     wait_for_work(edit connection, desk)
   }

@@ -39,7 +39,8 @@ pub fn serve(edit connection: Connection, profile: Profile) {
 
 fn read_answers(edit connection: Connection, name: Str) {
   loop {
-    :answer(answer) = protocol.parse<FromPlugin>(connection.read_line(protocol.max_line_size))
+    message = wire.decode<FromPlugin>(connection.read_line(protocol.max_line_size))
+    :answer(answer) = message.value
     pass_on(name, answer)
     connection.mark_idle()
   }
@@ -49,14 +50,15 @@ fn read_answers(edit connection: Connection, name: Str) {
 fn send_questions(socket: net.ConnId, profile: Profile) {
   added = switchboard.question_added.derive_from_text(profile.name)
   while added.wait_for_item(() => next_question(profile.name)) is :ok((ticket, question)) {
-    line = Outgoing.request(forwarded(ticket, question.value, profile, Clock.monotonic())).line()
-    (ending, sent) = net.write_counted(socket, line, protocol.max_silence)
+    request = forwarded(ticket, question.value, profile, Clock.monotonic())
+    line = wire.encode(:request(request)) else return
+    (ending, sent) = net.write_counted(socket, line.value, protocol.max_silence)
     match ending {
       :sent => {}
       :closed => _ = tasks.sleep(forever)  // Reading ends too, after any answers that came first.
       :canceled => {
         // The connection is ending, and the error that says why has to start on a line of its own.
-        _ = tasks.uncanceled(time_to_finish_line, () => Net.write(socket, line.bytes[sent..]))
+        _ = tasks.uncanceled(time_to_finish_line, () => Net.write(socket, line.value.bytes[sent..]))
       }
       :timed_out | :malformed => return
     }

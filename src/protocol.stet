@@ -4,6 +4,7 @@ import json { Json }
 import ./coverage { Region }
 import ./name { Name }
 import ./reply { Combined, Proposal }
+import ./work { item_weight }
 
 pub const max_hello_size = 64 << 10
 pub const max_line_size = 16 << 20
@@ -107,6 +108,15 @@ pub fn Refusal.problem(self) -> Problem { Problem { code: self, message: @messag
 
 pub fn Refusal.about(self, document: Str, id: Int? = none) -> Problem {
   Problem { ..@problem(), document, id }
+}
+
+// Roughly how many bytes it has.
+pub fn Outgoing.weight(self) -> Int {
+  match self {
+    :request(request) => request.text.size + item_weight * request.regions.size
+    :reply(sent) => sent.combined.value.weight()
+    :welcome | :error(_) => 0
+  }
 }
 
 pub fn Outgoing.line(self) -> Text { json.encode(self) + "\n" }

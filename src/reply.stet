@@ -3,6 +3,7 @@ import ./coverage { Coverage }
 import ./document { Document, Ticket }
 import ./merge { Merged, SetAside, Suggestion, beats_own, copies, fit_together, lost_to_one_of }
 import ./span { Span }
+import ./work { item_weight }
 
 // An edit or a hint as its plugin sent it, in the positions of the text that the plugin was shown.
 pub data Proposal { start: Size, end: Size, text: Text } where start <= end
@@ -25,6 +26,11 @@ pub data Outcome {
   hints: List<Proposal> = [],
 }
 
+pub fn Outcome.weight(self) -> Int {
+  @edits.sum(each => item_weight + each.text.size)
+    + @hints.sum(each => item_weight + each.text.size)
+}
+
 // Accounts for a plugin that was asked. `stale` counts the suggestions that were dropped because
 // their text had changed, and `outside` those that weren't within the parts that it covers.
 pub data Report { name: Text, status: Status, stale: Int, outside: Int }
@@ -34,6 +40,12 @@ pub data Combined {
   hints: List<Suggestion>,
   set_aside: List<SetAside>,
   plugins: List<Report>,
+}
+
+pub fn Combined.weight(self) -> Int {
+  @edits.sum(each => item_weight + each.text.size)
+    + @hints.sum(each => item_weight + each.text.size)
+    + @set_aside.sum(each => item_weight + each.suggestion.text.size)
 }
 
 // Whether `placed` is what the plugin proposed, under its name, and on the very characters that it

@@ -1,7 +1,9 @@
 // Reads and writes lines on a connection that also has other things to wait for.
+import json { Json }
 import tasks
 import server/listener { Connection, EndReason }
 import ./protocol { Outgoing, max_line_size }
+import ./work
 
 const never_woken = tasks.Notify.new()
 
@@ -27,6 +29,16 @@ pub fn LineReader.poll(edit self, edit connection: Connection) -> List<u8>? {
 // Reading goes on meanwhile, since a peer with one thread may finish a long line of its own before
 // it reads this one.
 pub fn send(edit connection: Connection, message: Outgoing) {
-  connection.send_while_reading(message.line(), 2 * max_line_size)
+  line = encode(message) else fail EndReason.aborted
+  connection.send_while_reading(line.value, 2 * max_line_size)
   connection.mark_idle()
+}
+
+// It's none if the task was canceled.
+pub fn encode(message: Outgoing) -> Frozen<Text>? {
+  work.run(message.weight(), () => message.line())
+}
+
+pub fn decode<T: Json + Copy + Owned>(line: [u8]) -> Frozen<T> {
+  work.run(line.size, () => protocol.parse<T>(line)) else fail EndReason.aborted
 }
