@@ -285,8 +285,7 @@ spec fn is_made_from(
     and sent.id == request.id
     and sent.document == request.document
     and sent.version == file.version
-    and sent.combined.value
-      == reply.combine(file.document, request.ticket, outcomes.map(each => each.value))
+    and sent.combined.value == reply.combine(file.document, request.ticket, outcomes)
 }
 
 fn Desk.finish(edit self, at: Int) -> Frozen<Outgoing> {
@@ -310,7 +309,7 @@ fn Desk.finish(edit self, at: Int) -> Frozen<Outgoing> {
 fn reply_to(request: Pending, file: File, outcomes: [Frozen<Outcome>]) -> Outgoing {
   claim is_made_from(result, request, file, outcomes)
 
-  combined = reply.combine(file.document, request.ticket, outcomes.map(each => each.value))
+  combined = reply.combine(file.document, request.ticket, outcomes)
   :reply(Reply {
     id: request.id,
     document: request.document,

@@ -53,7 +53,7 @@ pub fn Combined.weight(self) -> Int {
 spec fn is_placed(
   placed: Suggestion,
   proposal: Proposal,
-  outcome: Outcome,
+  outcome: Frozen<Outcome>,
   document: Document,
   ticket: Ticket,
 ) -> Bool {
@@ -66,7 +66,7 @@ spec fn is_placed(
 
 spec fn is_edit_of(
   placed: Suggestion,
-  outcomes: [Outcome],
+  outcomes: [Frozen<Outcome>],
   document: Document,
   ticket: Ticket,
 ) -> Bool {
@@ -77,7 +77,7 @@ spec fn is_edit_of(
 
 spec fn is_hint_of(
   placed: Suggestion,
-  outcomes: [Outcome],
+  outcomes: [Frozen<Outcome>],
   document: Document,
   ticket: Ticket,
 ) -> Bool {
@@ -90,7 +90,7 @@ spec fn is_hint_of(
 spec fn times_placed(
   placed: Suggestion,
   proposals: [Proposal],
-  outcome: Outcome,
+  outcome: Frozen<Outcome>,
   document: Document,
   ticket: Ticket,
 ) -> Int {
@@ -98,12 +98,12 @@ spec fn times_placed(
 }
 
 // The higher priority comes first, and then the name that sorts first.
-spec fn outranks(first: Outcome, second: Outcome) -> Bool {
+spec fn outranks(first: Frozen<Outcome>, second: Frozen<Outcome>) -> Bool {
   first.priority > second.priority
     or (first.priority == second.priority and first.name < second.name)
 }
 
-spec fn has_outranked(winner: Text, loser: Text, outcomes: [Outcome]) -> Bool {
+spec fn has_outranked(winner: Text, loser: Text, outcomes: [Frozen<Outcome>]) -> Bool {
   any first in outcomes {
     any second in outcomes {
       first.name == winner and second.name == loser and outranks(first, second)
@@ -113,7 +113,7 @@ spec fn has_outranked(winner: Text, loser: Text, outcomes: [Outcome]) -> Bool {
 
 // Whether it lost to an edit in `edits` from a plugin of higher rank, or to an earlier one of its
 // own.
-spec fn lost_fairly(loser: SetAside, edits: [Suggestion], outcomes: [Outcome]) -> Bool {
+spec fn lost_fairly(loser: SetAside, edits: [Suggestion], outcomes: [Frozen<Outcome>]) -> Bool {
   opaque
 
   if loser.collides_with == loser.suggestion.source {
@@ -123,31 +123,41 @@ spec fn lost_fairly(loser: SetAside, edits: [Suggestion], outcomes: [Outcome]) -
   }
 }
 
-pub spec fn have_own_names(outcomes: [Outcome]) -> Bool {
+pub spec fn have_own_names(outcomes: [Frozen<Outcome>]) -> Bool {
   every i in 0..outcomes.size {
     every j in i + 1..outcomes.size { outcomes[i].name != outcomes[j].name }
   }
 }
 
-spec fn count_outside(proposals: [Proposal], outcome: Outcome) -> Int {
+spec fn count_outside(proposals: [Proposal], outcome: Frozen<Outcome>) -> Int {
   proposals.count(proposal => not outcome.coverage.holds(proposal.span()))
 }
 
-spec fn is_stale(proposal: Proposal, outcome: Outcome, document: Document, ticket: Ticket) -> Bool {
+spec fn is_stale(
+  proposal: Proposal,
+  outcome: Frozen<Outcome>,
+  document: Document,
+  ticket: Ticket,
+) -> Bool {
   outcome.coverage.holds(proposal.span())
     and every shift: Int { not document.keeps(ticket, proposal.span(), shift) }
 }
 
 spec fn count_stale(
   proposals: [Proposal],
-  outcome: Outcome,
+  outcome: Frozen<Outcome>,
   document: Document,
   ticket: Ticket,
 ) -> Int {
   proposals.count(proposal => is_stale(proposal, outcome, document, ticket))
 }
 
-spec fn accounts_for(report: Report, outcome: Outcome, document: Document, ticket: Ticket) -> Bool {
+spec fn accounts_for(
+  report: Report,
+  outcome: Frozen<Outcome>,
+  document: Document,
+  ticket: Ticket,
+) -> Bool {
   report.name == outcome.name
     and report.status == outcome.status
     and report.outside
@@ -158,7 +168,7 @@ spec fn accounts_for(report: Report, outcome: Outcome, document: Document, ticke
 }
 
 // Puts outcomes in the order in which they win collisions.
-fn rank(outcomes: [Outcome]) -> List<Outcome> {
+fn rank(outcomes: [Frozen<Outcome>]) -> List<Frozen<Outcome>> {
   claim is_permutation(result, outcomes)
   claim every i in 0..result.size {
     every j in i + 1..result.size { not outranks(result[j], result[i]) }
@@ -168,7 +178,7 @@ fn rank(outcomes: [Outcome]) -> List<Outcome> {
   outcomes.sorted_by(outcome => (~outcome.priority, outcome.name[..]))
 }
 
-pub fn combine(document: Document, ticket: Ticket, outcomes: [Outcome]) -> Combined {
+pub fn combine(document: Document, ticket: Ticket, outcomes: [Frozen<Outcome>]) -> Combined {
   claim fit_together(result.edits)
   claim every loser in result.set_aside { lost_to_one_of(loser, result.edits) }
 
@@ -260,7 +270,7 @@ pub fn combine(document: Document, ticket: Ticket, outcomes: [Outcome]) -> Combi
 // Moves proposals to where their text is now, and counts those that have to be dropped.
 fn place(
   proposals: [Proposal],
-  outcome: Outcome,
+  outcome: Frozen<Outcome>,
   document: Document,
   ticket: Ticket,
   edit report: Report,

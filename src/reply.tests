@@ -16,11 +16,15 @@ fn answer(name: Str, priority: Int, edits: List<Proposal>, language: Str = "*") 
   Outcome { name, priority, coverage: layout.coverage([copy language]), status: :answered, edits }
 }
 
+fn combined_of(document: Document, outcomes: [Outcome]) -> Combined {
+  combine(document, ticket, outcomes.map(each => Frozen.of(each)))
+}
+
 test "late edits move, and those whose text has changed are dropped" {
   var document = watched("teh cat sat")
   document.change(Span { start: 5, end: 6 }, "oa".char_list())
   edits: List<Proposal> = [proposal(0, 3, "the"), proposal(4, 7, "dog"), proposal(8, 11, "sits")]
-  combined = combine(document, ticket, [Outcome { ..answer("spell", 0, edits), hints: edits }])
+  combined = combined_of(document, [Outcome { ..answer("spell", 0, edits), hints: edits }])
   expect combined.edits == [
     Suggestion { source: "spell", start: 0, end: 3, text: "the" },
     Suggestion { source: "spell", start: 9, end: 12, text: "sits" },
@@ -31,7 +35,7 @@ test "late edits move, and those whose text has changed are dropped" {
 
 test "a plugin can't edit what it doesn't cover" {
   edits: List<Proposal> = [proposal(8, 11, "ok"), proposal(7, 9, "no"), proposal(11, 12, "no")]
-  combined = combine(watched("teh cat sat"), ticket, [answer("format", 0, edits, "code")])
+  combined = combined_of(watched("teh cat sat"), [answer("format", 0, edits, "code")])
   expect combined.edits.map(each => each.text) == ["ok"]
   expect combined.plugins[0].outside == 2
 }
@@ -42,7 +46,7 @@ test "priority settles a collision, and then the name does" (first: Int, second:
     answer("b", second, [proposal(2, 5, "B")]),
   ]
   if each(true, false) { outcomes.reverse() }
-  combined = combine(watched("teh cat sat"), ticket, outcomes)
+  combined = combined_of(watched("teh cat sat"), outcomes)
   winner = if first >= second { "a" } else { "b" }
   expect combined.edits.map(each => each.source) == [winner]
   expect combined.set_aside.map(each => each.collides_with) == [winner]
@@ -55,13 +59,13 @@ test "an edit that's dropped doesn't push another aside" {
     answer("format", 9, [proposal(0, 11, "")]),
     answer("spell", 0, [proposal(0, 3, "the")]),
   ]
-  expect combine(document, ticket, outcomes).edits.map(each => each.source) == ["spell"]
+  expect combined_of(document, outcomes).edits.map(each => each.source) == ["spell"]
 }
 
 test "hints may overlap each other and the edits" {
   hints: List<Proposal> = [proposal(4, 7, "catch"), proposal(4, 7, "cattle")]
   outcome = Outcome { ..answer("words", 0, [proposal(4, 7, "Cat")]), hints }
-  combined = combine(watched("teh cat sat"), ticket, [outcome])
+  combined = combined_of(watched("teh cat sat"), [outcome])
   expect combined.hints.map(each => each.text) == ["catch", "cattle"]
   expect combined.edits.size == 1 and combined.set_aside.is_empty()
 }
@@ -73,7 +77,7 @@ test "hints come by rank, and then as they were listed, repeats and all" {
     hints: listed,
   })
 
-  combined = combine(watched("teh cat sat"), ticket, outcomes)
+  combined = combined_of(watched("teh cat sat"), outcomes)
   expect combined.hints.map(each => each.source + each.text)
     == ["cz", "ca", "cz", "az", "aa", "az", "bz", "ba", "bz"]
   expect combined.plugins.map(each => each.name) == ["c", "a", "b"]
@@ -82,7 +86,7 @@ test "hints come by rank, and then as they were listed, repeats and all" {
 test "of a plugin's edits of the same text, the one that's listed first wins" {
   at = each(0, 3)
   edits = ["m", "z", "a", "m"].map(text => proposal(at, 3, text))
-  combined = combine(watched("teh cat sat"), ticket, [answer("spell", 0, edits)])
+  combined = combined_of(watched("teh cat sat"), [answer("spell", 0, edits)])
   expect combined.edits.map(each => each.text) == ["m"]
   expect combined.set_aside.map(each => each.suggestion.text) == ["z", "a", "m"]
 }
@@ -91,6 +95,6 @@ test "a suggestion that's both outside and stale is counted once" {
   var document = watched("teh cat sat")
   document.change(Span { start: 0, end: 11 }, [])
   edits: List<Proposal> = [proposal(0, 3, "the"), proposal(8, 11, "sits")]
-  expect combine(document, ticket, [answer("format", 0, edits, "code")]).plugins
+  expect combined_of(document, [answer("format", 0, edits, "code")]).plugins
     == [Report { name: "format", status: :answered, stale: 1, outside: 1 }]
 }

@@ -29,7 +29,7 @@ data Plugin { profile: Frozen<Profile>, unsent: List<Ticket> = [] }
 // There's an outcome for each plugin that was asked. It says `:timed_out` until something better
 // is known, so that a call can be collected at any moment.
 type Call { question: Frozen<Question>, outcomes: List<Frozen<Outcome>> }
-  claim have_own_names(@outcomes.map(each => each.value))
+  claim have_own_names(@outcomes)
 
 pub shared port Board = SharedState<Switchboard>
 
@@ -226,7 +226,7 @@ pub fn Switchboard.is_settled(self, ticket: Ticket) -> Bool { @calls.at(ticket).
 
 pub fn Switchboard.outcomes(self, ticket: Ticket) -> List<Frozen<Outcome>> {
   claim @calls.get(ticket) is some(call) and result == call.outcomes
-  claim have_own_names(result.map(each => each.value))
+  claim have_own_names(result)
 
   @calls.at(ticket).outcomes
 }
