@@ -40,6 +40,19 @@ class Peer:
         self.socket.close()
 
 
+@contextmanager
+def running_relay(**settings):
+    command = [os.environ["PROGRAM"], "--port", str(PORT)]
+    relay = subprocess.Popen(command, env=os.environ | settings, stdout=subprocess.PIPE)
+    try:
+        assert relay.stdout.readline().startswith(b"listening")
+        yield
+        relay.terminate()
+        assert relay.wait(10) == 0
+    finally:
+        relay.kill()
+
+
 def plugin(name, priority=0):
     return Peer(type="plugin", name=name, kinds=["fix"], languages=["*"], priority=priority)
 
@@ -393,6 +406,25 @@ def deadline_beside_many_edits():
         editor.close()
 
 
+def answers_when_memory_is_short():
+    """One editor's requests to a silent plugin fill the relay, while another's plugin answers."""
+    spell = Peer(type="plugin", name="spell", kinds=["other"], languages=["*"])
+    editor = editor_with("teh")
+    editor.ask(1, 0, "other", deadline_ms=60_000)
+    id = spell.receive()["id"]
+
+    silent, greedy = plugin("silent"), editor_with("😀" * MAX_SIZE)
+    for request in range(128):
+        greedy.ask(request, 0, deadline_ms=60_000)
+    assert greedy.receive()["code"] == "full"
+
+    spell.send(type="answer", id=id, edits=[edit(0, 3)])
+    reply = editor.receive()
+    assert reply["edits"] == [{"source": "spell", **edit(0, 3)}], reply
+    for peer in [greedy, silent, editor, spell]:
+        peer.close()
+
+
 def unusable_tokens():
     """The relay mustn't start, or it would let anyone in. A scene can't set an empty variable."""
     for tokens in ["", " ", "editor", "editor:"]:
@@ -418,14 +450,10 @@ CHECKS = [
     deadline_beside_many_edits,
 ]
 
-relay = subprocess.Popen([os.environ["PROGRAM"], "--port", str(PORT)], stdout=subprocess.PIPE)
-try:
-    assert relay.stdout.readline().startswith(b"listening")
+with running_relay():
     for check in CHECKS:
         started = time.monotonic()
         check()
         print(f"{check.__name__}: {time.monotonic() - started:.1f} s")
-    relay.terminate()
-    assert relay.wait(10) == 0
-finally:
-    relay.kill()
+with running_relay(STET_MEMORY="300M"):
+    answers_when_memory_is_short()
