@@ -75,6 +75,9 @@ fn pass_on(name: Str, answer: Answer) {
       and hints == answer.hints
   }
 
+  // However much others have filled the relay, an ordinary answer is passed on.
+  claim if answer.weight() <= 64 << 10 { succeeds and switchboard.Switchboard.settle called }
+
   if not config.has_memory_for_growth(protocol.max_line_size) { fail Refusal.full.problem() }
   shared_state.change(Board, (board, tx) => {
     board.settle(edit tx, Ticket(answer.id), name, :answered, answer.edits, answer.hints)

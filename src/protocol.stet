@@ -3,7 +3,7 @@ import format
 import json { Json }
 import ./coverage { Region }
 import ./name { Name }
-import ./reply { Combined, Proposal }
+import ./reply { Combined, Proposal, weight_of }
 import ./work { item_weight }
 
 pub const max_hello_size = 64 << 10
@@ -64,6 +64,8 @@ pub FromPlugin is Json { tag = :member("type") }
 
 pub data Answer { id: Int, edits: List<Proposal> = [], hints: List<Proposal> = [] }
   where edits.size <= max_proposals and hints.size <= max_proposals
+
+pub fn Answer.weight(self) -> Int { weight_of(@edits) + weight_of(@hints) }
 
 // ## What the relay sends
 

@@ -14,6 +14,10 @@ pub fn Proposal.span(self) -> Span {
   Span { start: @start, end: @end }
 }
 
+pub fn weight_of(proposals: [Proposal]) -> Int {
+  proposals.sum(each => item_weight + each.text.size)
+}
+
 pub type Status = answered | timed_out | disconnected
 
 // What came of asking one plugin.
@@ -26,10 +30,7 @@ pub data Outcome {
   hints: List<Proposal> = [],
 }
 
-pub fn Outcome.weight(self) -> Int {
-  @edits.sum(each => item_weight + each.text.size)
-    + @hints.sum(each => item_weight + each.text.size)
-}
+pub fn Outcome.weight(self) -> Int { weight_of(@edits) + weight_of(@hints) }
 
 // Accounts for a plugin that was asked. `stale` counts the suggestions that were dropped because
 // their text had changed, and `outside` those that weren't within the parts that it covers.
