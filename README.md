@@ -94,6 +94,7 @@ Each rule in NOTES.md is proved in pieces, one function at a time. The proofs st
 - An edit is set aside only if it collides with one that's in the reply, from the plugin that `collides_with` names. That's a plugin of higher priority, or of equal priority and an earlier name. Or it's the same plugin, whose other edit starts first, or starts at the same place and is no longer.
 - `plugins` has one report for each plugin that was asked, in that order of rank, with its status and exact counts.
 - An answer is recorded under the name of the connection that it came on. It changes no other plugin's answer, and no earlier one of its own.
+- An answer of up to 64 KiB, counting 64 bytes for each suggestion beside its text, is never refused for lack of memory.
 
 **Deadlines and responses**
 - The wait for an editor is the time to its first deadline, as worked out just before, and a request whose deadline has come is always found to be due.
@@ -117,7 +118,7 @@ The sizes and ranges in a message are checked as it's read. So is the rule that 
 - That an editor is told nothing about another's documents, and a stranger nothing about the tokens or who has joined.
 - Reading and writing messages, passing each to the proved code, comparing tokens, and the limits.
 
-Nothing tests the refusal `full`, which comes when memory runs short.
+Nothing tests that a large answer is refused with `full` when memory runs short.
 
 src/main.tests runs the whole relay on a simulated network. test/run.py runs the built one, against a model with random typing, at the largest sizes, and against the clock.
 

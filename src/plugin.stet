@@ -8,6 +8,7 @@ import ./document { Ticket }
 import ./protocol { Answer, Forwarded, FromPlugin, Outgoing, Profile, Refusal }
 import ./switchboard { Board, Question }
 import ./wire
+import ./work { max_light_weight }
 
 const time_to_finish_line = 1s
 
@@ -78,7 +79,11 @@ fn pass_on(name: Str, answer: Answer) {
   // However much others have filled the relay, an ordinary answer is passed on.
   claim if answer.weight() <= 64 << 10 { succeeds and switchboard.Switchboard.settle called }
 
-  if not config.has_memory_for_growth(protocol.max_line_size) { fail Refusal.full.problem() }
+  weight = answer.weight()
+  if weight > max_light_weight and not config.has_memory_for_growth(weight) {
+    fail Refusal.full.problem()
+  }
+
   shared_state.change(Board, (board, tx) => {
     board.settle(edit tx, Ticket(answer.id), name, :answered, answer.edits, answer.hints)
   })

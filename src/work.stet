@@ -5,7 +5,7 @@ import cores
 pub const item_weight = 64
 
 // Work on this many bytes takes well under a millisecond.
-const max_light_weight = 64 << 10
+pub const max_light_weight = 64 << 10
 
 // Runs `f`, which works through about `weight` bytes, and returns none if the task was canceled.
 // Light work is done at once, since the helper threads may all be busy. The result is frozen, or it
