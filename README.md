@@ -83,8 +83,9 @@ Each rule in NOTES.md is proved in pieces, one function at a time. The proofs st
 - Every change that fits an open document is applied, and gives it its version. One that's refused closes it.
 
 **Regions**
+- A request is accepted exactly when its document is open, its range and regions fit, fewer than 128 are waiting, and memory isn't short.
 - A request's regions are refused exactly when they overlap or run past the end. The rest of the document is in its own language.
-- A request is queued once for each plugin that answers its kind and covers some of its range, and for no other. The plugin's message has the request's text and range, and just the regions in its languages.
+- A request is queued once for each plugin that answers its kind and covers some of its range, and for no other. The plugin's message has the request's kind, document, text and range, and just the regions in its languages.
 - A suggestion passes the test of its plugin's regions exactly when each character that it replaces is in one of them. An insertion has to be in one, or on its border.
 
 **A reply**
@@ -101,7 +102,7 @@ Each rule in NOTES.md is proved in pieces, one function at a time. The proofs st
 - A response that's due is sent before another line is read. An early reply is made only after a look for another line has found none, and nothing more was waiting in the socket.
 - A request that's accepted is owed one response, until one with its id is taken to be sent. Opening, changing or closing a document neither adds nor loses one.
 - A plugin is told the time that was left when its message was made, rounded down to a millisecond.
-- A document tracks changes for just the requests that are waiting on it. Hanging up on a request takes it off the switchboard and out of every plugin's queue.
+- A document tracks changes for just the requests that are waiting on it, and making or ending one request doesn't disturb what's tracked for another. Hanging up on a request takes it off the switchboard and out of every plugin's queue.
 
 **Tokens**
 - With TOKENS, a connection is served only after the library has found a token to be valid for its name, and the editors' token never admits a plugin.
@@ -112,7 +113,7 @@ The sizes and ranges in a message are checked as it's read. So is the rule that 
 ## What's only tested
 - That a reply really goes out at its deadline, beside plugins that are silent, stop halfway through a line or stop reading, and during a burst of changes. On real sockets, each has to be within 100 ms, plus any time for which the machine stalled the test.
 - That an early reply goes out when the last plugin has answered or left, and no sooner, and that connections wake each other.
-- That a request which ends in any way is hung up on, that a refused one gets one error, and that a valid `open` or `request` is accepted.
+- That a request which ends in any way is hung up on, that a refused one gets one error, and that a valid `open` is accepted.
 - That a typo which is deleted again changes nothing.
 - The order of hints, and which wins of one plugin's edits of the very same text.
 - That an editor is told nothing about another's documents, and a stranger nothing about the tokens or who has joined.

@@ -27,6 +27,10 @@ spec fn are_apart(regions: [Region]) -> Bool {
   }
 }
 
+pub spec fn fit_in(regions: [Region], size: Int) -> Bool {
+  are_apart(regions) and every region in regions { region.end <= size }
+}
+
 // Whether this has the regions that the editor named, and the rest is in the document's language.
 pub spec fn Layout.divides(self, size: Int, own: Str, embedded: [Region]) -> Bool {
   (every region in embedded { @regions.has(region) })
@@ -39,7 +43,7 @@ pub spec fn Layout.divides(self, size: Int, own: Str, embedded: [Region]) -> Boo
 
 // Whatever `embedded` leaves out is in the document's own `language`.
 pub fn Layout.new(size: Size, language: Name, embedded: [Region]) -> Layout fails BadRegions {
-  claim succeeds == (are_apart(embedded) and every region in embedded { region.end <= size })
+  claim succeeds == fit_in(embedded, size)
   claim if succeeds { result.divides(size, language, embedded) }
 
   // It makes up no empty region, which would let a plugin insert there, unless it has to have one.

@@ -83,13 +83,16 @@ spec fn Desk.differs_only_in(self, before: Desk, name: Str) -> Bool {
   }
 }
 
-// Whether every document has the text and the version that it had.
+// Whether every document has the text, the version and the language that it had, and remembers the
+// same changes for each request that's still waiting.
 spec fn Desk.has_texts_of(self, before: Desk) -> Bool {
   every name: Text {
     if before.files.get(name) is some(was) {
       @files.get(name) is some(now)
         and now.version == was.version
+        and now.language == was.language
         and now.document.text == was.document.text
+        and now.document.tracks_as(was.document)
     } else {
       not @files.has(name)
     }
@@ -121,6 +124,7 @@ pub fn Desk.change(edit self, change: Change) fails Refusal {
     (old @files).get(change.document) is some(was)
       and @files.get(change.document) is some(now)
       and now.version == change.version
+      and now.language == was.language
       and now.document.text
         == was.document.text[..change.start]
           + change.text.char_list()
@@ -182,6 +186,14 @@ pub fn Desk.ask(edit self, request: Request, now: MonotonicTime) fails Refusal {
 
   claim @has_texts_of(old self)
 
+  // Every request that fits an open document is accepted, if there's room for it.
+  claim succeeds
+    == ((old @files).get(request.document) is some(was)
+      and request.end <= was.document.text.size
+      and coverage.fit_in(request.regions, was.document.text.size)
+      and old @pending.size < max_pending
+      and config.has_memory_for_growth never returned false)
+
   // The plugins are asked about the text that's watched, under the same ticket and deadline.
   claim if succeeds {
     @pending.last() is some(added)
@@ -193,6 +205,7 @@ pub fn Desk.ask(edit self, request: Request, now: MonotonicTime) fails Refusal {
         ticket == added.ticket
           and question.deadline == added.deadline
           and question.kind == request.kind
+          and question.document == request.document
           and question.span == Span { start: request.start, end: request.end }
           and question.text == Text.from_chars(file.document.text)
           and question.layout.divides(file.document.text.size, file.language, request.regions)

@@ -45,6 +45,15 @@ spec fn Document.carries(self, ticket: Ticket, was: Int, now: Int) -> Bool {
   @watches.get(ticket) is some(watch) and watch.drift.carries(was, now)
 }
 
+// Whether each request that both are watching has seen the same changes in both.
+pub spec fn Document.tracks_as(self, other: Document) -> Bool {
+  every ticket: Ticket {
+    if @watches.has(ticket) and other.watches.has(ticket) {
+      @watches.get(ticket) == other.watches.get(ticket)
+    }
+  }
+}
+
 pub fn Document.new(take text: List<Char>) -> Document fails ChangeError {
   claim if succeeds {
     every ticket: Ticket { not result.is_watched(ticket) }

@@ -100,6 +100,7 @@ fn forwarded(
   now: MonotonicTime,
 ) -> Forwarded {
   claim result.id == Int(ticket) and result.text == question.text
+  claim result.kind == question.kind and result.document == question.document
   claim result.start == question.span.start and result.end == question.span.end
   claim result.regions == question.layout.regions_in(profile.languages)
 
