@@ -101,6 +101,7 @@ Each rule in NOTES.md is proved in pieces, one function at a time. The proofs st
 - The wait for an editor is the time to its first deadline, as worked out just before, and a request whose deadline has come is always found to be due.
 - A response that's due is sent before another line is read. An early reply is made only after a look for another line has found none, and nothing more was waiting in the socket.
 - A request that's accepted is owed one response, until one with its id is taken to be sent. Opening, changing or closing a document neither adds nor loses one.
+- A request counts as settled exactly when each plugin that was asked has answered or left. When one leaves, no request waits for it any longer, and each still waits for the others.
 - A plugin is told the time that was left when its message was made, rounded down to a millisecond.
 - A document tracks changes for just the requests that are waiting on it, and making or ending one request doesn't disturb what's tracked for another. Hanging up on a request takes it off the switchboard and out of every plugin's queue.
 
@@ -112,7 +113,7 @@ The sizes and ranges in a message are checked as it's read. So is the rule that 
 
 ## What's only tested
 - That a reply really goes out at its deadline, beside plugins that are silent, stop halfway through a line or stop reading, and during a burst of changes. On real sockets, each has to be within 100 ms, plus any time for which the machine stalled the test.
-- That an early reply goes out when the last plugin has answered or left, and no sooner, and that connections wake each other.
+- That an early reply goes out when its request is settled, and no sooner, and that connections wake each other.
 - That a request which ends in any way is hung up on, that a refused one gets one error, and that a valid `open` is accepted.
 - That a typo which is deleted again changes nothing.
 - The order of hints, and which wins of one plugin's edits of the very same text.

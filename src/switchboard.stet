@@ -48,6 +48,11 @@ pub fn new() -> SharedState<Switchboard> {
   shared_state.new(Switchboard {}, Switchboard.visit_tables)
 }
 
+spec fn Switchboard.waits_for(self, ticket: Ticket, name: Str) -> Bool {
+  @calls.get(ticket) is some(call)
+    and any outcome in call.outcomes { outcome.name == name and outcome.status is :timed_out }
+}
+
 // ## For plugins
 
 pub fn Switchboard.join(edit self, profile: Profile) {
@@ -57,8 +62,25 @@ pub fn Switchboard.join(edit self, profile: Profile) {
 }
 
 pub fn Switchboard.leave(edit self, edit tx: Tx, name: Str) {
+  // No call waits for a plugin that has left, and each still waits for the others.
+  claim every ticket: Ticket, other: Text {
+    @waits_for(ticket, other) == (other != name and (old self).waits_for(ticket, other))
+  }
+
   @plugins.remove(name)
-  for ticket in @calls.keys() { @settle(edit tx, ticket, name, :disconnected, [], []) }
+  tickets = @calls.keys()
+  prove every ticket: Ticket {
+    if @calls.has(ticket) { tickets.has(ticket) }
+  }
+
+  for at, ticket in tickets {
+    invariant every each: Ticket, other: Text {
+      @waits_for(each, other)
+        == ((other != name or not tickets[..at].has(each)) and (old self).waits_for(each, other))
+    }
+
+    @settle(edit tx, ticket, name, :disconnected, [], [])
+  }
 }
 
 pub fn Switchboard.has_question_for(self, name: Str) -> Bool {
@@ -113,6 +135,13 @@ pub fn Switchboard.settle(
         and after.status == status
         and after.edits == edits
         and after.hints == hints
+    }
+  }
+
+  claim every each: Ticket, other: Text {
+    if status is not :timed_out {
+      @waits_for(each, other)
+        == ((each != ticket or other != name) and (old self).waits_for(each, other))
     }
   }
 
@@ -222,7 +251,12 @@ fn invite(name: Str, profile: Profile, question: Question) -> Outcome? {
 fn Call.is_settled(self) -> Bool { @outcomes.all(outcome => outcome.status is not :timed_out) }
 
 // Whether every plugin that was asked has answered or left.
-pub fn Switchboard.is_settled(self, ticket: Ticket) -> Bool { @calls.at(ticket).is_settled() }
+pub fn Switchboard.is_settled(self, ticket: Ticket) -> Bool {
+  claim @calls.get(ticket) is some(call)
+    and result == every outcome in call.outcomes { outcome.status is not :timed_out }
+
+  @calls.at(ticket).is_settled()
+}
 
 pub fn Switchboard.outcomes(self, ticket: Ticket) -> List<Frozen<Outcome>> {
   claim @calls.get(ticket) is some(call) and result == call.outcomes
