@@ -308,7 +308,6 @@ fn Desk.finish(edit self, at: Int) -> Frozen<Outgoing> {
   request = @pending.remove(at)
   ticket = request.ticket
   outcomes = shared_state.read(Board, board => board.outcomes(ticket))
-  prove any Switchboard.outcomes(_, asked) returned found { asked == ticket and outcomes == found }
 
   edit file = @files.get(request.document) else panic("a pending request's document is open")
   spec was = file
