@@ -37,8 +37,11 @@ test "a star covers the whole document and no more" {
 
 type Language = html | js | css
 
+// The test tries every span, so its time grows with the cube of the size.
+type ShortDocument = List<Language> where it.size <= 100
+
 test "agrees with a language for each character" (
-  characters: List<Language>,
+  characters: ShortDocument,
   known: List<Language>,
 ) {
   if characters.is_empty() { return }
