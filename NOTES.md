@@ -6,6 +6,10 @@
 - **Does typing at the edge of a word change it?** Here it doesn't: a late edit of `pri` still replaces just those three letters after the user has typed an `n`. An editor that wants more should ask again.
 - **Who wins a collision?** The plugin with the higher priority, then the one whose name sorts first. Who answered first never matters. Only the edit that collides is set aside, and not the rest of that plugin's answer.
 - **Who says what a part of a document is?** The editor, which sends the regions that are in other languages with each request.
+- **When an editor resends a whole line, which of two twins was deleted?** The relay can't tell, and keeps the first. So if `the the cat` is resent as `the cat`, a late edit that deletes the first `the` still lands. The alternative is to drop every edit in a range that's resent.
+- **Is the deadline for the answers, or for the reply?** Here it ends the wait, and the reply is made afterward. The largest that the limits allow is about 500 MB and takes over a second to make, so it's that late. The alternative is a much lower limit on an answer's size.
+- **May 128 requests wait on one document for a minute?** Here they may, but each change then costs more for each of them, and for each place that has changed since. 10,000 scattered changes take 0.2 s with one request waiting, 1.5 s with ten and 20 s with 128, and that editor's next request isn't read until they're done. The alternative is lower limits, or letting a new request replace an old one.
+- **Should an editor have a quota of memory?** Here it has none. Its open documents can take 4 GB and its waiting requests 0.5 GB, which leaves other editors less room.
 
 ## Rules that must always hold
 1. The edits in a reply never overlap, so I can apply all of them.
@@ -16,7 +20,7 @@
 6. An edit is set aside only if it collides with one that's in the reply.
 
 ## Other rules that a user would notice
-- A deadline counts from when the relay reads the request. Making the reply comes after it, and takes about 5 ms for 6,000 suggestions and up to 2 s at the limits. That editor's other replies wait meanwhile, but other editors' don't.
+- A deadline counts from when the relay reads the request. Making the reply comes after it, and takes a few milliseconds for 6,000 suggestions. That editor's other replies wait meanwhile. Other editors' don't, if the machine has a second core, though each line of 16 MiB that's read holds everyone up for about 7 ms.
 - A reply that's due goes out before any more of the editor's lines are read. One that's early waits for every line that has reached the relay, but not for the rest of one that's still being sent.
 - A typo that's deleted again doesn't change the text around it. But text that's deleted and then typed again has changed, even by an undo.
 - A change counts only from its first differing character to its last, so an editor may resend a whole line.

@@ -68,7 +68,7 @@ In a reply:
 | At most | |
 |-|-|
 | A document | 1,048,576 characters, and a name of 4,096 bytes |
-| A line | 16 MiB, or 64 KiB for the first |
+| A line | 16 MiB, or 64 KiB for the first. Only a reply can be longer, since it holds many answers |
 | An editor | 1,000 open documents, and 128 requests waiting |
 | A request | 10,000 regions, and a deadline of 60 s |
 | Plugins | 32, each with 64 kinds and 64 languages. A name, a kind or a language has 64 bytes |
@@ -112,13 +112,14 @@ Each rule in NOTES.md is proved in pieces, one function at a time. The proofs st
 The sizes and ranges in a message are checked as it's read. So is the rule that a document's waiting requests have different tickets, which only a bug could break. That, like any other panic, would end the one connection: the relay isn't proved free of panics.
 
 ## What's only tested
-- That a reply really goes out at its deadline, beside plugins that are silent, stop halfway through a line or stop reading, and during a burst of changes. On real sockets, each has to be within 100 ms, plus any time for which the machine stalled the test.
+- That a reply really goes out at its deadline, beside plugins that are silent, stop halfway through a line or stop reading, during a burst of changes, and while others send or are sent very large messages. On real sockets, each has to be within 100 ms, plus any time for which the machine stalled the test.
 - That an early reply goes out when its request is settled, and no sooner, and that connections wake each other.
 - That a request which ends in any way is hung up on, that a refused one gets one error, and that a valid `open` is accepted.
+- That an answer is read while its plugin is behind with its requests, even if it then hangs or crashes.
 - That a typo which is deleted again changes nothing.
 - The order of hints, and which wins of one plugin's edits of the very same text.
 - That an editor is told nothing about another's documents, and a stranger nothing about the tokens or who has joined.
-- Reading and writing messages, passing each to the proved code, comparing tokens, and the limits.
+- Reading and writing messages, passing each to the proved code, reading TOKENS, comparing tokens, and the limits.
 
 Nothing tests that a large answer is refused with `full` when memory runs short.
 
