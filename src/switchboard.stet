@@ -83,9 +83,7 @@ pub fn Switchboard.leave(edit self, edit tx: Tx, name: Str) {
   }
 }
 
-pub fn Switchboard.has_question_for(self, name: Str) -> Bool {
-  not @plugins.at(name).unsent.is_empty()
-}
+fn Switchboard.has_question_for(self, name: Str) -> Bool { not @plugins.at(name).unsent.is_empty() }
 
 pub fn Switchboard.next_question(edit self, name: Str) -> (Ticket, Frozen<Question>)? {
   claim if result is some((ticket, question)) {

@@ -1,4 +1,4 @@
-// Reads and writes lines on a connection that also has other things to wait for.
+// Reads and writes messages without holding up the other connections.
 import json { Json }
 import tasks
 import server/listener { Connection, EndReason }
