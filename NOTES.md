@@ -1,31 +1,39 @@
 # Notes
 
 ## Open questions about the spec
-- **Are completions edits?** Rival completions all replace the same word, so only one could be in a reply whose edits never overlap. So a plugin may also send *hints*, which the editor shows and doesn't apply. They move and are dropped as edits are, but they may overlap.
-- **What does an insertion "mean to replace"?** Here it belongs between two characters. It's dropped if either of them is gone, or if something now stands between them.
-- **Does typing at the edge of a word change it?** Here it doesn't: a late edit of `pri` still replaces just those three letters after the user has typed an `n`. An editor that wants more should ask again.
-- **Who wins a collision?** The plugin with the higher priority, then the one whose name sorts first. Who answered first never matters. Only the edit that collides is set aside, and not the rest of that plugin's answer.
-- **Who says what a part of a document is?** The editor, which sends the regions that are in other languages with each request.
-- **When an editor resends a whole line, which of two twins was deleted?** The relay can't tell, and keeps the first. So if `the the cat` is resent as `the cat`, a late edit that deletes the first `the` still lands. The alternative is to drop every edit in a range that's resent.
-- **Is the deadline for the answers, or for the reply?** Here it ends the wait, and the reply is made afterward. The largest that the limits allow is about 500 MB and takes over a second to make, so it's that late. The alternative is a much lower limit on an answer's size.
-- **May 128 requests wait on one document for a minute?** Here they may, but each change then costs more for each of them, and for each place that has changed since. 10,000 scattered changes take 0.2 s with one request waiting, 1.5 s with ten and 20 s with 128, and that editor's next request isn't read until they're done. The alternative is lower limits, or letting a new request replace an old one.
-- **Should an editor have a quota of memory?** Here it has none. Its open documents can take 4 GB and its waiting requests 0.5 GB, which leaves other editors less room.
+None.
 
 ## Rules that must always hold
-1. The edits in a reply never overlap, so I can apply all of them.
-2. A late edit is dropped if the text that it meant to replace has changed. Otherwise it lands on exactly that text.
+1. The edits in a reply never overlap, grouped or not, so I can apply all of them.
+2. A late edit is dropped if the text that it meant to replace has changed. One that's in a reply, grouped or not, lands on exactly that text. A lone edit whose text is intact isn't dropped for being late, and a grouped one only along with its group.
 3. A silent plugin never holds my reply past its deadline.
 4. I get exactly one response to each request, and each suggestion in it names the plugin that made it.
-5. A plugin is asked only about the parts of a document that it covers, and can't edit any other part.
-6. An edit is set aside only if it collides with one that's in the reply.
+5. A plugin is asked only about the parts of a document that it covers, and can't edit any other part, even in a group.
+6. An edit is set aside only if it, or another in its group, collides with one that's in the reply.
+7. A reply's `edits` has all of a group's edits or none, and all exactly when its status is `included`.
 
 ## Other rules that a user would notice
+- Rival completions all replace the same word, so they're sent as *hints*, which the editor shows and doesn't apply. Hints move and are dropped as lone edits are, but they may overlap.
+- An insertion belongs between two characters. It's dropped if either of them is gone, or if something now stands between them.
+- Typing at the edge of a word doesn't change it: a late edit of `pri` still replaces just those three letters after the user has typed an `n`. A group can watch that edge, and an editor that wants more should ask again.
+- A collision is won by the plugin with the higher priority, then by the one whose name sorts first. Who answered first never matters. A lone edit loses by itself, and a group as a whole. The rest of that plugin's answer still counts.
+- The editor says what each part of a document is, by sending the regions that are in other languages with each request.
+- When an editor resends a whole line, the relay can't tell which of two twins was deleted, and keeps the first. So if `the the cat` is resent as `the cat`, a late edit that deletes the first `the` still lands.
+- A deadline ends the wait for answers, and the reply is made afterward. The largest that the limits allow is about 500 MB and takes over a second to make, so it's that late.
+- 128 requests may wait on one document for a minute. Each change then costs more for each of them, and for each place that has changed since. 10,000 scattered changes take 0.2 s with one request waiting, 1.5 s with ten and 20 s with 128, and that editor's next request isn't read until they're done.
+- An editor has no quota of memory. Its open documents can take 4 GB and its waiting requests 0.5 GB, which leaves other editors less room.
+- A group gets the first status that applies, of `outside`, `invalid`, `stale`, `set_aside` and `included`. In a plugin's turn its groups go first, as listed, and then its lone edits. A group that isn't included blocks nothing.
+- A group's own edits collide by the same rule as any others, judged in the text that was sent. So a group that's `invalid` stays so whatever the user types.
+- A watched range has changed exactly when an edit of that range would have. Only the user's changes count, and not other edits in the same reply.
+- Each edit of a group that's set aside has its `source` and its `group`, as it would have had in the reply.
+- An empty `groups` in an answer is the same as none, so it doesn't give the reply a `groups`.
+- Grouped edits take about as long to combine as the same number of lone ones, however they're divided.
 - A deadline counts from when the relay reads the request. Making the reply comes after it, and takes a few milliseconds for 6,000 suggestions. That editor's other replies wait meanwhile. Other editors' don't, if the machine has a second core, though each line of 16 MiB that's read holds everyone up for about 7 ms.
 - A reply that's due goes out before any more of the editor's lines are read. One that's early waits for every line that has reached the relay, but not for the rest of one that's still being sent.
 - A typo that's deleted again doesn't change the text around it. But text that's deleted and then typed again has changed, even by an undo.
 - A change counts only from its first differing character to its last, so an editor may resend a whole line.
 - Edits that only touch don't collide. Two insertions at one place do, even from one plugin, and so do two identical edits.
-- Of one plugin's edits that collide, the one that starts first wins, then the shorter, then the one listed first.
+- Of one plugin's lone edits that collide, the one that starts first wins, then the shorter, then the one listed first.
 - A plugin may suggest something outside the request's range, such as an import, if it's within the regions that the plugin covers.
 - A cursor on the border of two regions concerns the plugins of both, and either may insert there.
 - Hints come in order of their plugins' priority, and then as each plugin listed them.
@@ -36,7 +44,7 @@
 - The relay won't start if TOKENS is set but empty.
 - With TOKENS, no plugin may be called `editor`, since that's the editors' token, and a plugin sees every editor's documents.
 - The relay doesn't check that request ids or versions are unique. It only passes them back.
-- A message with an unknown field, a backward range, or a list or a name that's over its limit is `bad_message`, and ends the connection.
+- A message with an unknown field, a backward range, a group with no edits or no label, or a list, a name or a label that's over its limit is `bad_message`, and ends the connection.
 - When memory is short, a request gets the error `full`. An answer of over about 64 KiB that doesn't fit gets it too, which disconnects its plugin. An editor whose open documents don't fit is cut off with no error.
 - When an editor's connection ends, even by closing just its sending side or by a shutdown, its documents and waiting requests go with it.
 - A peer may be silent for as long as it likes between messages. It's disconnected after 60 s of silence before its first message or within a line, or of not reading what it's sent.
