@@ -1,8 +1,11 @@
 // Merges the edits of several plugins, and sets aside the ones that collide.
+import sorted { SortedMap }
 import ./span { Span }
 
-// An edit or a hint, in today's positions, with the name of the plugin that made it.
-pub data Suggestion { source: Text, start: Size, end: Size, text: Text } where start <= end
+// An edit or a hint, in today's positions, with the name of the plugin that made it. A grouped edit
+// also has its group's position in the reply.
+pub data Suggestion { source: Text, start: Size, end: Size, text: Text, group: Size? = none }
+  where start <= end
 
 pub fn Suggestion.span(self) -> Span { Span { start: @start, end: @end } }
 
@@ -111,8 +114,8 @@ fn sift(offered: [Suggestion], winners: [Suggestion]) -> (List<Suggestion>, List
       copies(each, accepted, losers) == offered[..at].count_of(each)
     }
 
-    if (find_rival(winners, suggestion) else find_rival(accepted, suggestion)) is some(source) {
-      losers.push(SetAside { suggestion, collides_with: source })
+    if (find_rival(winners, suggestion) else find_rival(accepted, suggestion)) is some(rival) {
+      losers.push(SetAside { suggestion, collides_with: rival.source })
     } else {
       accepted.push(suggestion)
     }
@@ -135,17 +138,17 @@ spec fn is_split(offered: [Suggestion], accepted: [Suggestion], losers: [SetAsid
     }
 }
 
-// Returns the source of an edit that collides with `suggestion`.
-fn find_rival(edits: [Suggestion], suggestion: Suggestion) -> Text? {
+// Returns the first edit that collides with `suggestion`.
+fn find_rival(edits: [Suggestion], suggestion: Suggestion) -> read Suggestion? {
   proved require fit_together(edits)
-  claim if result is some(source) {
-    any rival in edits { rival.source == source and collide(rival, suggestion) }
+  claim if result is some(rival) {
+    edits.has(rival) and collide(rival, suggestion)
   } else {
     every other in edits { not collide(other, suggestion) }
   }
 
   next = try edits.get(edits.partition_point(each => each.span().precedes(suggestion.span())))
-  if suggestion.span().precedes(next.span()) { none } else { next.source }
+  if suggestion.span().precedes(next.span()) { none } else { next }
 }
 
 // The edits are moved and not copied, since this runs once for each plugin.
@@ -160,6 +163,55 @@ fn interleave(edit edits: List<Suggestion>, take more: List<Suggestion>) {
     edits.count_of(each) == (old edits).count_of(each) + (old more).count_of(each)
   }
 
+  if more.is_empty() { return }
   edits.append(more)
   edits.sort_by_int(each => each.start + each.end)
 }
+
+// ## Groups
+
+// The edits of the groups that have been included in one plugin's turn. Each group has to be
+// checked against those before it, and keeping a list in order would cost a pass over it for every
+// group. So they're only indexed, and join the other edits all at once.
+pub type Batch {
+  pub readonly edits: List<Suggestion> = [],
+  by_last_cell: SortedMap<Int, Size> = SortedMap.new(),
+}
+
+pub fn Batch.new() -> Batch { Batch {} }
+
+// Think of a strip with a cell for each gap and each character. Edits collide if they share a cell.
+fn Suggestion.first_cell(self) -> Int { 2 * @start + Int(@start < @end) }
+
+fn Suggestion.last_cell(self) -> Int { 2 * @end - Int(@start < @end) }
+
+pub fn Batch.add(edit self, take group: List<Suggestion>) {
+  for suggestion in take group {
+    _ = @by_last_cell.put(suggestion.last_cell(), @edits.size)
+    @edits.push(suggestion)
+  }
+}
+
+// Returns the first edit that collides with `suggestion`.
+fn Batch.find_rival(self, suggestion: Suggestion) -> read Suggestion? {
+  entry = try @by_last_cell.iter().at_least(suggestion.first_cell()).first()
+  next = @edits[entry.value]
+  if suggestion.span().precedes(next.span()) { none } else { next }
+}
+
+// Returns the source of the first edit, here or in `batch`, that collides with any in `group`.
+pub fn Merged.blocker_of(self, group: [Suggestion], batch: Batch) -> Text? {
+  for suggestion in group {
+    match (find_rival(@edits, suggestion), batch.find_rival(suggestion)) {
+      (some(one), some(other)) => {
+        return if one.span().precedes(other.span()) { one.source } else { other.source }
+      }
+      (some(only), none) | (none, some(only)) => return only.source
+      (none, none) => {}
+    }
+  }
+
+  none
+}
+
+pub fn Merged.add_batch(edit self, take batch: Batch) { interleave(edit @edits, batch.edits) }

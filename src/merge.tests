@@ -60,3 +60,42 @@ test "agrees with edits that are drawn on a strip" (answers: List<List<(Small, S
   expect merged.edits == expected.sorted_by(each => each.start + each.end)
   expect merged.edits.size + merged.set_aside.size == answers.sum(pairs => pairs.size)
 }
+
+// Takes one plugin's turn with groups, and returns who blocked each.
+fn Merged.add_groups(edit self, groups: [List<Suggestion>]) -> List<Text> {
+  var batch = Batch(), blockers = List<Text>()
+  for group in groups {
+    blocker = @blocker_of(group, batch)
+    if blocker is none { batch.add(group) }
+    blockers.push(blocker else "nobody")
+  }
+
+  @add_batch(batch)
+  blockers
+}
+
+test "a group that collides anywhere loses as a whole, and blocks nothing" {
+  var merged = merge_all([[by("a", 8, 9)]])
+  groups: List<List<Suggestion>> = [
+    [by("b", 0, 2), by("b", 8, 9)],
+    [by("b", 4, 4), by("b", 4, 6)],
+    [by("b", 1, 3), by("b", 4, 4)],
+    [by("b", 1, 4), by("b", 6, 6)],
+  ]
+  expect merged.add_groups(groups) == ["a", "nobody", "b", "nobody"]
+  expect merged.edits == [by("b", 1, 4), by("b", 4, 4), by("b", 4, 6), by("b", 6, 6), by("a", 8, 9)]
+  expect merged.set_aside.is_empty()
+}
+
+test "a group is blocked by the first edit in the document, whoever's turn came first" {
+  (others, own) = each((1, 5), (5, 1))
+  var merged = merge_all([[by("a", others, others + 1)]])
+  blocked: List<Suggestion> = if each(true, false) {
+    [by("b", 0, 9)]
+  } else {
+    [by("b", 0, 0), by("b", 0, 3), by("b", 4, 9)]
+  }
+
+  expect merged.add_groups([[by("b", own, own + 1)], blocked])
+    == ["nobody", if others < own { "a" } else { "b" }]
+}
