@@ -9,8 +9,9 @@ pub type ChangeError = out_of_range | too_large
 // Numbers a request among all those that the relay has had.
 pub type Ticket = distinct Int
 
-// `asked` is the text that the plugins were shown.
-type Watch { asked: ProofOnly<List<Char>>, drift: Drift }
+// `asked` is the text that the plugins were shown, and `size` is its size.
+type Watch { asked: ProofOnly<List<Char>>, size: Size, drift: Drift }
+  claim @size == @asked.size
 
 pub type Document { pub readonly text: List<Char>, watches: Map<Ticket, Watch> = Map() }
   claim @text.size <= max_size
@@ -79,7 +80,7 @@ pub fn Document.watch(edit self, ticket: Ticket) -> Text {
     other == ticket or @watches.get(other) == (old @watches).get(other)
   }
 
-  @watches[ticket] = Watch { asked: proof_only(@text), drift: Drift(@text.size) }
+  @watches[ticket] = Watch { asked: proof_only(@text), size: @text.size, drift: Drift(@text.size) }
   Text.from_chars(@text)
 }
 
@@ -257,6 +258,13 @@ spec fn revives_nothing(before: Drift, after: Drift) -> Bool {
       any earlier: Int { before.carries(was, earlier) }
     }
   }
+}
+
+pub fn Document.size_when_asked(self, ticket: Ticket) -> Size {
+  claim result == @asked(ticket).size
+
+  watch = @watches.get(ticket) else panic("a request is watched until it has its reply")
+  watch.size
 }
 
 // Returns where `span` of the text that a request was made about is now, or none if it has changed.
