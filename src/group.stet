@@ -1,8 +1,11 @@
 // Edits that land together or not at all.
+import format
+import json { Json }
 import ./document { Document, Ticket }
-import ./merge { Suggestion }
-import ./reply { Outcome, Proposal }
+import ./merge { Batch, Merged, Suggestion }
+import ./reply { Outcome, Proposal, weight_of }
 import ./span { Span }
+import ./work { item_weight }
 
 pub type Label = Text where 1 <= it.size <= 200
 
@@ -10,8 +13,74 @@ pub type Label = Text where 1 <= it.size <= 200
 pub data Group { label: Label, edits: List<Proposal>, watch: List<Span> = [] }
   where not edits.is_empty()
 
+pub fn Group.weight(self) -> Int {
+  item_weight + @label.size + weight_of(@edits) + item_weight * @watch.size
+}
+
+pub type Verdict = outside | invalid | stale | set_aside(Blocked) | included
+pub Verdict is Json { tag = :member("status") }
+
+// `edits` are as they'd have been if the group were included.
+pub data Blocked { edits: List<Suggestion>, collides_with: Text }
+
+// Accounts for a group that was sent.
+pub data GroupReport { source: Text, label: Text, verdict: format.Flat<Verdict> }
+
+pub fn GroupReport.weight(self) -> Int {
+  own = item_weight + @label.size
+  :set_aside(blocked) = @verdict.value else return own
+  own + blocked.edits.sum(each => item_weight + each.text.size)
+}
+
+// Decides one plugin's groups, as listed. It reports on each, and adds the edits of those that are
+// included.
+pub fn decide_all(
+  outcome: Frozen<Outcome>,
+  document: Document,
+  ticket: Ticket,
+  edit merged: Merged,
+  edit reports: List<GroupReport>,
+) {
+  var batch = Batch()
+  for group in outcome.groups {
+    verdict = decide(group, reports.size, outcome, document, ticket, merged, edit batch)
+    reports.push(GroupReport {
+      source: outcome.name,
+      label: group.label,
+      verdict: format.Flat { value: verdict },
+    })
+  }
+
+  merged.add_batch(batch)
+}
+
+// Adds a group's edits to `batch` if it's included.
+fn decide(
+  group: Group,
+  position: Size,
+  outcome: Frozen<Outcome>,
+  document: Document,
+  ticket: Ticket,
+  merged: Merged,
+  edit batch: Batch,
+) -> Verdict {
+  edits = place(group, position, outcome, document, ticket) catch flaw { return verdict_for(flaw) }
+  if merged.blocker_of(edits, batch) is some(source) {
+    return :set_aside(Blocked { edits, collides_with: source })
+  }
+
+  batch.add(edits)
+  :included
+}
+
 // What rules a group out, whatever else is in the reply.
 type Flaw = outside | invalid | stale
+
+table verdict_for(flaw: Flaw) -> Verdict {
+  :outside => :outside
+  :invalid => :invalid
+  :stale   => :stale
+}
 
 // Moves a group's edits to where their text is now, and puts them in the document's order.
 // `position` is the group's own in the reply.

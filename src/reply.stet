@@ -1,6 +1,7 @@
 // Combines the plugins' answers into one reply that fits the text as it now stands.
 import ./coverage { Coverage }
 import ./document { Document, Ticket }
+import ./group { Group, GroupReport }
 import ./merge { Merged, SetAside, Suggestion, beats_own, copies, fit_together, lost_to_one_of }
 import ./span { Span }
 import ./work { item_weight }
@@ -28,12 +29,15 @@ pub data Outcome {
   status: Status,
   edits: List<Proposal> = [],
   hints: List<Proposal> = [],
+  groups: List<Group> = [],
 }
 
-pub fn Outcome.weight(self) -> Int { weight_of(@edits) + weight_of(@hints) }
+pub fn Outcome.weight(self) -> Int {
+  weight_of(@edits) + weight_of(@hints) + @groups.sum(each => each.weight())
+}
 
-// Accounts for a plugin that was asked. `stale` counts the suggestions that were dropped because
-// their text had changed, and `outside` those that weren't within the parts that it covers.
+// Accounts for a plugin that was asked. `stale` counts the lone edits and hints that were dropped
+// because their text had changed, and `outside` those that weren't within the parts that it covers.
 pub data Report { name: Text, status: Status, stale: Int, outside: Int }
 
 pub data Combined {
@@ -41,12 +45,14 @@ pub data Combined {
   hints: List<Suggestion>,
   set_aside: List<SetAside>,
   plugins: List<Report>,
+  groups: List<GroupReport>? = none,  // It's left out if no group was sent.
 }
 
 pub fn Combined.weight(self) -> Int {
   @edits.sum(each => item_weight + each.text.size)
     + @hints.sum(each => item_weight + each.text.size)
     + @set_aside.sum(each => item_weight + each.suggestion.text.size)
+    + if @groups is some(reports) { reports.sum(each => each.weight()) } else { 0 }
 }
 
 // Whether `placed` is what the plugin proposed, under its name, and on the very characters that it
@@ -218,6 +224,7 @@ pub fn combine(document: Document, ticket: Ticket, outcomes: [Frozen<Outcome>]) 
   ranked = rank(outcomes)
   prove if have_own_names(outcomes) { have_own_names(ranked) }
   var merged = Merged(), hints = List<Suggestion>(), plugins = List<Report>()
+  var groups = List<GroupReport>()
   for at, outcome in ranked {
     invariant every placed: Suggestion {
       is_edit_of(placed, ranked[..at], document, ticket) == merged.has(placed)
@@ -242,6 +249,7 @@ pub fn combine(document: Document, ticket: Ticket, outcomes: [Frozen<Outcome>]) 
       every loser in merged.set_aside { lost_fairly(loser, merged.edits, ranked) }
     }
 
+    group.decide_all(outcome, document, ticket, edit merged, edit groups)
     var report = Report { name: outcome.name, status: outcome.status, stale: 0, outside: 0 }
     offered = place(outcome.edits, outcome, document, ticket, edit report)
     spec before = merged
@@ -265,7 +273,13 @@ pub fn combine(document: Document, ticket: Ticket, outcomes: [Frozen<Outcome>]) 
     plugins.push(report)
   }
 
-  Combined { edits: merged.edits, hints, set_aside: merged.set_aside, plugins }
+  Combined {
+    edits: merged.edits,
+    hints,
+    set_aside: merged.set_aside,
+    plugins,
+    groups: if groups.is_empty() { none } else { groups },
+  }
 }
 
 // Moves proposals to where their text is now, and counts those that have to be dropped.

@@ -1,3 +1,4 @@
+import json
 import ./coverage { Layout, Region }
 
 const ticket = Ticket(1)
@@ -97,4 +98,67 @@ test "a suggestion that's both outside and stale is counted once" {
   edits: List<Proposal> = [proposal(0, 3, "the"), proposal(8, 11, "sits")]
   expect combined_of(document, [answer("format", 0, edits, "code")]).plugins
     == [Report { name: "format", status: :answered, stale: 1, outside: 1 }]
+}
+
+// ## Groups
+
+fn group_of(label: Str, edits: List<Proposal>) -> Group { Group { label, edits } }
+
+fn verdicts_in(combined: Combined) -> List<Text> {
+  (combined.groups else []).map(each => json.encode(each.verdict.value))
+}
+
+test "groups are numbered across plugins in order of rank, whatever becomes of them" {
+  low = [group_of("Same", [proposal(4, 7, "dog")]), group_of("Same", [proposal(0, 12, "")])]
+  high = [group_of("Far", [proposal(12, 12, "")]), group_of("Near", [proposal(8, 11, "sits")])]
+  combined = combined_of(watched("teh cat sat"), [
+    Outcome { ..answer("a", 0, [proposal(0, 3, "the")]), groups: low },
+    Outcome { ..answer("b", 1, []), groups: high },
+  ])
+  expect (combined.groups else []).map(each => "{each.source} {each.label}")
+    == ["b Far", "b Near", "a Same", "a Same"]
+  expect combined.edits.map(each => each.group) == [none, 2, 1]
+  expect combined.plugins.all(each => each.outside == 0)
+}
+
+test "an invalid group costs the rest of its answer nothing" {
+  groups = [
+    group_of("Twice", [proposal(0, 3, "a"), proposal(4, 7, "b"), proposal(0, 3, "a")]),
+    group_of("Once", [proposal(4, 7, "dog")]),
+  ]
+  outcome = Outcome { ..answer("p", 0, [proposal(0, 3, "the")]), groups }
+  combined = combined_of(watched("teh cat sat"), [outcome])
+  expect verdicts_in(combined) == [`{"status":"invalid"}`, `{"status":"included"}`]
+  expect combined.edits.map(each => each.text) == ["the", "dog"]
+}
+
+test "a group that's set aside has its edits in order, as they'd have been" {
+  var document = watched("teh cat sat")
+  document.change(Span { start: 0, end: 0 }, "A ".char_list())
+  groups = [group_of("Both", [proposal(8, 11, "b"), proposal(0, 3, "a")])]
+  combined = combined_of(document, [
+    answer("first", 1, [proposal(9, 9, "!")]),
+    Outcome { ..answer("second", 0, []), groups },
+  ])
+  expect verdicts_in(combined) == [
+    `{"status":"set_aside","edits":[{"source":"second","start":2,"end":5,"text":"a","group":0},`
+      + `{"source":"second","start":10,"end":13,"text":"b","group":0}],"collides_with":"first"}`,
+  ]
+  expect combined.edits.size == 1 and combined.set_aside.is_empty()
+}
+
+test "a watched range collides with nothing" {
+  groups = [
+    Group { ..group_of("Wary", [proposal(4, 7, "dog")]), watch: [Span { start: 0, end: 11 }] },
+  ]
+  combined = combined_of(watched("teh cat sat"), [
+    answer("first", 1, [proposal(0, 3, "the")]),
+    Outcome { ..answer("second", 0, [proposal(8, 11, "sits")]), groups },
+  ])
+  expect combined.edits.map(each => each.text) == ["the", "dog", "sits"]
+}
+
+test "a reply has no groups if none was sent" {
+  expect combined_of(watched("teh cat sat"), [answer("p", 0, [proposal(0, 3, "the")])]).groups
+    is none
 }
