@@ -1,6 +1,4 @@
 // Edits that land together or not at all.
-import format
-import json { Json }
 import ./document { Document, Ticket }
 import ./merge { Batch, Merged, Suggestion }
 import ./reply { Outcome, Proposal, weight_of }
@@ -17,19 +15,21 @@ pub fn Group.weight(self) -> Int {
   item_weight + @label.size + weight_of(@edits) + item_weight * @watch.size
 }
 
-pub type Verdict = outside | invalid | stale | set_aside(Blocked) | included
-pub Verdict is Json { tag = :member("status") }
+pub type Verdict = outside | invalid | stale | set_aside | included
 
-// `edits` are as they'd have been if the group were included.
-pub data Blocked { edits: List<Suggestion>, collides_with: Text }
-
-// Accounts for a group that was sent.
-pub data GroupReport { source: Text, label: Text, verdict: format.Flat<Verdict> }
+// Accounts for a group that was sent. Only one that's set aside has the last two fields.
+pub data GroupReport {
+  source: Text,
+  label: Text,
+  status: Verdict,
+  edits: List<Suggestion>? = none,  // as they'd have been if it were included
+  collides_with: Text? = none,
+}
 
 pub fn GroupReport.weight(self) -> Int {
-  own = item_weight + @label.size
-  :set_aside(blocked) = @verdict.value else return own
-  own + blocked.edits.sum(each => item_weight + each.text.size)
+  item_weight
+    + @label.size
+    + if @edits is some(edits) { edits.sum(each => item_weight + each.text.size) } else { 0 }
 }
 
 // Decides one plugin's groups, as listed. It reports on each, and adds the edits of those that are
@@ -43,12 +43,7 @@ pub fn decide_all(
 ) {
   var batch = Batch()
   for group in outcome.groups {
-    verdict = decide(group, reports.size, outcome, document, ticket, merged, edit batch)
-    reports.push(GroupReport {
-      source: outcome.name,
-      label: group.label,
-      verdict: format.Flat { value: verdict },
-    })
+    reports.push(decide(group, reports.size, outcome, document, ticket, merged, edit batch))
   }
 
   merged.add_batch(batch)
@@ -63,23 +58,18 @@ fn decide(
   ticket: Ticket,
   merged: Merged,
   edit batch: Batch,
-) -> Verdict {
-  edits = place(group, position, outcome, document, ticket) catch flaw { return verdict_for(flaw) }
+) -> GroupReport {
+  report = GroupReport { source: outcome.name, label: group.label, status: :included }
+  edits = place(group, position, outcome, document, ticket) catch status {
+    return GroupReport { ..report, status }
+  }
+
   if merged.blocker_of(edits, batch) is some(source) {
-    return :set_aside(Blocked { edits, collides_with: source })
+    return GroupReport { ..report, status: :set_aside, edits, collides_with: source }
   }
 
   batch.add(edits)
-  :included
-}
-
-// What rules a group out, whatever else is in the reply.
-type Flaw = outside | invalid | stale
-
-table verdict_for(flaw: Flaw) -> Verdict {
-  :outside => :outside
-  :invalid => :invalid
-  :stale   => :stale
+  report
 }
 
 // Moves a group's edits to where their text is now, and puts them in the document's order.
@@ -90,10 +80,10 @@ fn place(
   outcome: Frozen<Outcome>,
   document: Document,
   ticket: Ticket,
-) -> List<Suggestion> fails Flaw {
+) -> List<Suggestion> fails Verdict {
   if group.edits.any(each => not outcome.coverage.holds(each.span()))
       or group.watch.any(range => range.end > document.size_when_asked(ticket)) {
-    fail Flaw.outside
+    fail Verdict.outside
   }
 
   var edits = group.edits.map(each => Suggestion {
@@ -106,12 +96,12 @@ fn place(
 
   edits.sort_by_int(each => each.start + each.end)
   for at in 1..edits.size {
-    if not edits[at - 1].span().precedes(edits[at].span()) { fail Flaw.invalid }
+    if not edits[at - 1].span().precedes(edits[at].span()) { fail Verdict.invalid }
   }
 
-  if group.watch.any(range => document.follow(ticket, range) is none) { fail Flaw.stale }
+  if group.watch.any(range => document.follow(ticket, range) is none) { fail Verdict.stale }
   for edit each in edits {
-    now = document.follow(ticket, each.span()) else fail Flaw.stale
+    now = document.follow(ticket, each.span()) else fail Verdict.stale
     each = Suggestion { ..each, start: now.start, end: now.end }
   }
 

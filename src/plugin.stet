@@ -68,12 +68,13 @@ fn send_questions(socket: net.ConnId, profile: Profile) {
 
 // The name comes from the connection, so a plugin can't speak for another.
 fn pass_on(name: Str, answer: Answer) {
-  claim before switchboard.Switchboard.settle(_, _, ticket, source, status, edits, hints) {
+  claim before switchboard.Switchboard.settle(_, _, ticket, source, status, edits, hints, groups) {
     ticket == Ticket(answer.id)
       and source == name
       and status is :answered
       and edits == answer.edits
       and hints == answer.hints
+      and groups == answer.groups
   }
 
   // However much others have filled the relay, an ordinary answer is passed on.
@@ -85,7 +86,15 @@ fn pass_on(name: Str, answer: Answer) {
   }
 
   shared_state.change(Board, (board, tx) => {
-    board.settle(edit tx, Ticket(answer.id), name, :answered, answer.edits, answer.hints)
+    board.settle(
+      edit tx,
+      Ticket(answer.id),
+      name,
+      :answered,
+      answer.edits,
+      answer.hints,
+      answer.groups,
+    )
   })
 }
 

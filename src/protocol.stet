@@ -2,6 +2,7 @@
 import format
 import json { Json }
 import ./coverage { Region }
+import ./group { Group }
 import ./name { Name }
 import ./reply { Combined, Proposal, weight_of }
 import ./work { item_weight }
@@ -10,6 +11,7 @@ pub const max_hello_size = 64 << 10
 pub const max_line_size = 16 << 20
 pub const max_regions = 10_000
 pub const max_proposals = 10_000
+pub const max_watched = 10_000
 
 // How long a peer may stall within a line, whether it's writing or reading it.
 pub const max_silence = 60s
@@ -62,10 +64,19 @@ pub data Request {
 pub type FromPlugin = | answer(Answer)
 pub FromPlugin is Json { tag = :member("type") }
 
-pub data Answer { id: Int, edits: List<Proposal> = [], hints: List<Proposal> = [] }
-  where edits.size <= max_proposals and hints.size <= max_proposals
+pub data Answer {
+  id: Int,
+  edits: List<Proposal> = [],
+  hints: List<Proposal> = [],
+  groups: List<Group> = [],
+}
+  where edits.size + groups.sum(each => each.edits.size) <= max_proposals
+    and hints.size <= max_proposals
+    and groups.sum(each => each.watch.size) <= max_watched
 
-pub fn Answer.weight(self) -> Int { weight_of(@edits) + weight_of(@hints) }
+pub fn Answer.weight(self) -> Int {
+  weight_of(@edits) + weight_of(@hints) + @groups.sum(each => each.weight())
+}
 
 // ## What the relay sends
 

@@ -39,3 +39,44 @@ test "every name in a message is held to its limit" {
   for sample in hellos { check_sizes<Hello>(sample) }
   for sample in from_editors { check_sizes<FromEditor>(sample) }
 }
+
+fn are_groups_accepted(groups: [Text]) -> Bool {
+  is_accepted<FromPlugin>(`{"type":"answer","id":1,"groups":[` + groups.join(",") + "]}")
+}
+
+fn group_with(label: Str = "a", edits: Size = 1, watched: Size = 0) -> Text {
+  edit_list = List.filled(edits, `{"start":0,"end":0,"text":""}`).join(",")
+  watch_list = List.filled(watched, `{"start":0,"end":0}`).join(",")
+  "\{\"label\":\"{label}\",\"edits\":[{edit_list}],\"watch\":[{watch_list}]}"
+}
+
+test "a label has 1 to 200 bytes" {
+  expect are_groups_accepted([group_with(each("a", "é".repeat(100)))])
+  expect not are_groups_accepted([group_with(each("", "é".repeat(100) + "a"))])
+}
+
+test "the limits on edits and watched ranges are for all of an answer's groups" {
+  full = [group_with(edits: 4000, watched: 6000), group_with(edits: 6000, watched: 4000)]
+  expect are_groups_accepted(full)
+  expect not are_groups_accepted([group_with(edits: 4000), group_with(edits: 6001)])
+  expect not are_groups_accepted([group_with(watched: 6000), group_with(watched: 4001)])
+}
+
+test "a group with no edits, a backward range or an unknown field is refused" {
+  bad = each(
+    group_with(edits: 0, watched: 1),
+    `{"label":"a"}`,
+    group_with().replace(`"label":"a",`, ""),
+    group_with().replace(`"start":0`, `"start":1`),
+    group_with().replace(`"text":""`, `"text":"","group":0`),
+    group_with().replace("[]", each(`[{"start":1,"end":0}]`, `[{"start":-1,"end":0}]`)),
+    group_with().replace("watch", "wacth"),
+  )
+  expect not are_groups_accepted([group_with(), bad])
+}
+
+test "every part of a group adds to its answer's weight" {
+  line = `{"type":"answer","id":1,"groups":[` + group_with("label", edits: 2, watched: 3) + "]}"
+  :answer(answer) = parse<FromPlugin>(line)
+  expect answer.weight() == "label".size + (1 + 2 + 3) * 64
+}

@@ -1,4 +1,3 @@
-import json
 import ./coverage { Layout, Region }
 
 const ticket = Ticket(1)
@@ -105,7 +104,7 @@ test "a suggestion that's both outside and stale is counted once" {
 fn group_of(label: Str, edits: List<Proposal>) -> Group { Group { label, edits } }
 
 fn verdicts_in(combined: Combined) -> List<Text> {
-  (combined.groups else []).map(each => json.encode(each.verdict.value))
+  (combined.groups else []).map(each => each.status.name)
 }
 
 test "groups are numbered across plugins in order of rank, whatever becomes of them" {
@@ -128,7 +127,7 @@ test "an invalid group costs the rest of its answer nothing" {
   ]
   outcome = Outcome { ..answer("p", 0, [proposal(0, 3, "the")]), groups }
   combined = combined_of(watched("teh cat sat"), [outcome])
-  expect verdicts_in(combined) == [`{"status":"invalid"}`, `{"status":"included"}`]
+  expect verdicts_in(combined) == ["invalid", "included"]
   expect combined.edits.map(each => each.text) == ["the", "dog"]
 }
 
@@ -140,9 +139,11 @@ test "a group that's set aside has its edits in order, as they'd have been" {
     answer("first", 1, [proposal(9, 9, "!")]),
     Outcome { ..answer("second", 0, []), groups },
   ])
-  expect verdicts_in(combined) == [
-    `{"status":"set_aside","edits":[{"source":"second","start":2,"end":5,"text":"a","group":0},`
-      + `{"source":"second","start":10,"end":13,"text":"b","group":0}],"collides_with":"first"}`,
+  report = (combined.groups else [])[0]
+  expect report.status is :set_aside and report.collides_with == "first"
+  expect report.edits == [
+    Suggestion { source: "second", start: 2, end: 5, text: "a", group: 0 },
+    Suggestion { source: "second", start: 10, end: 13, text: "b", group: 0 },
   ]
   expect combined.edits.size == 1 and combined.set_aside.is_empty()
 }

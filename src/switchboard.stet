@@ -4,6 +4,7 @@ import shared_state { SharedState, Table, Tx, Visitor }
 import tasks
 import ./coverage { Layout }
 import ./document { Ticket }
+import ./group { Group }
 import ./protocol { Profile, Refusal }
 import ./reply { Outcome, Proposal, Status, have_own_names }
 import ./span { Span }
@@ -79,7 +80,7 @@ pub fn Switchboard.leave(edit self, edit tx: Tx, name: Str) {
         == ((other != name or not tickets[..at].has(each)) and (old self).waits_for(each, other))
     }
 
-    @settle(edit tx, ticket, name, :disconnected, [], [])
+    @settle(edit tx, ticket, name, :disconnected, [], [], [])
   }
 }
 
@@ -108,6 +109,7 @@ pub fn Switchboard.settle(
   status: Status,
   edits: List<Proposal>,
   hints: List<Proposal>,
+  groups: List<Group>,
 ) {
   claim every other: Ticket {
     other == ticket or identical(@calls.get(other), (old @calls).get(other))
@@ -121,7 +123,7 @@ pub fn Switchboard.settle(
         now.outcomes[i] == before
           or (before.name == name
             and before.status is :timed_out
-            and now.outcomes[i].value == Outcome { ..before.value, status, edits, hints })
+            and now.outcomes[i].value == Outcome { ..before.value, status, edits, hints, groups })
       }
   }
 
@@ -133,6 +135,7 @@ pub fn Switchboard.settle(
         and after.status == status
         and after.edits == edits
         and after.hints == hints
+        and after.groups == groups
     }
   }
 
@@ -149,6 +152,7 @@ pub fn Switchboard.settle(
     outcome.status = status
     outcome.edits = edits
     outcome.hints = hints
+    outcome.groups = groups
   })
 
   if call.is_settled() { tx.wake_all(call_settled) }
@@ -238,6 +242,7 @@ fn invite(name: Str, profile: Profile, question: Question) -> Outcome? {
       and outcome.status is :timed_out
       and outcome.edits.is_empty()
       and outcome.hints.is_empty()
+      and outcome.groups.is_empty()
   }
 
   if not profile.kinds.any(kind => kind == question.kind) { return none }

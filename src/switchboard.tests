@@ -22,7 +22,7 @@ fn Switchboard.ask_about(edit self, start: Size, end: Size) -> Ticket {
 
 fn Switchboard.answer(edit self, ticket: Ticket, name: Str, text: Str) {
   var tx = Tx.for_test()
-  @settle(edit tx, ticket, name, :answered, [Proposal { start: 0, end: 3, text }], [])
+  @settle(edit tx, ticket, name, :answered, [Proposal { start: 0, end: 3, text }], [], [])
 }
 
 test "a question goes to the plugins that answer its kind and cover its range" {
