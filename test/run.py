@@ -7,8 +7,10 @@ import socket
 import subprocess
 import threading
 import time
+from collections import Counter
 from concurrent.futures import ThreadPoolExecutor
 from contextlib import contextmanager
+from itertools import combinations
 
 PORT = int(os.environ["PORT"])
 MAX_SIZE = 1 << 20
@@ -79,19 +81,78 @@ def wait_until_read(editor):
     assert editor.receive()["code"] == "not_open"
 
 
-def random_typing():
+def cells_of(each):
+    """Edits are drawn on a strip with a cell for every gap and every character."""
+    return set(range(2 * each["start"] + 1, 2 * each["end"])) or {2 * each["start"]}
+
+
+def in_order(edits):
+    return sorted(edits, key=lambda each: (each["start"], each["end"]))
+
+
+def model_reply(shown, text, answers):
     """No character is ever used twice, so a plain search says where an edit has to land."""
-    rng = random.Random(1)
+    edits, set_aside, groups, plugins = [], [], [], []
+
+    def moved(each):
+        start, end = each["start"], each["end"]
+        if start == end:
+            at = f"^{text}$".find(f"^{shown}$"[start : start + 2])
+        else:
+            at = text.find(shown[start:end])
+        return None if at < 0 else each | {"start": at, "end": at + end - start}
+
+    def rivals_of(offered):
+        cells = set().union(*map(cells_of, offered))
+        return [each["source"] for each in in_order(edits) if cells_of(each) & cells]
+
+    def decide(source, group):
+        ranges = group["edits"] + group["watch"]
+        if any(each["end"] > len(shown) for each in ranges):
+            return {"status": "outside"}
+        if any(cells_of(a) & cells_of(b) for a, b in combinations(group["edits"], 2)):
+            return {"status": "invalid"}
+        if not all(map(moved, ranges)):
+            return {"status": "stale"}
+        own = in_order(moved(e) | {"source": source, "group": len(groups)} for e in group["edits"])
+        if rivals := rivals_of(own):
+            return {"status": "set_aside", "edits": own, "collides_with": rivals[0]}
+        edits.extend(own)
+        return {"status": "included"}
+
+    for source, answer in answers.items():
+        for group in answer["groups"]:
+            groups.append({"source": source, "label": group["label"], **decide(source, group)})
+        lone = [moved(each) | {"source": source} for each in answer["edits"] if moved(each)]
+        for each in in_order(lone):
+            if rivals := rivals_of([each]):
+                set_aside.append((each, rivals))
+            else:
+                edits.append(each)
+        stale = len(answer["edits"]) - len(lone)
+        plugins.append({"name": source, "status": "answered", "stale": stale, "outside": 0})
+    return in_order(edits), set_aside, groups or None, plugins
+
+
+def random_typing():
+    rng, statuses = random.Random(1), Counter()
     plugins = {name: plugin(name, -rank) for rank, name in enumerate(["c", "a", "b"])}
-    for _ in range(500):
+
+    def random_span(size):
+        start = rng.randint(0, size)
+        return start, min(size, start + rng.randrange(4))
+
+    def random_group(size):
+        size += rng.random() < 0.2  # Now and then, a range may run past the end.
+        edits = [edit(*random_span(size), rng.choice("xyz")) for _ in range(rng.randint(1, 3))]
+        watch = [dict(zip(["start", "end"], random_span(size))) for _ in range(rng.randrange(3))]
+        return {"label": rng.choice("AB"), "edits": edits, "watch": watch}
+
+    for trial in range(2000):
         fresh = (chr(code) for code in range(0x1F300, 0x1F400))
         text = shown = "".join(next(fresh) for _ in range(rng.randrange(20)))
         editor = editor_with(text)
         editor.ask(1, len(text), deadline_ms=60_000)
-
-        def random_span(size):
-            start = rng.randint(0, size)
-            return start, min(size, start + rng.randrange(4))
 
         changes = rng.randrange(6)
         for version in range(1, changes + 1):
@@ -101,31 +162,26 @@ def random_typing():
             text = text[:start] + typed + text[end:]
         wait_until_read(editor)
 
-        expected, losers, taken = [], 0, set()
+        answers = {}
         for name, peer in plugins.items():
             request = peer.receive()
             assert request["text"] == shown
-            spans = [random_span(len(shown)) for _ in range(4)]
-            peer.send(type="answer", id=request["id"], edits=[edit(*span) for span in spans])
-            for start, end in sorted(spans):
-                if start == end:
-                    at = f"^{text}$".find(f"^{shown}$"[start : start + 2])
-                else:
-                    at = text.find(shown[start:end])
-                if at < 0:
-                    continue
-                cells = set(range(2 * at + 1, 2 * (at + end - start))) or {2 * at}
-                if cells & taken:
-                    losers += 1
-                else:
-                    taken |= cells
-                    expected.append({"source": name, **edit(at, at + end - start)})
+            lone, groups = (4, 0) if trial < 500 else (rng.randrange(4), rng.randrange(5))
+            answers[name] = {
+                "edits": [edit(*random_span(len(shown))) for _ in range(lone)],
+                "groups": [random_group(len(shown)) for _ in range(groups)],
+            }
+            peer.send(type="answer", id=request["id"], **answers[name])
 
         reply = editor.receive()
+        edits, set_aside, groups, reports = model_reply(shown, text, answers)
         assert reply["version"] == changes
-        assert reply["edits"] == sorted(expected, key=lambda each: (each["start"], each["end"]))
-        assert len(reply["set_aside"]) == losers
+        assert (reply["edits"], reply.get("groups"), reply["plugins"]) == (edits, groups, reports)
+        for loser, (suggestion, rivals) in zip(reply["set_aside"], set_aside, strict=True):
+            assert loser["suggestion"] == suggestion and loser["collides_with"] in rivals
+        statuses.update(each["status"] for each in groups or [])
         editor.close()
+    assert len(statuses) == 5 and min(statuses.values()) > 200, statuses
     for peer in plugins.values():
         peer.close()
 
