@@ -222,6 +222,59 @@ def most_plugins_and_edits():
         peer.close()
 
 
+def time_combining(answers):
+    """Returns how long a reply took to start once its last plugin had left, and the reply."""
+    last, editor = plugin("last"), editor_with("a" * MAX_SIZE)
+    plugins = [plugin(f"plugin-{i}", -i) for i in range(len(answers))]
+    editor.ask(1, 0, deadline_ms=60_000)
+    for peer, answer in zip(plugins, answers):
+        peer.socket.sendall(answer.replace(b"ID", b"%d" % peer.receive()["id"], 1))
+    for peer in plugins:
+        peer.close()
+    started = time.monotonic()
+    last.close()
+    editor.lines.peek(1)
+    delay = time.monotonic() - started
+    reply = editor.lines.readline()
+    editor.close()
+    return delay, reply
+
+
+def answer_line(**answer):
+    return b'{"type":"answer","id":ID,' + json.dumps(answer).encode()[1:] + b"\n"
+
+
+def divided(edits, size, **more):
+    starts = range(0, len(edits), size)
+    return [{"label": "Fix", "edits": edits[at : at + size], **more} for at in starts]
+
+
+def groups_are_as_quick_as_lone_edits():
+    """Each edit goes before all that its plugin has listed so far, which is worst for a list."""
+    edits = [[edit(i * 100 + n, i * 100 + n + 1) for i in range(9999, -1, -1)] for n in range(4)]
+
+    def best_time(answers):
+        runs = [time_combining(answers) for _ in range(5)]
+        assert len(json.loads(runs[0][1])["edits"]) == 40_000
+        return min(delay for delay, _ in runs)
+
+    lone = best_time([answer_line(edits=own) for own in edits])
+    for size in [1, 2, 100, 10_000]:
+        grouped = best_time([answer_line(groups=divided(own, size)) for own in edits])
+        print(f"  groups of {size}: {grouped / lone:.1f} times as long as lone edits")
+        assert grouped < 5 * lone, (size, grouped, lone)  # The groups' reports take time to write.
+
+
+def most_groups():
+    """31 plugins send 10,000 groups each, with the longest labels, and all watch the whole text."""
+    more = {"label": "\1" * 200, "watch": [{"start": 0, "end": MAX_SIZE}]}
+    groups = divided([edit(i * 100, i * 100 + 99) for i in range(10_000)], 1, **more)
+    _, reply = time_combining([answer_line(groups=groups)] * 31)
+    assert reply.count(b'"status":"included"') == 10_000
+    assert reply.count(b'"collides_with":"plugin-0"') == 300_000
+    assert reply.endswith(b'"group":309999}],"collides_with":"plugin-0"}]}\n')
+
+
 def long_lines_both_ways():
     """A plugin with one thread writes long answers while long requests are queued for it."""
     text = "😀" * MAX_SIZE
@@ -494,6 +547,8 @@ CHECKS = [
     random_typing,
     typing_before_an_answer,
     most_plugins_and_edits,
+    groups_are_as_quick_as_lone_edits,
+    most_groups,
     long_lines_both_ways,
     answers_of_a_plugin_that_is_behind,
     largest_document,
