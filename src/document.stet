@@ -260,6 +260,16 @@ spec fn revives_nothing(before: Drift, after: Drift) -> Bool {
   }
 }
 
+pub proof fn Document.keeps_order(self, ticket: Ticket, first: Span, second: Span) {
+  claim every one: Int, other: Int {
+    if first.precedes(second) and @keeps(ticket, first, one) and @keeps(ticket, second, other) {
+      first.end + one <= second.start + other and first.start + one < second.end + other
+    }
+  } by {
+    if @watches.get(ticket) is some(watch) { watch.drift.keeps_order(first, one, second, other) }
+  }
+}
+
 pub fn Document.size_when_asked(self, ticket: Ticket) -> Size {
   claim result == @asked(ticket).size
 

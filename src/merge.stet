@@ -9,6 +9,15 @@ pub data Suggestion { source: Text, start: Size, end: Size, text: Text, group: S
 
 pub fn Suggestion.span(self) -> Span { Span { start: @start, end: @end } }
 
+pub spec fn Suggestion.is_in_group(self, position: Int) -> Bool {
+  @group is some(at) and at == position
+}
+
+// Whether it's in the group at `position`, or in a later one.
+pub spec fn Suggestion.is_in_group_from(self, position: Int) -> Bool {
+  @group is some(at) and at >= position
+}
+
 // An edit that lost to one from the plugin `collides_with`.
 pub data SetAside { suggestion: Suggestion, collides_with: Text }
 
@@ -66,6 +75,7 @@ pub spec fn Merged.has(self, suggestion: Suggestion) -> Bool {
 // the one that comes first in the document does.
 pub fn Merged.add(edit self, offered: [Suggestion]) {
   claim every winner in old @edits { @edits.has(winner) }
+  claim every winner in @edits { (old @edits).has(winner) or offered.has(winner) }
   claim every suggestion: Suggestion {
     @has(suggestion) == ((old self).has(suggestion) or offered.has(suggestion))
   }
@@ -124,7 +134,14 @@ fn sift(offered: [Suggestion], winners: [Suggestion]) -> (List<Suggestion>, List
   (accepted, losers)
 }
 
-spec fn are_clear_of(edits: [Suggestion], others: [Suggestion]) -> Bool {
+// Whether no two edits collide, in whatever order they're listed.
+pub spec fn are_apart(edits: [Suggestion]) -> Bool {
+  every i in 0..edits.size {
+    every j in i + 1..edits.size { not collide(edits[i], edits[j]) }
+  }
+}
+
+pub spec fn are_clear_of(edits: [Suggestion], others: [Suggestion]) -> Bool {
   every one in edits {
     every other in others { not collide(one, other) }
   }
@@ -138,11 +155,17 @@ spec fn is_split(offered: [Suggestion], accepted: [Suggestion], losers: [SetAsid
     }
 }
 
+spec fn is_first_rival(rival: Suggestion, edits: [Suggestion], suggestion: Suggestion) -> Bool {
+  edits.has(rival) and collide(rival, suggestion) and every other in edits {
+    if collide(other, suggestion) { other == rival or rival.span().precedes(other.span()) }
+  }
+}
+
 // Returns the first edit that collides with `suggestion`.
 fn find_rival(edits: [Suggestion], suggestion: Suggestion) -> read Suggestion? {
   proved require fit_together(edits)
   claim if result is some(rival) {
-    edits.has(rival) and collide(rival, suggestion)
+    is_first_rival(rival, edits, suggestion)
   } else {
     every other in edits { not collide(other, suggestion) }
   }
@@ -153,7 +176,7 @@ fn find_rival(edits: [Suggestion], suggestion: Suggestion) -> read Suggestion? {
 
 // The edits are moved and not copied, since this runs once for each plugin.
 fn interleave(edit edits: List<Suggestion>, take more: List<Suggestion>) {
-  proved require fit_together(edits) and fit_together(more) and are_clear_of(more, edits)
+  proved require fit_together(edits) and are_apart(more) and are_clear_of(more, edits)
   claim fit_together(edits)
   claim every each: Suggestion {
     edits.has(each) == ((old edits).has(each) or (old more).has(each))
@@ -177,8 +200,21 @@ pub type Batch {
   pub readonly edits: List<Suggestion> = [],
   by_last_cell: SortedMap<Int, Size> = SortedMap.new(),
 }
+  claim are_apart(@edits) and is_index_of(@by_last_cell, @edits)
 
-pub fn Batch.new() -> Batch { Batch {} }
+spec fn is_index_of(index: SortedMap<Int, Size>, edits: [Suggestion]) -> Bool {
+  index.is_valid()
+    and (every entry in index.entries() {
+      entry.value < edits.size and edits[entry.value].last_cell() == entry.key
+    })
+    and every at, each in edits { index.get(each.last_cell()) == at }
+}
+
+pub fn Batch.new() -> Batch {
+  claim result.edits.is_empty()
+
+  Batch {}
+}
 
 // Think of a strip with a cell for each gap and each character. Edits collide if they share a cell.
 fn Suggestion.first_cell(self) -> Int { 2 * @start + Int(@start < @end) }
@@ -186,7 +222,13 @@ fn Suggestion.first_cell(self) -> Int { 2 * @start + Int(@start < @end) }
 fn Suggestion.last_cell(self) -> Int { 2 * @end - Int(@start < @end) }
 
 pub fn Batch.add(edit self, take group: List<Suggestion>) {
-  for suggestion in take group {
+  proved require fit_together(group) and are_clear_of(group, @edits)
+  claim @edits == old @edits + old group
+
+  for at, suggestion in take group {
+    invariant @edits == old @edits + (old group)[..at]
+    invariant are_apart(@edits) and is_index_of(@by_last_cell, @edits)
+
     _ = @by_last_cell.put(suggestion.last_cell(), @edits.size)
     @edits.push(suggestion)
   }
@@ -194,14 +236,43 @@ pub fn Batch.add(edit self, take group: List<Suggestion>) {
 
 // Returns the first edit that collides with `suggestion`.
 fn Batch.find_rival(self, suggestion: Suggestion) -> read Suggestion? {
+  claim if result is some(rival) {
+    is_first_rival(rival, @edits, suggestion)
+  } else {
+    every other in @edits { not collide(other, suggestion) }
+  }
+
+  proof @by_last_cell.is_ascending_when_valid()
   entry = try @by_last_cell.iter().at_least(suggestion.first_cell()).first()
   next = @edits[entry.value]
   if suggestion.span().precedes(next.span()) { none } else { next }
 }
 
+pub spec fn hits(one: Suggestion, group: [Suggestion]) -> Bool {
+  any each in group { collide(one, each) }
+}
+
+// Whether `source` made the first in the document of the `edits` that collide with any in `group`.
+pub spec fn is_blocker(source: Text, group: [Suggestion], edits: [Suggestion]) -> Bool {
+  any first in edits {
+    first.source == source and hits(first, group) and every other in edits {
+      if hits(other, group) { other == first or first.span().precedes(other.span()) }
+    }
+  }
+}
+
 // Returns the source of the first edit, here or in `batch`, that collides with any in `group`.
 pub fn Merged.blocker_of(self, group: [Suggestion], batch: Batch) -> Text? {
-  for suggestion in group {
+  proved require fit_together(group) and are_clear_of(batch.edits, @edits)
+  claim if result is some(source) {
+    is_blocker(source, group, @edits + batch.edits)
+  } else {
+    are_clear_of(group, @edits) and are_clear_of(group, batch.edits)
+  }
+
+  for at, suggestion in group {
+    invariant are_clear_of(group[..at], @edits) and are_clear_of(group[..at], batch.edits)
+
     match (find_rival(@edits, suggestion), batch.find_rival(suggestion)) {
       (some(one), some(other)) => {
         return if one.span().precedes(other.span()) { one.source } else { other.source }
@@ -214,4 +285,16 @@ pub fn Merged.blocker_of(self, group: [Suggestion], batch: Batch) -> Text? {
   none
 }
 
-pub fn Merged.add_batch(edit self, take batch: Batch) { interleave(edit @edits, batch.edits) }
+pub fn Merged.add_batch(edit self, take batch: Batch) {
+  proved require are_clear_of(batch.edits, @edits)
+  claim @set_aside == old @set_aside
+  claim every each: Suggestion {
+    @edits.has(each) == ((old @edits).has(each) or (old batch.edits).has(each))
+  }
+
+  claim every each: Suggestion {
+    @edits.count_of(each) == (old @edits).count_of(each) + (old batch.edits).count_of(each)
+  }
+
+  interleave(edit @edits, batch.edits)
+}

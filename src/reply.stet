@@ -1,8 +1,10 @@
 // Combines the plugins' answers into one reply that fits the text as it now stands.
 import ./coverage { Coverage }
 import ./document { Document, Ticket }
-import ./group { Group, GroupReport }
-import ./merge { Merged, SetAside, Suggestion, beats_own, copies, fit_together, lost_to_one_of }
+import ./group { Group, GroupReport, Sent, are_decided, sent_by }
+import ./merge {
+  Merged, SetAside, Suggestion, beats_own, collide, copies, fit_together, lost_to_one_of,
+}
 import ./span { Span }
 import ./work { item_weight }
 
@@ -57,7 +59,7 @@ pub fn Combined.weight(self) -> Int {
 
 // Whether `placed` is what the plugin proposed, under its name, and on the very characters that it
 // saw.
-spec fn is_placed(
+pub spec fn lands(
   placed: Suggestion,
   proposal: Proposal,
   outcome: Frozen<Outcome>,
@@ -71,6 +73,17 @@ spec fn is_placed(
     and document.keeps(ticket, proposal.span(), placed.start - proposal.start)
 }
 
+// The same, for a lone edit or a hint.
+spec fn is_placed(
+  placed: Suggestion,
+  proposal: Proposal,
+  outcome: Frozen<Outcome>,
+  document: Document,
+  ticket: Ticket,
+) -> Bool {
+  placed.group is none and lands(placed, proposal, outcome, document, ticket)
+}
+
 spec fn is_edit_of(
   placed: Suggestion,
   outcomes: [Frozen<Outcome>],
@@ -79,6 +92,19 @@ spec fn is_edit_of(
 ) -> Bool {
   any outcome in outcomes {
     any proposal in outcome.edits { is_placed(placed, proposal, outcome, document, ticket) }
+  }
+}
+
+spec fn is_grouped_edit_of(
+  placed: Suggestion,
+  outcomes: [Frozen<Outcome>],
+  document: Document,
+  ticket: Ticket,
+) -> Bool {
+  any outcome in outcomes {
+    any sent in outcome.groups {
+      any proposal in sent.edits { lands(placed, proposal, outcome, document, ticket) }
+    }
   }
 }
 
@@ -118,15 +144,48 @@ spec fn has_outranked(winner: Text, loser: Text, outcomes: [Frozen<Outcome>]) ->
   }
 }
 
-// Whether it lost to an edit in `edits` from a plugin of higher rank, or to an earlier one of its
-// own.
+// Whether it lost to an edit in `edits` from a plugin of higher rank, or to an earlier or a grouped
+// one of its own.
 spec fn lost_fairly(loser: SetAside, edits: [Suggestion], outcomes: [Frozen<Outcome>]) -> Bool {
   opaque
 
   if loser.collides_with == loser.suggestion.source {
-    any winner in edits { beats_own(winner, loser) }
+    any winner in edits {
+      beats_own(winner, loser)
+        or (winner.group is not none
+          and winner.source == loser.collides_with
+          and collide(winner, loser.suggestion))
+    }
   } else {
     has_outranked(loser.collides_with, loser.suggestion.source, outcomes)
+  }
+}
+
+// Every group that was sent, in order of turns if the outcomes are in order of rank.
+spec fn groups_of(outcomes: [Frozen<Outcome>]) -> [Sent] {
+  outcomes.flat_map(outcome => sent_by(outcome))
+}
+
+// Leaves out the lone edits that have their turn after the groups of `source`.
+spec fn without_later(
+  edits: [Suggestion],
+  source: Text,
+  outcomes: [Frozen<Outcome>],
+) -> [Suggestion] {
+  edits.filter(each => each.group is not none or has_outranked(each.source, source, outcomes))
+}
+
+// Whether each group that's set aside collides with an edit that was in the reply before its turn,
+// and names the source of the first.
+spec fn groups_lost_fairly(
+  reports: [GroupReport],
+  edits: [Suggestion],
+  outcomes: [Frozen<Outcome>],
+) -> Bool {
+  every at, report in reports {
+    if report.status is :set_aside {
+      report.is_blocked_in(without_later(edits, report.source, outcomes), at)
+    }
   }
 }
 
@@ -134,6 +193,10 @@ pub spec fn have_own_names(outcomes: [Frozen<Outcome>]) -> Bool {
   every i in 0..outcomes.size {
     every j in i + 1..outcomes.size { outcomes[i].name != outcomes[j].name }
   }
+}
+
+spec fn is_from(source: Text, outcomes: [Frozen<Outcome>]) -> Bool {
+  any outcome in outcomes { outcome.name == source }
 }
 
 spec fn count_outside(proposals: [Proposal], outcome: Frozen<Outcome>) -> Int {
@@ -174,12 +237,16 @@ spec fn accounts_for(
         + count_stale(outcome.hints, outcome, document, ticket)
 }
 
+spec fn are_ranked(outcomes: [Frozen<Outcome>]) -> Bool {
+  every i in 0..outcomes.size {
+    every j in i + 1..outcomes.size { not outranks(outcomes[j], outcomes[i]) }
+  }
+}
+
 // Puts outcomes in the order in which they win collisions.
 fn rank(outcomes: [Frozen<Outcome>]) -> List<Frozen<Outcome>> {
   claim is_permutation(result, outcomes)
-  claim every i in 0..result.size {
-    every j in i + 1..result.size { not outranks(result[j], result[i]) }
-  }
+  claim are_ranked(result)
 
   // `~` reverses the order of Ints, and unlike `-` it can't overflow.
   outcomes.sorted_by(outcome => (~outcome.priority, outcome.name[..]))
@@ -189,10 +256,17 @@ pub fn combine(document: Document, ticket: Ticket, outcomes: [Frozen<Outcome>]) 
   claim fit_together(result.edits)
   claim every loser in result.set_aside { lost_to_one_of(loser, result.edits) }
 
-  // The reply has every suggestion whose text is unchanged, and no other.
+  // Grouped or not, an edit is in its plugin's regions, and on the text that it meant to replace.
+  claim every placed in result.edits {
+    is_edit_of(placed, outcomes, document, ticket)
+      or is_grouped_edit_of(placed, outcomes, document, ticket)
+  }
+
+  // The reply has every lone edit and hint whose text is unchanged, and no other.
   claim every placed: Suggestion {
     is_edit_of(placed, outcomes, document, ticket)
-      == (result.edits.has(placed) or any loser in result.set_aside { loser.suggestion == placed })
+      == ((placed.group is none and result.edits.has(placed))
+        or any loser in result.set_aside { loser.suggestion == placed })
   }
 
   claim every placed: Suggestion {
@@ -201,8 +275,10 @@ pub fn combine(document: Document, ticket: Ticket, outcomes: [Frozen<Outcome>]) 
 
   // Each comes just as many times as it was proposed.
   claim every placed: Suggestion {
-    copies(placed, result.edits, result.set_aside)
-      == outcomes.sum(outcome => times_placed(placed, outcome.edits, outcome, document, ticket))
+    if placed.group is none {
+      copies(placed, result.edits, result.set_aside)
+        == outcomes.sum(outcome => times_placed(placed, outcome.edits, outcome, document, ticket))
+    }
   }
 
   claim every placed: Suggestion {
@@ -221,22 +297,29 @@ pub fn combine(document: Document, ticket: Ticket, outcomes: [Frozen<Outcome>]) 
     accounts_for(result.plugins[i], outcome, document, ticket)
   }
 
+  // There's one for each group too, and a group's edits are all in the reply or none is.
+  claim if result.groups is some(reports) { not reports.is_empty() }
+  claim are_decided(
+    groups_of(rank(outcomes)),
+    result.groups else [],
+    result.edits,
+    document,
+    ticket,
+  )
+  claim if have_own_names(outcomes) {
+    groups_lost_fairly(result.groups else [], result.edits, rank(outcomes))
+  }
+
   ranked = rank(outcomes)
   prove if have_own_names(outcomes) { have_own_names(ranked) }
   var merged = Merged(), hints = List<Suggestion>(), plugins = List<Report>()
   var groups = List<GroupReport>()
   for at, outcome in ranked {
-    invariant every placed: Suggestion {
-      is_edit_of(placed, ranked[..at], document, ticket) == merged.has(placed)
-    }
-
+    invariant has_lone_edits_of(ranked[..at], merged, document, ticket)
+    invariant has_groups_of(ranked[..at], groups, merged.edits, document, ticket)
+    invariant is_fair(ranked, merged, groups)
     invariant every placed: Suggestion {
       is_hint_of(placed, ranked[..at], document, ticket) == hints.has(placed)
-    }
-
-    invariant every placed: Suggestion {
-      copies(placed, merged.edits, merged.set_aside)
-        == ranked[..at].sum(each => times_placed(placed, each.edits, each, document, ticket))
     }
 
     invariant every placed: Suggestion {
@@ -244,33 +327,29 @@ pub fn combine(document: Document, ticket: Ticket, outcomes: [Frozen<Outcome>]) 
         == ranked[..at].sum(each => times_placed(placed, each.hints, each, document, ticket))
     }
 
-    // Every edit that's already in comes from a plugin that outranks this one.
-    invariant if have_own_names(ranked) {
-      every loser in merged.set_aside { lost_fairly(loser, merged.edits, ranked) }
-    }
-
-    group.decide_all(outcome, document, ticket, edit merged, edit groups)
     var report = Report { name: outcome.name, status: outcome.status, stale: 0, outside: 0 }
-    offered = place(outcome.edits, outcome, document, ticket, edit report)
-    spec before = merged
-    prove every each in offered { each.source == outcome.name }
-    prove every each in before.edits {
-      any earlier in ranked[..at] { earlier.name == each.source }
-    }
-
-    prove if have_own_names(ranked) {
-      every each in before.edits {
-        each.source != outcome.name and has_outranked(each.source, outcome.name, ranked)
-      }
-    }
-
-    merged.add(offered)
-    prove if have_own_names(ranked) {
-      every loser in before.set_aside { lost_fairly(loser, merged.edits, ranked) }
-    }
-
+    add_groups(ranked, at, document, ticket, edit merged, edit groups)
+    add_lone_edits(ranked, at, document, ticket, edit merged, edit report, proof_only(groups))
     hints.append(place(outcome.hints, outcome, document, ticket, edit report))
     plugins.push(report)
+  }
+
+  proof order_is_no_matter(ranked, outcomes, document, ticket)
+  prove has_lone_edits_of(ranked, merged, document, ticket)
+  prove every placed: Suggestion {
+    is_edit_of(placed, ranked, document, ticket)
+      == ((placed.group is none and merged.edits.has(placed))
+        or any loser in merged.set_aside { loser.suggestion == placed })
+  }
+
+  prove are_decided(groups_of(ranked), groups, merged.edits, document, ticket)
+  prove every placed in merged.edits {
+    is_edit_of(placed, outcomes, document, ticket)
+      or is_grouped_edit_of(placed, outcomes, document, ticket)
+  } by {
+    if placed.group is some(at) {
+      was_sent(placed, groups_of(ranked)[at], ranked, document, ticket)
+    }
   }
 
   Combined {
@@ -280,6 +359,246 @@ pub fn combine(document: Document, ticket: Ticket, outcomes: [Frozen<Outcome>]) 
     plugins,
     groups: if groups.is_empty() { none } else { groups },
   }
+}
+
+proof fn order_is_no_matter(
+  ranked: [Frozen<Outcome>],
+  outcomes: [Frozen<Outcome>],
+  document: Document,
+  ticket: Ticket,
+) {
+  require is_permutation(ranked, outcomes)
+  claim every placed: Suggestion {
+    is_edit_of(placed, ranked, document, ticket) == is_edit_of(placed, outcomes, document, ticket)
+  }
+
+  claim every placed: Suggestion {
+    is_grouped_edit_of(placed, ranked, document, ticket)
+      == is_grouped_edit_of(placed, outcomes, document, ticket)
+  }
+
+  claim every placed: Suggestion {
+    is_hint_of(placed, ranked, document, ticket) == is_hint_of(placed, outcomes, document, ticket)
+  }
+}
+
+proof fn was_sent(
+  placed: Suggestion,
+  sent: Sent,
+  outcomes: [Frozen<Outcome>],
+  document: Document,
+  ticket: Ticket,
+) {
+  require groups_of(outcomes).has(sent), sent.has(placed, document, ticket)
+  claim is_grouped_edit_of(placed, outcomes, document, ticket)
+}
+
+// ## One plugin's turn
+
+// Whether `merged` has just the lone edits of the plugins that are `done`.
+spec fn has_lone_edits_of(
+  done: [Frozen<Outcome>],
+  merged: Merged,
+  document: Document,
+  ticket: Ticket,
+) -> Bool {
+  opaque
+
+  (every loser in merged.set_aside { loser.suggestion.group is none })
+    and (every placed: Suggestion {
+      is_edit_of(placed, done, document, ticket) == (placed.group is none and merged.has(placed))
+    })
+    and every placed: Suggestion {
+      if placed.group is none {
+        copies(placed, merged.edits, merged.set_aside)
+          == done.sum(each => times_placed(placed, each.edits, each, document, ticket))
+      }
+    }
+}
+
+spec fn has_groups_of(
+  done: [Frozen<Outcome>],
+  groups: [GroupReport],
+  edits: [Suggestion],
+  document: Document,
+  ticket: Ticket,
+) -> Bool {
+  opaque
+
+  are_decided(groups_of(done), groups, edits, document, ticket)
+    and (every each in groups { is_from(each.source, done) })
+    and every each in edits {
+      if each.group is not none { is_from(each.source, done) }
+    }
+}
+
+spec fn is_fair(ranked: [Frozen<Outcome>], merged: Merged, groups: [GroupReport]) -> Bool {
+  opaque
+
+  not have_own_names(ranked)
+    or (groups_lost_fairly(groups, merged.edits, ranked)
+      and every loser in merged.set_aside { lost_fairly(loser, merged.edits, ranked) })
+}
+
+// Every plugin that has had its turn outranks this one, and this one outranks none of them.
+proof fn follows_in_rank(ranked: [Frozen<Outcome>], at: Int) {
+  require are_ranked(ranked), 0 <= at < ranked.size
+
+  spec name = ranked[at].name
+  claim every source: Text {
+    if have_own_names(ranked) and is_from(source, ranked[..at]) {
+      source != name and has_outranked(source, name, ranked)
+    }
+  }
+
+  claim every source: Text {
+    if have_own_names(ranked) and is_from(source, ranked[..at + 1]) {
+      not has_outranked(name, source, ranked)
+    }
+  }
+}
+
+// A group's loss stays fair when edits are added that had their turn after it.
+proof fn stays_fair(
+  groups: [GroupReport],
+  before: [Suggestion],
+  after: [Suggestion],
+  ranked: [Frozen<Outcome>],
+) {
+  require groups_lost_fairly(groups, before, ranked)
+  require every each in before { after.has(each) }
+  require every each in after {
+    before.has(each)
+      or each.is_in_group_from(groups.size)
+      or (each.group is none
+        and every report in groups { not has_outranked(each.source, report.source, ranked) })
+  }
+
+  claim groups_lost_fairly(groups, after, ranked)
+
+  prove every at, report in groups {
+    if report.status is :set_aside {
+      report.is_blocked_in(without_later(after, report.source, ranked), at)
+    }
+  } by {
+    report.stays_blocked(
+      at,
+      without_later(before, report.source, ranked),
+      without_later(after, report.source, ranked),
+    )
+  }
+}
+
+fn add_groups(
+  ranked: [Frozen<Outcome>],
+  at: Size,
+  document: Document,
+  ticket: Ticket,
+  edit merged: Merged,
+  edit groups: List<GroupReport>,
+) {
+  proved require at < ranked.size and are_ranked(ranked) and is_fair(ranked, merged, groups)
+  proved require has_lone_edits_of(ranked[..at], merged, document, ticket)
+  proved require has_groups_of(ranked[..at], groups, merged.edits, document, ticket)
+  claim has_lone_edits_of(ranked[..at], merged, document, ticket)
+  claim has_groups_of(ranked[..at + 1], groups, merged.edits, document, ticket)
+  claim is_fair(ranked, merged, groups)
+
+  spec before = merged
+  spec earlier = groups
+  spec name = ranked[at].name
+  prove are_decided(groups_of(ranked[..at]), groups, merged.edits, document, ticket)
+  prove every each in merged.edits {
+    if each.group is none { is_from(each.source, ranked[..at]) }
+  }
+
+  group.decide_all(ranked[at], document, ticket, edit merged, edit groups)
+  prove every each in merged.edits {
+    before.edits.has(each) or each.is_in_group_from(earlier.size)
+  }
+
+  prove every placed: Suggestion {
+    if placed.group is none { merged.has(placed) == before.has(placed) }
+  }
+
+  prove groups_of(ranked[..at + 1]) == groups_of(ranked[..at]) + sent_by(ranked[at])
+  proof group.decided_in_turn(
+    groups_of(ranked[..at]),
+    ranked[at],
+    groups,
+    before.edits,
+    merged.edits,
+    document,
+    ticket,
+  )
+  proof follows_in_rank(ranked, at)
+  prove if have_own_names(ranked) { groups_lost_fairly(earlier, merged.edits, ranked) } by {
+    stays_fair(earlier, before.edits, merged.edits, ranked)
+  }
+
+  prove if have_own_names(ranked) { without_later(merged.edits, name, ranked) == merged.edits }
+  prove if have_own_names(ranked) { groups_lost_fairly(groups, merged.edits, ranked) }
+  prove if have_own_names(ranked) {
+    every loser in merged.set_aside { lost_fairly(loser, merged.edits, ranked) }
+  }
+}
+
+fn add_lone_edits(
+  ranked: [Frozen<Outcome>],
+  at: Size,
+  document: Document,
+  ticket: Ticket,
+  edit merged: Merged,
+  edit report: Report,
+  groups: ProofOnly<List<GroupReport>>,
+) {
+  proved require at < ranked.size and are_ranked(ranked) and is_fair(ranked, merged, groups)
+  proved require has_lone_edits_of(ranked[..at], merged, document, ticket)
+  proved require has_groups_of(ranked[..at + 1], groups, merged.edits, document, ticket)
+  claim has_lone_edits_of(ranked[..at + 1], merged, document, ticket)
+  claim has_groups_of(ranked[..at + 1], groups, merged.edits, document, ticket)
+  claim is_fair(ranked, merged, groups)
+  claim has_counted(old report, report, ranked[at].edits, ranked[at], document, ticket)
+
+  outcome = ranked[at]
+  offered = place(outcome.edits, outcome, document, ticket, edit report)
+  spec before = merged
+  proof follows_in_rank(ranked, at)
+  prove every each in offered { each.source == outcome.name and each.group is none }
+  prove every each in before.edits {
+    is_from(each.source, ranked[..at]) or (each.group is not none and each.source == outcome.name)
+  }
+
+  merged.add(offered)
+  prove every each in merged.edits {
+    before.edits.has(each) or (each.group is none and each.source == outcome.name)
+  }
+
+  prove if have_own_names(ranked) { groups_lost_fairly(groups, merged.edits, ranked) } by {
+    stays_fair(groups, before.edits, merged.edits, ranked)
+  }
+
+  prove if have_own_names(ranked) {
+    every loser in before.set_aside { lost_fairly(loser, merged.edits, ranked) }
+  }
+
+  prove if have_own_names(ranked) {
+    every loser in merged.set_aside { lost_fairly(loser, merged.edits, ranked) }
+  }
+}
+
+spec fn has_counted(
+  before: Report,
+  after: Report,
+  proposals: [Proposal],
+  outcome: Frozen<Outcome>,
+  document: Document,
+  ticket: Ticket,
+) -> Bool {
+  after.name == before.name
+    and after.status == before.status
+    and after.outside == before.outside + count_outside(proposals, outcome)
+    and after.stale == before.stale + count_stale(proposals, outcome, document, ticket)
 }
 
 // Moves proposals to where their text is now, and counts those that have to be dropped.
@@ -299,9 +618,7 @@ fn place(
     result.count_of(placed) == times_placed(placed, proposals, outcome, document, ticket)
   }
 
-  claim report.name == old report.name and report.status == old report.status
-  claim report.outside == old report.outside + count_outside(proposals, outcome)
-  claim report.stale == old report.stale + count_stale(proposals, outcome, document, ticket)
+  claim has_counted(old report, report, proposals, outcome, document, ticket)
 
   var suggestions = List<Suggestion>()
   for at, proposal in proposals {
