@@ -65,10 +65,6 @@ pub proof fn Drift.carries_once(self) {
 pub proof fn Drift.keeps_order(self, first: Span, one: Int, second: Span, other: Int) {
   require @keeps(first, one), @keeps(second, other), first.precedes(second)
   claim first.end + one <= second.start + other and first.start + one < second.end + other
-
-  prove @carries(first.end - 1, first.end - 1 + one) and @carries(first.start, first.start + one)
-  prove @carries(second.end - 1, second.end - 1 + other)
-  prove @carries(second.start, second.start + other)
 }
 
 // The drift of a document of `size` characters in which nothing has been typed yet.

@@ -209,8 +209,10 @@ pub fn decide_all(
   var batch = Batch()
   for done, group in outcome.groups {
     invariant reports.size == first + done and reports[..first] == old reports
-    invariant are_clear_of(batch.edits, merged.edits)
+
+    // The batch has only this turn's edits, and they fit among the others.
     invariant every each in batch.edits { each.is_in_group_from(first) }
+    invariant are_clear_of(batch.edits, merged.edits)
     invariant are_decided_from(first, outcome, reports, batch.edits, document, ticket)
     invariant every at in first..reports.size {
       if reports[at].status is :set_aside {
@@ -382,9 +384,7 @@ fn in_order(group: Group, position: Size, source: Str) -> List<Suggestion>? {
   })
 
   prove are_apart(edits) == not group.collides_with_itself()
-  spec listed = edits
   edits.sort_by_int(each => each.start + each.end)
-  prove are_apart(edits) == are_apart(listed)
   for at in 1..edits.size {
     invariant fit_together(edits[..at])
 
@@ -413,7 +413,6 @@ fn follow_all(edit edits: [Suggestion], document: Document, ticket: Ticket) -> B
 
   for at in 0..edits.size {
     invariant every i in 0..at { has_moved((old edits)[i], edits[i], document, ticket) }
-    invariant every i in at..edits.size { edits[i] == (old edits)[i] }
 
     now = document.follow(ticket, edits[at].span()) else return false
     edits[at] = Suggestion { ..edits[at], start: now.start, end: now.end }

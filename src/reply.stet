@@ -315,6 +315,7 @@ pub fn combine(document: Document, ticket: Ticket, outcomes: [Frozen<Outcome>]) 
   var merged = Merged(), hints = List<Suggestion>(), plugins = List<Report>()
   var groups = List<GroupReport>()
   for at, outcome in ranked {
+    // The reply is right for the plugins that have had their turn.
     invariant has_lone_edits_of(ranked[..at], merged, document, ticket)
     invariant has_groups_of(ranked[..at], groups, merged.edits, document, ticket)
     invariant is_fair(ranked, merged, groups)
@@ -334,7 +335,7 @@ pub fn combine(document: Document, ticket: Ticket, outcomes: [Frozen<Outcome>]) 
     plugins.push(report)
   }
 
-  proof order_is_no_matter(ranked, outcomes, document, ticket)
+  proof order_changes_nothing(ranked, outcomes, document, ticket)
   prove has_lone_edits_of(ranked, merged, document, ticket)
   prove every placed: Suggestion {
     is_edit_of(placed, ranked, document, ticket)
@@ -361,7 +362,7 @@ pub fn combine(document: Document, ticket: Ticket, outcomes: [Frozen<Outcome>]) 
   }
 }
 
-proof fn order_is_no_matter(
+proof fn order_changes_nothing(
   ranked: [Frozen<Outcome>],
   outcomes: [Frozen<Outcome>],
   document: Document,
@@ -507,21 +508,9 @@ fn add_groups(
   spec before = merged
   spec earlier = groups
   spec name = ranked[at].name
-  prove are_decided(groups_of(ranked[..at]), groups, merged.edits, document, ticket)
-  prove every each in merged.edits {
-    if each.group is none { is_from(each.source, ranked[..at]) }
-  }
 
   group.decide_all(ranked[at], document, ticket, edit merged, edit groups)
-  prove every each in merged.edits {
-    before.edits.has(each) or each.is_in_group_from(earlier.size)
-  }
 
-  prove every placed: Suggestion {
-    if placed.group is none { merged.has(placed) == before.has(placed) }
-  }
-
-  prove groups_of(ranked[..at + 1]) == groups_of(ranked[..at]) + sent_by(ranked[at])
   proof group.decided_in_turn(
     groups_of(ranked[..at]),
     ranked[at],
@@ -531,13 +520,11 @@ fn add_groups(
     document,
     ticket,
   )
-  proof follows_in_rank(ranked, at)
   prove if have_own_names(ranked) { groups_lost_fairly(earlier, merged.edits, ranked) } by {
     stays_fair(earlier, before.edits, merged.edits, ranked)
   }
 
   prove if have_own_names(ranked) { without_later(merged.edits, name, ranked) == merged.edits }
-  prove if have_own_names(ranked) { groups_lost_fairly(groups, merged.edits, ranked) }
   prove if have_own_names(ranked) {
     every loser in merged.set_aside { lost_fairly(loser, merged.edits, ranked) }
   }
@@ -570,9 +557,6 @@ fn add_lone_edits(
   }
 
   merged.add(offered)
-  prove every each in merged.edits {
-    before.edits.has(each) or (each.group is none and each.source == outcome.name)
-  }
 
   prove if have_own_names(ranked) { groups_lost_fairly(groups, merged.edits, ranked) } by {
     stays_fair(groups, before.edits, merged.edits, ranked)
@@ -580,10 +564,6 @@ fn add_lone_edits(
 
   prove if have_own_names(ranked) {
     every loser in before.set_aside { lost_fairly(loser, merged.edits, ranked) }
-  }
-
-  prove if have_own_names(ranked) {
-    every loser in merged.set_aside { lost_fairly(loser, merged.edits, ranked) }
   }
 }
 
