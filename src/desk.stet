@@ -7,7 +7,7 @@ import server/listener
 import ./coverage { Layout }
 import ./document { ChangeError, Document, Ticket, max_size }
 import ./name { Name }
-import ./protocol { Change, Open, Outgoing, Refusal, Reply, Request }
+import ./protocol { Change, Open, Outgoing, Refusal, Reply, Request, Written }
 import ./reply { Outcome }
 import ./span { Span }
 import ./switchboard { Board, Question, Switchboard }
@@ -71,9 +71,10 @@ spec fn Desk.owed(self, id: Int) -> Int {
 }
 
 // Whether just the responses that were owed before are owed now, apart from `given`.
-spec fn Desk.owes_as(self, before: Desk, given: Frozen<Outgoing>?) -> Bool {
+spec fn Desk.owes_as(self, before: Desk, given: Frozen<Written>?) -> Bool {
   every id: Int {
-    @owed(id) == before.owed(id) - Int(given is some(response) and responds_to(response.value, id))
+    @owed(id)
+      == before.owed(id) - Int(given is some(response) and responds_to(response.message, id))
   }
 }
 
@@ -249,7 +250,7 @@ pub fn Desk.time_left(self, now: MonotonicTime) -> Duration {
 pub fn Desk.tickets(self) -> List<Ticket> { @pending.map(request => request.ticket) }
 
 // Returns a response that can't wait: an error that's owed, or a reply whose deadline has come.
-pub fn Desk.next_due(edit self, now: MonotonicTime) -> Frozen<Outgoing>? {
+pub fn Desk.next_due(edit self, now: MonotonicTime) -> Frozen<Written>? {
   claim if succeeds {
     (result is none)
       == (old @abandoned.is_empty() and every request in old @pending { now < request.deadline })
@@ -259,20 +260,20 @@ pub fn Desk.next_due(edit self, now: MonotonicTime) -> Frozen<Outgoing>? {
 
   // No reply is cut short by another's deadline.
   claim if succeeds and result is some(response) {
-    (old @abandoned).first() == response.value or any request in old @pending {
-      request.deadline <= now and is_reply_to(request, response.value, old @files)
+    (old @abandoned).first() == response.message or any request in old @pending {
+      request.deadline <= now and is_reply_to(request, response.message, old @files)
     }
   }
 
-  if not @abandoned.is_empty() { return Frozen.of(@abandoned.remove(0)) }
+  if not @abandoned.is_empty() { return Frozen.of(@abandoned.remove(0).written()) }
   @finish(try @pending.find_where(request => request.deadline <= now))
 }
 
 // Returns a reply that no plugin has anything more to add to.
-pub fn Desk.next_settled(edit self) -> Frozen<Outgoing>? {
+pub fn Desk.next_settled(edit self) -> Frozen<Written>? {
   claim if succeeds { @owes_as(old self, result) and @has_texts_of(old self) }
   claim if succeeds and result is some(response) {
-    any request in old @pending { is_reply_to(request, response.value, old @files) }
+    any request in old @pending { is_reply_to(request, response.message, old @files) }
   }
 
   tickets = @tickets()
@@ -301,8 +302,8 @@ spec fn is_made_from(
     and sent.combined.value == reply.combine(file.document, request.ticket, outcomes)
 }
 
-fn Desk.finish(edit self, at: Int) -> Frozen<Outgoing> {
-  claim if succeeds { is_reply_to((old @pending)[at], result.value, old @files) }
+fn Desk.finish(edit self, at: Int) -> Frozen<Written> {
+  claim if succeeds { is_reply_to((old @pending)[at], result.message, old @files) }
   claim if succeeds { @owes_as(old self, result) and @has_texts_of(old self) }
 
   request = @pending.remove(at)
@@ -311,9 +312,12 @@ fn Desk.finish(edit self, at: Int) -> Frozen<Outgoing> {
 
   edit file = @files.get(request.document) else panic("a pending request's document is open")
   spec was = file
+
+  // The job that makes the reply also writes it, so that its many parts are never copied or freed
+  // on this core. As JSON they take up to about twice their weight.
   weight = outcomes.sum(each => each.value.weight())
-  response = work.run(weight, () => reply_to(request, file, outcomes))
-  prove if response is some(frozen) { is_made_from(frozen.value, request, was, outcomes) }
+  response = work.run(weight, () => reply_to(request, file, outcomes).written(2 * weight))
+  prove if response is some(frozen) { is_made_from(frozen.message, request, was, outcomes) }
   file.document.stop_watching(ticket)
   response else fail listener.EndReason.aborted  // The connection's task was canceled.
 }

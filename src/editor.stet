@@ -26,12 +26,12 @@ fn take_turn(edit connection: Connection, edit desk: Desk, edit lines: LineReade
   claim before wait_for_work(_, _) { Desk.next_settled returned none }
 
   // A response that's taken from the desk is sent, and a turn sends nothing beside it.
-  claim after Desk.next_due(_, _) returned some(due) { wire.send(message: due.value) called }
-  claim after Desk.next_settled(_) returned some(early) { wire.send(message: early.value) called }
-  claim wire.send.calls.size <= 1
+  claim after Desk.next_due(_, _) returned some(due) { wire.send_line(line: due.line) called }
+  claim after Desk.next_settled(_) returned some(early) { wire.send_line(line: early.line) called }
+  claim wire.send_line.calls.size <= 1
 
   if desk.next_due(Clock.monotonic()) is some(response) {
-    wire.send(edit connection, response.value)
+    wire.send_line(edit connection, response.line)
   } else if lines.poll(edit connection) is some(line) {
     message = wire.decode<FromEditor>(line)
     handle(edit desk, message.value) catch Problem(problem) {
@@ -42,7 +42,7 @@ fn take_turn(edit connection: Connection, edit desk: Desk, edit lines: LineReade
   } else if Net.peek(connection.socket) is not :quiet {
     connection.fill_buffer()
   } else if desk.next_settled() is some(response) {
-    wire.send(edit connection, response.value)
+    wire.send_line(edit connection, response.line)
   } else {
     wait_for_work(edit connection, desk)
   }

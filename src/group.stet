@@ -26,12 +26,6 @@ pub data GroupReport {
   collides_with: Text? = none,
 }
 
-pub fn GroupReport.weight(self) -> Int {
-  item_weight
-    + @label.size
-    + if @edits is some(edits) { edits.sum(each => item_weight + each.text.size) } else { 0 }
-}
-
 // ## What a reply has to say about a group
 
 // A group, with the plugin that sent it.

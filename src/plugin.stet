@@ -52,7 +52,7 @@ fn send_questions(socket: net.ConnId, profile: Profile) {
   added = switchboard.question_added.derive_from_text(profile.name)
   while added.wait_for_item(() => next_question(profile.name)) is :ok((ticket, question)) {
     request = forwarded(ticket, question.value, profile, Clock.monotonic())
-    line = wire.encode(:request(request)) else return
+    line = wire.encode(request) else return
     (ending, sent) = net.write_counted(socket, line.value, protocol.max_silence)
     match ending {
       :sent => {}

@@ -95,6 +95,9 @@ pub data Forwarded {
   text: Text,
 }
 
+// Roughly how many bytes it has.
+pub fn Forwarded.weight(self) -> Int { @text.size + item_weight * @regions.size }
+
 // The positions are those of the document at `version`.
 pub data Reply { id: Int, document: Text, version: Int, combined: format.Flat<Combined> }
 
@@ -123,16 +126,23 @@ pub fn Refusal.about(self, document: Str, id: Int? = none) -> Problem {
   Problem { ..@problem(), document, id }
 }
 
-// Roughly how many bytes it has.
-pub fn Outgoing.weight(self) -> Int {
-  match self {
-    :request(request) => request.text.size + item_weight * request.regions.size
-    :reply(sent) => sent.combined.value.weight()
-    :welcome | :error(_) => 0
-  }
+// `room` is a guess at its size. A long line that outgrows it is copied, which can't be paused.
+pub fn Outgoing.line(self, room: Int = 0) -> Text {
+  var line = ""
+  line.reserve(room)
+  json.encode_to(self, edit line)
+  line.push('\n')
+  line
 }
 
-pub fn Outgoing.line(self) -> Text { json.encode(self) + "\n" }
+// A message's line. Only proofs keep the message itself, since a large one is slow to free.
+pub type Written { pub readonly line: Text, pub readonly message: ProofOnly<Outgoing> }
+
+pub fn Outgoing.written(self, room: Int = 0) -> Written {
+  claim result.message == self and result.line == @line(room)
+
+  Written { line: @line(room), message: proof_only(self) }
+}
 
 // Unknown fields are refused, since a misspelled one would otherwise be lost without a word.
 pub fn parse<T: Json + Owned>(line: [u8]) -> T fails Problem {

@@ -50,13 +50,6 @@ pub data Combined {
   groups: List<GroupReport>? = none,  // It's left out if no group was sent.
 }
 
-pub fn Combined.weight(self) -> Int {
-  @edits.sum(each => item_weight + each.text.size)
-    + @hints.sum(each => item_weight + each.text.size)
-    + @set_aside.sum(each => item_weight + each.suggestion.text.size)
-    + if @groups is some(reports) { reports.sum(each => each.weight()) } else { 0 }
-}
-
 // Whether `placed` is what the plugin proposed, under its name, and on the very characters that it
 // saw.
 pub spec fn lands(

@@ -2,7 +2,7 @@
 import json { Json }
 import tasks
 import server/listener { Connection, EndReason }
-import ./protocol { Outgoing, max_line_size }
+import ./protocol { Forwarded, Outgoing, max_line_size }
 import ./work
 
 const never_woken = tasks.Notify.new()
@@ -26,17 +26,23 @@ pub fn LineReader.poll(edit self, edit connection: Connection) -> List<u8>? {
   connection.read_line_or(max_line_size, never_woken, () => false)
 }
 
+// Sends a short message.
+pub fn send(edit connection: Connection, message: Outgoing) {
+  send_line(edit connection, message.line())
+}
+
 // Reading goes on meanwhile, since a peer with one thread may finish a long line of its own before
 // it reads this one.
-pub fn send(edit connection: Connection, message: Outgoing) {
-  line = encode(message) else fail EndReason.aborted
-  connection.send_while_reading(line.value, 2 * max_line_size)
+pub fn send_line(edit connection: Connection, line: Str) {
+  connection.send_while_reading(line, 2 * max_line_size)
   connection.mark_idle()
 }
 
 // It's none if the task was canceled.
-pub fn encode(message: Outgoing) -> Frozen<Text>? {
-  work.run(message.weight(), () => message.line())
+pub fn encode(take request: Forwarded) -> Frozen<Text>? {
+  weight = request.weight()
+  message = Outgoing.request(request)
+  work.run(weight, () => message.line())
 }
 
 pub fn decode<T: Json + Copy + Owned>(line: [u8]) -> Frozen<T> {
