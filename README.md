@@ -37,6 +37,32 @@ The edit comes back four places further on:
 
     {"type":"reply","id":1,"document":"a.txt","version":2,"edits":[{"source":"spell","start":4,"end":7,"text":"the"}],"hints":[],"set_aside":[],"plugins":[{"name":"spell","status":"answered","stale":0,"outside":0}]}
 
+## Edits that land together
+Sorting imports deletes a line and inserts it elsewhere, and half of that would break the code. So a plugin sends both edits as a group, which lands whole or not at all. For `import sys\nimport os\n`:
+
+    {"type":"answer","id":1,"groups":[{"label":"Sort imports","edits":[{"start":11,"end":21,"text":""},{"start":0,"end":0,"text":"import os\n"}]}]}
+
+In the reply, each of its edits has the group's position in `groups`, so that the editor can make them one step to undo:
+
+    "edits":[{"source":"sort","start":0,"end":0,"text":"import os\n","group":0},{"source":"sort","start":11,"end":21,"text":"","group":0}]
+    "groups":[{"source":"sort","label":"Sort imports","status":"included"}]
+
+Had the user typed at the top meanwhile, there'd be no edits, and the group would be `stale`.
+
+A group may also `watch` a list of `{start, end}` ranges that it relies on. One has changed exactly when an edit of that range would have, so an empty one notices typing at that place. They may overlap anything and lie outside the plugin's regions, and they never collide.
+
+Plugins take turns by rank. In a plugin's turn its groups go first, as listed, and then its lone edits. A group gets the first status that applies, and one that isn't included blocks nothing:
+
+| Status | When |
+|-|-|
+| `outside` | One of its edits strays from its plugin's regions, or a watched range runs past the end of the text that was sent. |
+| `invalid` | Two of its own edits collide. |
+| `stale` | The text of one of its edits or watched ranges has changed. |
+| `set_aside` | One of its edits collides with an edit that's already in the reply. |
+| `included` | Otherwise. |
+
+**Editors should send just what changed.** An editor that resends whole lines leaves the relay unable to tell which of two twins was deleted, and it takes the first to be the one that's left. So if `the the cat` is resent as `the cat`, a late edit that deletes the first `the` still lands, grouped or not.
+
 ## The protocol
 Each message is one line of JSON over TCP, and its `type` says what it is. Positions count Unicode code points from 0, and `end` is exclusive. Fields in brackets are optional. The first message is `editor` or `plugin`, and gets `welcome`.
 
@@ -51,19 +77,20 @@ Each message is one line of JSON over TCP, and its `type` says what it is. Posit
 | A plugin sends | With | |
 |-|-|-|
 | `plugin` | name, kinds, languages, [priority], [token] | The language `*` is all of them. The higher priority wins a collision, and the default is 0. |
-| `answer` | id, [edits], [hints] | Each is `{start, end, text}`, in the text that came with the request. An edit replaces its range. A hint is for showing, as a completion or a warning is. |
+| `answer` | id, [edits], [hints], [groups] | An edit or a hint is `{start, end, text}`, in the text that came with the request. An edit replaces its range. A hint is for showing, as a completion or a warning is. A group is `{label, edits, [watch]}`, with one or more edits in any order. |
 
 | The relay sends | With | |
 |-|-|-|
 | `request`, to a plugin | id, kind, document, start, end, regions, deadline_ms, text | `regions` are the parts that this plugin covers, and `deadline_ms` is the time left. |
-| `reply`, to the editor | id, document, version, edits, hints, set_aside, plugins | It's sent once every plugin that was asked has answered or left, or at the deadline. |
+| `reply`, to the editor | id, document, version, edits, hints, set_aside, plugins, [groups] | It's sent once every plugin that was asked has answered or left, or at the deadline. |
 | `error` | code, message, [document], [id] | One that names no document ends the connection. src/protocol.stet lists the codes. |
 
 In a reply:
 - Positions fit the text at `version`, which is the last change that the relay had read. **If the editor has sent a later one, it has to shift the edits past that itself, or ask again.**
 - `edits` are in the document's order, so apply them from last to first. Then send them as changes, since the relay never applies one.
-- `set_aside` has each edit that lost a collision, as `{suggestion, collides_with}`.
-- `plugins` has each plugin that was asked. Its `status` is `answered`, `timed_out` or `disconnected`. `stale` counts its suggestions that were dropped because their text had changed, and `outside` those that strayed from its regions.
+- `set_aside` has each lone edit that lost a collision, as `{suggestion, collides_with}`.
+- `plugins` has each plugin that was asked. Its `status` is `answered`, `timed_out` or `disconnected`. `stale` counts its lone edits and hints that were dropped because their text had changed, and `outside` those that strayed from its regions.
+- `groups` has `{source, label, status}` for each group that was sent, in order of turns, and is left out if none was. One that's set aside also has its `edits`, as they'd have been if it were included, and `collides_with`. That's the source of the first edit in the document, of those already in the reply, that collides with any of them.
 
 | At most | |
 |-|-|
@@ -72,7 +99,7 @@ In a reply:
 | An editor | 1,000 open documents, and 128 requests waiting |
 | A request | 10,000 regions, and a deadline of 60 s |
 | Plugins | 32, each with 64 kinds and 64 languages. A name, a kind or a language has 64 bytes |
-| An answer | 10,000 edits and 10,000 hints |
+| An answer | 10,000 edits, lone and grouped together, 10,000 hints and 10,000 watched ranges. A group's label has 1 to 200 bytes |
 
 ## What's proved
 Each rule in NOTES.md is proved in pieces, one function at a time. The proofs start from a parsed message and stop at the one that's handed over to be written.
@@ -90,12 +117,19 @@ Each rule in NOTES.md is proved in pieces, one function at a time. The proofs st
 
 **A reply**
 - It's the combination of the answers that were read for that request, on that request's document, and it names the version that the document then has.
-- Its edits never overlap, and no two insert at one place.
-- Each suggestion whose text is intact, and that passes the test of its regions, is in the reply or set aside, under its plugin's name, as many times as it was proposed. Nothing else is.
-- An edit is set aside only if it collides with one that's in the reply, from the plugin that `collides_with` names. That's a plugin of higher priority, or of equal priority and an earlier name. Or it's the same plugin, whose other edit starts first, or starts at the same place and is no longer.
+- Its edits never overlap, and no two insert at one place. Grouped or not, each was proposed by the plugin that it names, passes the test of its regions, and is on text that's intact.
+- Each lone edit or hint whose text is intact, and that passes the test of its regions, is in the reply or set aside, under its plugin's name, as many times as it was proposed. No other is.
+- A lone edit is set aside only if it collides with one that's in the reply, from the plugin that `collides_with` names. That's a plugin of higher priority, or of equal priority and an earlier name. Or it's the same plugin, whose other edit is in a group, or starts first, or starts at the same place and is no longer.
 - `plugins` has one report for each plugin that was asked, in that order of rank, with its status and exact counts.
 - An answer is recorded under the name of the connection that it came on. It changes no other plugin's answer, and no earlier one of its own.
-- An answer of up to 64 KiB, counting 64 bytes for each suggestion beside its text, is never refused for lack of memory.
+- An answer that weighs up to 64 KiB is never refused for lack of memory. Weighing it is only tested: each suggestion, group and watched range counts 64 bytes, beside its text or label.
+
+**Groups**
+- `groups` has one report for each group that was sent, in order of turns, with its source and label. It's left out exactly when there's none.
+- A group is `outside`, `invalid` or `stale` exactly when that's the first of the three to apply.
+- `edits` has every edit of a group that's `included`, marked with that group's position, and no edit of any other group.
+- A group is set aside only if one of its edits collides with one that's in the reply, from an earlier group or a plugin of higher rank. `collides_with` names the source of the first such edit in the document.
+- A group that's set aside has just its own edits, moved, marked and in order. No other has `edits` or `collides_with`.
 
 **Deadlines and responses**
 - The wait for an editor is the time to its first deadline, as worked out just before, and a request whose deadline has come is always found to be due.
@@ -117,19 +151,20 @@ The sizes and ranges in a message are checked as it's read. So is the rule that 
 - That a request which ends in any way is hung up on, that a refused one gets one error, and that a valid `open` is accepted.
 - That an answer is read while its plugin is behind with its requests, even if it then hangs or crashes.
 - That a typo which is deleted again changes nothing.
-- The order of hints, and which wins of one plugin's edits of the very same text.
+- That grouped edits take about as long as lone ones. The test allows five times as long, with the reply's writing, and it usually measures one to two.
+- The order of hints, and which wins of one plugin's lone edits of the very same text.
 - That an editor is told nothing about another's documents, and a stranger nothing about the tokens or who has joined.
 - Reading and writing messages, passing each to the proved code, reading TOKENS, comparing tokens, and the limits.
 
 Nothing tests that a large answer is refused with `full` when memory runs short.
 
-src/main.tests runs the whole relay on a simulated network. test/run.py runs the built one, against a model with random typing, at the largest sizes, and against the clock.
+src/main.tests runs the whole relay on a simulated network. test/run.py runs the built one, against a model with random typing and groups, at the largest sizes, and against the clock.
 
 ## The source
 | In src/ | |
 |-|-|
 | span, drift, document | A document's text, and where it has gone since each request |
-| coverage, merge, reply | Who covers what, collisions, and the combined reply |
+| coverage, merge, group, reply | Who covers what, collisions, each group's status, and the combined reply |
 | switchboard | What the connections share: plugins, questions and answers |
 | desk | One editor's documents and deadlines |
 | name, protocol, wire, talk, editor, plugin, main | Messages and connections |
