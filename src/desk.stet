@@ -277,7 +277,12 @@ pub fn Desk.next_settled(edit self) -> Frozen<Written>? {
   }
 
   tickets = @tickets()
-  @finish(try shared_state.read(Board, board => tickets.find_where(each => board.is_settled(each))))
+  at = try shared_state.read(Board, board => tickets.find_where(each => board.is_settled(each)))
+  response = @finish(at)
+
+  // Naming the request saves the prover a long search.
+  prove is_reply_to((old @pending)[at], response.message, old @files)
+  response
 }
 
 // Whether `response` combines the answers that the switchboard gave for this request's ticket, on
