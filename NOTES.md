@@ -1,7 +1,7 @@
 # Notes
 
 ## Open questions about the spec
-None.
+- **With `only_range`, what becomes of a group that reaches beyond the range?** The ticket doesn't mention groups, and keeping just the edits that are within it would break rule 7. So the whole group is left out, with the status `outside`. Like any other group, it adds nothing to its plugin's `outside` count, which is of lone edits and hints. The alternative is to count each of its edits that's beyond the range there too.
 
 ## Rules that must always hold
 1. The edits in a reply never overlap, grouped or not, so I can apply all of them.
@@ -11,6 +11,8 @@ None.
 5. A plugin is asked only about the parts of a document that it covers, and can't edit any other part, even in a group.
 6. An edit is set aside only if it, or another in its group, collides with one that's in the reply.
 7. A reply's `edits` has all of a group's edits or none, and all exactly when its status is `included`.
+8. With `only_range`, applying a reply changes nothing outside what I selected.
+9. An edit that's left out for being beyond the range never costs another plugin's edit its place.
 
 ## Other rules that a user would notice
 - Rival completions all replace the same word, so they're sent as *hints*, which the editor shows and doesn't apply. Hints move and are dropped as lone edits are, but they may overlap.
@@ -34,7 +36,8 @@ None.
 - A change counts only from its first differing character to its last, so an editor may resend a whole line.
 - Edits that only touch don't collide. Two insertions at one place do, even from one plugin, and so do two identical edits.
 - Of one plugin's lone edits that collide, the one that starts first wins, then the shorter, then the one listed first.
-- A plugin may suggest something outside the request's range, such as an import, if it's within the regions that the plugin covers.
+- A plugin may suggest something outside the request's range, such as an import, if it's within the regions that the plugin covers. With `only_range`, only its hints and watched ranges may lie there.
+- With `only_range`, an edit has to start at or after the range's start and end at or before its end, in the text that was sent. A lone one that doesn't is left out whole, and counts once in `outside`, even if it also strays from its regions or its text has changed.
 - A cursor on the border of two regions concerns the plugins of both, and either may insert there.
 - Hints come in order of their plugins' priority, and then as each plugin listed them.
 - A plugin that has fallen behind isn't sent a request that's over. Its answers count however far behind it is, and even if it then leaves. When its connection is ending, it has 1 s to read the rest of a request, or it isn't told why.
