@@ -17,6 +17,12 @@ pub fn Proposal.span(self) -> Span {
   Span { start: @start, end: @end }
 }
 
+// Whether all of it is within `limit`, if there is one. An insertion may be on either border.
+pub fn Proposal.is_within(self, limit: Span?) -> Bool {
+  range = limit else return true
+  range.start <= @start and @end <= range.end
+}
+
 pub fn weight_of(proposals: [Proposal]) -> Int {
   proposals.sum(each => item_weight + each.text.size)
 }
@@ -28,6 +34,7 @@ pub data Outcome {
   name: Text,
   priority: Int,
   coverage: Coverage,
+  selection: Span? = none,  // the request's range, if edits have to be within it
   status: Status,
   edits: List<Proposal> = [],
   hints: List<Proposal> = [],
@@ -39,7 +46,8 @@ pub fn Outcome.weight(self) -> Int {
 }
 
 // Accounts for a plugin that was asked. `stale` counts the lone edits and hints that were dropped
-// because their text had changed, and `outside` those that weren't within the parts that it covers.
+// because their text had changed, and `outside` those that weren't within the parts that it covers,
+// along with the lone edits that weren't within the selection.
 pub data Report { name: Text, status: Status, stale: Int, outside: Int }
 
 pub data Combined {
@@ -324,7 +332,7 @@ pub fn combine(document: Document, ticket: Ticket, outcomes: [Frozen<Outcome>]) 
     var report = Report { name: outcome.name, status: outcome.status, stale: 0, outside: 0 }
     add_groups(ranked, at, document, ticket, edit merged, edit groups)
     add_lone_edits(ranked, at, document, ticket, edit merged, edit report, proof_only(groups))
-    hints.append(place(outcome.hints, outcome, document, ticket, edit report))
+    hints.append(place(outcome.hints, none, outcome, document, ticket, edit report))
     plugins.push(report)
   }
 
@@ -541,7 +549,7 @@ fn add_lone_edits(
   claim has_counted(old report, report, ranked[at].edits, ranked[at], document, ticket)
 
   outcome = ranked[at]
-  offered = place(outcome.edits, outcome, document, ticket, edit report)
+  offered = place(outcome.edits, outcome.selection, outcome, document, ticket, edit report)
   spec before = merged
   proof follows_in_rank(ranked, at)
   prove every each in offered { each.source == outcome.name and each.group is none }
@@ -574,9 +582,11 @@ spec fn has_counted(
     and after.stale == before.stale + count_stale(proposals, outcome, document, ticket)
 }
 
-// Moves proposals to where their text is now, and counts those that have to be dropped.
+// Moves proposals to where their text is now, and counts those that have to be dropped. `limit` is
+// in the text that the plugin was shown.
 fn place(
   proposals: [Proposal],
+  limit: Span?,
   outcome: Frozen<Outcome>,
   document: Document,
   ticket: Ticket,
@@ -600,7 +610,7 @@ fn place(
         == times_placed(placed, proposals[..at], outcome, document, ticket)
     }
 
-    if not outcome.coverage.holds(proposal.span()) {
+    if not proposal.is_within(limit) or not outcome.coverage.holds(proposal.span()) {
       report.outside += 1
     } else if document.follow(ticket, proposal.span()) is some(now) {
       suggestions.push(Suggestion {

@@ -99,6 +99,40 @@ test "a suggestion that's both outside and stale is counted once" {
     == [Report { name: "format", status: :answered, stale: 1, outside: 1 }]
 }
 
+// ## A selection
+
+// The same answer, to a request for just the edits that are within "cat".
+fn Outcome.about_cat(self) -> Outcome { Outcome { ..self, selection: Span { start: 4, end: 7 } } }
+
+test "a selection admits the edits that are wholly within it, and every hint" {
+  within: List<Proposal> = [proposal(4, 4, "("), proposal(4, 7, "dog"), proposal(7, 7, ")")]
+  beyond = [(3, 3), (3, 4), (3, 5), (3, 8), (6, 8), (7, 8), (8, 8)].map(
+    ((start, end)) => proposal(start, end, "no")
+  )
+  outcome = Outcome { ..answer("p", 0, beyond + within), hints: beyond }
+  combined = combined_of(watched("teh cat sat"), [outcome.about_cat()])
+  expect combined.edits.map(each => each.text) == ["(", "dog", ")"]
+  expect combined.set_aside.is_empty() and combined.hints.size == 7
+  expect combined.plugins == [Report { name: "p", status: :answered, stale: 0, outside: 7 }]
+}
+
+test "an edit beyond the selection is never stale, but one within it may be" {
+  var document = watched("teh cat sat")
+  document.change(Span { start: 0, end: 11 }, [])
+  edits: List<Proposal> = [proposal(0, 3, "the"), proposal(4, 7, "dog"), proposal(8, 11, "sits")]
+  expect combined_of(document, [answer("p", 0, edits, "prose").about_cat()]).plugins
+    == [Report { name: "p", status: :answered, stale: 1, outside: 2 }]
+}
+
+test "edits within a selection collide as any others do" {
+  combined = combined_of(watched("teh cat sat"), [
+    answer("first", 1, [proposal(0, 5, "no"), proposal(5, 7, "ow")]).about_cat(),
+    answer("second", 0, [proposal(4, 5, "C"), proposal(6, 7, "r")]).about_cat(),
+  ])
+  expect combined.edits.map(each => each.text) == ["C", "ow"]
+  expect combined.set_aside.map(each => each.suggestion.text) == ["r"]
+}
+
 // ## Groups
 
 fn group_of(label: Str, edits: List<Proposal>) -> Group { Group { label, edits } }
