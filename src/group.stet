@@ -338,7 +338,8 @@ fn place(
     succeeds and sent.is_placed_as(result, position, document, ticket)
   }
 
-  if group.edits.any(each => not outcome.coverage.holds(each.span()))
+  if group.edits.any(each => not each.is_within(outcome.selection))
+      or group.edits.any(each => not outcome.coverage.holds(each.span()))
       or group.watch.any(range => range.end > document.size_when_asked(ticket)) {
     fail Verdict.outside
   }

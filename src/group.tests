@@ -10,6 +10,7 @@ fn placed(
   watch: [Range] = [],
   changes: [(Size, Size, Str)] = [],
   language: Str = "*",
+  selection: Span? = none,
 ) -> List<Range> {
   var document = Document("ab cd".char_list())
   _ = document.watch(ticket)
@@ -22,7 +23,7 @@ fn placed(
     watch: watch.map(((start, end)) => Span { start, end }),
   }
 
-  outcome = Frozen.of(Outcome { name: "p", priority: 0, coverage, status: :answered })
+  outcome = Frozen.of(Outcome { name: "p", priority: 0, coverage, selection, status: :answered })
   place(group, 0, outcome, document, ticket).map(each => (each.start, each.end))
 }
 
@@ -64,4 +65,18 @@ test "outside comes before invalid, and invalid before stale" {
   expect placed([(0, 2), (1, 3)], watch: [(0, 6)], changes: [(0, 5, "")]) fails :outside
   expect placed([(0, 2), (1, 3)], changes: [(0, 5, "")], language: "css") fails :outside
   expect placed([(0, 2), (1, 3)], watch: [(0, 5)], changes: [(0, 5, "")]) fails :invalid
+}
+
+test "one edit beyond the selection puts a group outside, but a watched range may lie there" {
+  selection = Span { start: 1, end: 4 }
+  expect placed([(2, 3), each((0, 0), (0, 2), (3, 5), (5, 5))], selection: selection) fails :outside
+  expect placed([(1, 1), (1, 4), (4, 4)], watch: [(0, 5)], selection: selection)
+    == [(1, 1), (1, 4), (4, 4)]
+}
+
+test "a group is held to the selection in the text that was sent, before anything else" {
+  selection = Span { start: 3, end: 5 }
+  expect placed([(3, 5)], changes: [(0, 3, "")], selection: selection) == [(0, 2)]
+  expect placed([(0, 2)], changes: [(0, 0, "xyz")], selection: selection) fails :outside
+  expect placed([(0, 2), (1, 3)], changes: [(0, 5, "")], selection: selection) fails :outside
 }

@@ -193,6 +193,20 @@ test "a watched range collides with nothing" {
   expect combined.edits.map(each => each.text) == ["the", "dog", "sits"]
 }
 
+test "a group that reaches beyond the selection is left out whole, and blocks nothing" {
+  groups = [
+    group_of("Far", [proposal(4, 7, "dog"), proposal(8, 11, "sits")]),
+    group_of("Near", [proposal(4, 5, "C")]),
+  ]
+  combined = combined_of(watched("teh cat sat"), [
+    Outcome { ..answer("first", 1, []), groups }.about_cat(),
+    answer("second", 0, [proposal(6, 7, "r")]).about_cat(),
+  ])
+  expect verdicts_in(combined) == ["outside", "included"]
+  expect combined.edits.map(each => each.text) == ["C", "r"] and combined.set_aside.is_empty()
+  expect combined.plugins.all(each => each.outside == 0)
+}
+
 test "a reply has no groups if none was sent" {
   expect combined_of(watched("teh cat sat"), [answer("p", 0, [proposal(0, 3, "the")])]).groups
     is none
