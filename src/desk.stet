@@ -227,6 +227,7 @@ pub fn Desk.ask(edit self, request: Request, now: MonotonicTime) fails Refusal {
     kind: request.kind,
     document: request.document,
     span: Span { start: request.start, end: request.end },
+    only_range: request.only_range,
     text: file.document.watch(ticket),
     layout,
     deadline,

@@ -57,6 +57,7 @@ pub data Request {
   end: Size,
   regions: List<Region> = [],  // the parts that aren't in the document's own language
   deadline_ms: DeadlineMs = 1000,
+  only_range: Bool = false,  // whether the reply's edits have to be within `start..end`
 } where start <= end and regions.size <= max_regions
 
 // ## What a plugin sends

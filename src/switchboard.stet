@@ -19,6 +19,7 @@ pub data Question {
   kind: Text,
   document: Text,
   span: Span,
+  only_range: Bool,
   text: Text,
   layout: Layout,
   deadline: MonotonicTime,
@@ -248,7 +249,8 @@ fn invite(name: Str, profile: Profile, question: Question) -> Outcome? {
   if not profile.kinds.any(kind => kind == question.kind) { return none }
   coverage = question.layout.coverage(profile.languages)
   if not coverage.meets(question.span) { return none }
-  Outcome { name, priority: profile.priority, coverage, status: :timed_out }
+  selection = if question.only_range { question.span } else { none }
+  Outcome { name, priority: profile.priority, coverage, selection, status: :timed_out }
 }
 
 fn Call.is_settled(self) -> Bool { @outcomes.all(outcome => outcome.status is not :timed_out) }

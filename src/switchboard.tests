@@ -12,6 +12,7 @@ fn Switchboard.ask_about(edit self, start: Size, end: Size) -> Ticket {
     kind: "fix",
     document: "a",
     span: Span { start, end },
+    only_range: false,
     text: "teh cat sat",
     layout: Layout(11, "prose", [Region { start: 8, end: 11, language: "code" }]),
     deadline: MonotonicTime.distant_future(),
