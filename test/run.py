@@ -32,8 +32,8 @@ class Peer:
     def receive(self):
         return json.loads(self.lines.readline())
 
-    def ask(self, id, end, kind="fix", **more):
-        self.send(type="request", id=id, document="a", kind=kind, start=0, end=end, **more)
+    def ask(self, id, end, kind="fix", start=0, **more):
+        self.send(type="request", id=id, document="a", kind=kind, start=start, end=end, **more)
 
     def close(self):
         self.socket.shutdown(socket.SHUT_WR)
@@ -90,9 +90,15 @@ def in_order(edits):
     return sorted(edits, key=lambda each: (each["start"], each["end"]))
 
 
-def model_reply(shown, text, answers):
+def model_reply(shown, text, answers, selection):
     """No character is ever used twice, so a plain search says where an edit has to land."""
     edits, set_aside, groups, plugins = [], [], [], []
+
+    def is_beyond(each):
+        if selection is None:
+            return False
+        start, end = selection
+        return not cells_of(each) <= set(range(2 * start, 2 * end + 1))
 
     def moved(each):
         start, end = each["start"], each["end"]
@@ -108,7 +114,7 @@ def model_reply(shown, text, answers):
 
     def decide(source, group):
         ranges = group["edits"] + group["watch"]
-        if any(each["end"] > len(shown) for each in ranges):
+        if any(each["end"] > len(shown) for each in ranges) or any(map(is_beyond, group["edits"])):
             return {"status": "outside"}
         if any(cells_of(a) & cells_of(b) for a, b in combinations(group["edits"], 2)):
             return {"status": "invalid"}
@@ -123,15 +129,28 @@ def model_reply(shown, text, answers):
     for source, answer in answers.items():
         for group in answer["groups"]:
             groups.append({"source": source, "label": group["label"], **decide(source, group)})
-        lone = [moved(each) | {"source": source} for each in answer["edits"] if moved(each)]
+        within = [each for each in answer["edits"] if not is_beyond(each)]
+        lone = [moved(each) | {"source": source} for each in within if moved(each)]
         for each in in_order(lone):
             if rivals := rivals_of([each]):
                 set_aside.append((each, rivals))
             else:
                 edits.append(each)
-        stale = len(answer["edits"]) - len(lone)
-        plugins.append({"name": source, "status": "answered", "stale": stale, "outside": 0})
+        stale, outside = len(within) - len(lone), len(answer["edits"]) - len(within)
+        plugins.append({"name": source, "status": "answered", "stale": stale, "outside": outside})
     return in_order(edits), set_aside, groups or None, plugins
+
+
+def check_only_selection_changes(shown, text, selection, edits):
+    """Applies the edits. What wasn't selected has to be as it was, with nothing put among it."""
+    applied = text
+    for each in reversed(edits):
+        applied = applied[: each["start"]] + each["text"] + applied[each["end"] :]
+    before, after = shown[: selection[0]], shown[selection[1] :]
+    head = max((at + 1 for at, each in enumerate(text) if each in before), default=0)
+    tail = min((at for at, each in enumerate(text) if each in after), default=len(text))
+    assert applied.startswith(text[:head]) and applied[head:].endswith(text[tail:])
+    assert set(text) - set(applied) <= set(shown[selection[0] : selection[1]])
 
 
 def random_typing():
@@ -148,11 +167,16 @@ def random_typing():
         watch = [dict(zip(["start", "end"], random_span(size))) for _ in range(rng.randrange(3))]
         return {"label": rng.choice("AB"), "edits": edits, "watch": watch}
 
-    for trial in range(2000):
+    for trial in range(4000):
         fresh = (chr(code) for code in range(0x1F300, 0x1F400))
         text = shown = "".join(next(fresh) for _ in range(rng.randrange(20)))
         editor = editor_with(text)
-        editor.ask(1, len(text), deadline_ms=60_000)
+        if trial < 2000:
+            selection = None
+            editor.ask(1, len(text), deadline_ms=60_000)
+        else:
+            selection = sorted(rng.randint(0, len(text)) for _ in range(2))
+            editor.ask(1, selection[1], start=selection[0], deadline_ms=60_000, only_range=True)
 
         changes = rng.randrange(6)
         for version in range(1, changes + 1):
@@ -174,14 +198,16 @@ def random_typing():
             peer.send(type="answer", id=request["id"], **answers[name])
 
         reply = editor.receive()
-        edits, set_aside, groups, reports = model_reply(shown, text, answers)
+        edits, set_aside, groups, reports = model_reply(shown, text, answers, selection)
         assert reply["version"] == changes
         assert (reply["edits"], reply.get("groups"), reply["plugins"]) == (edits, groups, reports)
         for loser, (suggestion, rivals) in zip(reply["set_aside"], set_aside, strict=True):
             assert loser["suggestion"] == suggestion and loser["collides_with"] in rivals
-        statuses.update(each["status"] for each in groups or [])
+        if selection:
+            check_only_selection_changes(shown, text, selection, reply["edits"])
+        statuses.update((each["status"], bool(selection)) for each in groups or [])
         editor.close()
-    assert len(statuses) == 5 and min(statuses.values()) > 200, statuses
+    assert len(statuses) == 2 * 5 and min(statuses.values()) > 200, statuses
     for peer in plugins.values():
         peer.close()
 
@@ -218,6 +244,25 @@ def most_plugins_and_edits():
     assert [report["status"] for report in reply["plugins"]] == ["answered"] * 32
     assert len(reply["edits"]) == len(reply["hints"]) == 31 * 10_000
     assert reply["edits"][-1] == {"source": "plugin-31", **edit(989_931, 989_932)}
+    for peer in plugins + [editor]:
+        peer.close()
+
+
+def most_edits_around_a_selection():
+    """32 plugins send 10,000 edits and hints each, and half of the largest text is selected."""
+    plugins = [plugin(f"plugin-{i}") for i in range(32)]
+    editor = editor_with("😀" * MAX_SIZE)
+    editor.ask(1, 750_000, start=250_000, deadline_ms=60_000, only_range=True)
+    editor.send(type="change", document="a", version=1, **edit(0, 200_000, ""))
+    wait_until_read(editor)
+
+    for n, peer in enumerate(plugins):
+        edits = [edit(i * 100 + n, i * 100 + n + 1) for i in range(10_000)]
+        peer.send(type="answer", id=peer.receive()["id"], edits=edits, hints=edits)
+    reply = editor.receive()
+    assert [(each["outside"], each["stale"]) for each in reply["plugins"]] == [(5000, 2000)] * 32
+    assert (len(reply["edits"]), len(reply["hints"])) == (32 * 5000, 32 * 8000)
+    assert (reply["edits"][0]["start"], reply["edits"][-1]["end"]) == (50_000, 549_932)
     for peer in plugins + [editor]:
         peer.close()
 
@@ -547,6 +592,7 @@ CHECKS = [
     random_typing,
     typing_before_an_answer,
     most_plugins_and_edits,
+    most_edits_around_a_selection,
     groups_are_as_quick_as_lone_edits,
     most_groups,
     long_lines_both_ways,
