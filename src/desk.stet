@@ -208,6 +208,7 @@ pub fn Desk.ask(edit self, request: Request, now: MonotonicTime) fails Refusal {
           and question.kind == request.kind
           and question.document == request.document
           and question.span == Span { start: request.start, end: request.end }
+          and question.only_range == request.only_range
           and question.text == Text.from_chars(file.document.text)
           and question.layout.divides(file.document.text.size, file.language, request.regions)
       }

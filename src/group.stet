@@ -1,7 +1,7 @@
 // Edits that land together or not at all.
 import ./document { Document, Ticket }
 import ./merge { Batch, Merged, Suggestion, are_apart, are_clear_of, fit_together, is_blocker }
-import ./reply { Outcome, Proposal, lands, weight_of }
+import ./reply { Outcome, Proposal, is_allowed, lands, weight_of }
 import ./span { Span }
 import ./work { item_weight }
 
@@ -51,7 +51,7 @@ spec fn has_changed(range: Span, document: Document, ticket: Ticket) -> Bool {
 spec fn Sent.flaw(self, document: Document, ticket: Ticket) -> Verdict? {
   opaque
 
-  if (any each in @group.edits { not @outcome.coverage.holds(each.span()) })
+  if (any each in @group.edits { not is_allowed(each, @outcome.selection, @outcome) })
       or any range in @group.watch { range.end > document.asked(ticket).size } {
     return :outside
   }
@@ -67,7 +67,9 @@ spec fn Sent.flaw(self, document: Document, ticket: Ticket) -> Verdict? {
 
 // Whether `placed` is one of this group's edits, on the very characters that its plugin saw.
 pub spec fn Sent.has(self, placed: Suggestion, document: Document, ticket: Ticket) -> Bool {
-  any proposal in @group.edits { lands(placed, proposal, @outcome, document, ticket) }
+  any proposal in @group.edits {
+    lands(placed, proposal, @outcome.selection, @outcome, document, ticket)
+  }
 }
 
 // Whether every one of this group's edits is among `edits`, marked with its `position`.
@@ -80,7 +82,8 @@ pub spec fn Sent.is_all_in(
 ) -> Bool {
   every proposal in @group.edits {
     any placed in edits {
-      placed.is_in_group(position) and lands(placed, proposal, @outcome, document, ticket)
+      placed.is_in_group(position)
+        and lands(placed, proposal, @outcome.selection, @outcome, document, ticket)
     }
   }
 }

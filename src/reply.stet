@@ -19,6 +19,8 @@ pub fn Proposal.span(self) -> Span {
 
 // Whether all of it is within `limit`, if there is one. An insertion may be on either border.
 pub fn Proposal.is_within(self, limit: Span?) -> Bool {
+  claim result == not is_beyond(self, limit)
+
   range = limit else return true
   range.start <= @start and @end <= range.end
 }
@@ -58,11 +60,21 @@ pub data Combined {
   groups: List<GroupReport>? = none,  // It's left out if no group was sent.
 }
 
+spec fn is_beyond(proposal: Proposal, limit: Span?) -> Bool {
+  limit is some(range) and (proposal.start < range.start or proposal.end > range.end)
+}
+
+// Whether a plugin may suggest this. `limit` is the selection for an edit, and none for a hint.
+pub spec fn is_allowed(proposal: Proposal, limit: Span?, outcome: Frozen<Outcome>) -> Bool {
+  outcome.coverage.holds(proposal.span()) and not is_beyond(proposal, limit)
+}
+
 // Whether `placed` is what the plugin proposed, under its name, and on the very characters that it
 // saw.
 pub spec fn lands(
   placed: Suggestion,
   proposal: Proposal,
+  limit: Span?,
   outcome: Frozen<Outcome>,
   document: Document,
   ticket: Ticket,
@@ -70,7 +82,7 @@ pub spec fn lands(
   placed.source == outcome.name
     and placed.text == proposal.text
     and placed.end - placed.start == proposal.end - proposal.start
-    and outcome.coverage.holds(proposal.span())
+    and is_allowed(proposal, limit, outcome)
     and document.keeps(ticket, proposal.span(), placed.start - proposal.start)
 }
 
@@ -78,11 +90,12 @@ pub spec fn lands(
 spec fn is_placed(
   placed: Suggestion,
   proposal: Proposal,
+  limit: Span?,
   outcome: Frozen<Outcome>,
   document: Document,
   ticket: Ticket,
 ) -> Bool {
-  placed.group is none and lands(placed, proposal, outcome, document, ticket)
+  placed.group is none and lands(placed, proposal, limit, outcome, document, ticket)
 }
 
 spec fn is_edit_of(
@@ -92,7 +105,9 @@ spec fn is_edit_of(
   ticket: Ticket,
 ) -> Bool {
   any outcome in outcomes {
-    any proposal in outcome.edits { is_placed(placed, proposal, outcome, document, ticket) }
+    any proposal in outcome.edits {
+      is_placed(placed, proposal, outcome.selection, outcome, document, ticket)
+    }
   }
 }
 
@@ -104,7 +119,9 @@ spec fn is_grouped_edit_of(
 ) -> Bool {
   any outcome in outcomes {
     any sent in outcome.groups {
-      any proposal in sent.edits { lands(placed, proposal, outcome, document, ticket) }
+      any proposal in sent.edits {
+        lands(placed, proposal, outcome.selection, outcome, document, ticket)
+      }
     }
   }
 }
@@ -116,7 +133,7 @@ spec fn is_hint_of(
   ticket: Ticket,
 ) -> Bool {
   any outcome in outcomes {
-    any proposal in outcome.hints { is_placed(placed, proposal, outcome, document, ticket) }
+    any proposal in outcome.hints { is_placed(placed, proposal, none, outcome, document, ticket) }
   }
 }
 
@@ -124,11 +141,12 @@ spec fn is_hint_of(
 spec fn times_placed(
   placed: Suggestion,
   proposals: [Proposal],
+  limit: Span?,
   outcome: Frozen<Outcome>,
   document: Document,
   ticket: Ticket,
 ) -> Int {
-  proposals.count(proposal => is_placed(placed, proposal, outcome, document, ticket))
+  proposals.count(proposal => is_placed(placed, proposal, limit, outcome, document, ticket))
 }
 
 // The higher priority comes first, and then the name that sorts first.
@@ -200,27 +218,29 @@ spec fn is_from(source: Text, outcomes: [Frozen<Outcome>]) -> Bool {
   any outcome in outcomes { outcome.name == source }
 }
 
-spec fn count_outside(proposals: [Proposal], outcome: Frozen<Outcome>) -> Int {
-  proposals.count(proposal => not outcome.coverage.holds(proposal.span()))
+spec fn count_outside(proposals: [Proposal], limit: Span?, outcome: Frozen<Outcome>) -> Int {
+  proposals.count(proposal => not is_allowed(proposal, limit, outcome))
 }
 
 spec fn is_stale(
   proposal: Proposal,
+  limit: Span?,
   outcome: Frozen<Outcome>,
   document: Document,
   ticket: Ticket,
 ) -> Bool {
-  outcome.coverage.holds(proposal.span())
+  is_allowed(proposal, limit, outcome)
     and every shift: Int { not document.keeps(ticket, proposal.span(), shift) }
 }
 
 spec fn count_stale(
   proposals: [Proposal],
+  limit: Span?,
   outcome: Frozen<Outcome>,
   document: Document,
   ticket: Ticket,
 ) -> Int {
-  proposals.count(proposal => is_stale(proposal, outcome, document, ticket))
+  proposals.count(proposal => is_stale(proposal, limit, outcome, document, ticket))
 }
 
 spec fn accounts_for(
@@ -232,10 +252,11 @@ spec fn accounts_for(
   report.name == outcome.name
     and report.status == outcome.status
     and report.outside
-      == count_outside(outcome.edits, outcome) + count_outside(outcome.hints, outcome)
+      == count_outside(outcome.edits, outcome.selection, outcome)
+        + count_outside(outcome.hints, none, outcome)
     and report.stale
-      == count_stale(outcome.edits, outcome, document, ticket)
-        + count_stale(outcome.hints, outcome, document, ticket)
+      == count_stale(outcome.edits, outcome.selection, outcome, document, ticket)
+        + count_stale(outcome.hints, none, outcome, document, ticket)
 }
 
 spec fn are_ranked(outcomes: [Frozen<Outcome>]) -> Bool {
@@ -257,7 +278,8 @@ pub fn combine(document: Document, ticket: Ticket, outcomes: [Frozen<Outcome>]) 
   claim fit_together(result.edits)
   claim every loser in result.set_aside { lost_to_one_of(loser, result.edits) }
 
-  // Grouped or not, an edit is in its plugin's regions, and on the text that it meant to replace.
+  // Grouped or not, an edit is in its plugin's regions and any selection, and on the text that it
+  // meant to replace.
   claim every placed in result.edits {
     is_edit_of(placed, outcomes, document, ticket)
       or is_grouped_edit_of(placed, outcomes, document, ticket)
@@ -277,14 +299,16 @@ pub fn combine(document: Document, ticket: Ticket, outcomes: [Frozen<Outcome>]) 
   // Each comes just as many times as it was proposed.
   claim every placed: Suggestion {
     if placed.group is none {
-      copies(placed, result.edits, result.set_aside)
-        == outcomes.sum(outcome => times_placed(placed, outcome.edits, outcome, document, ticket))
+      copies(placed, result.edits, result.set_aside) == outcomes.sum(
+        outcome => times_placed(placed, outcome.edits, outcome.selection, outcome, document, ticket)
+      )
     }
   }
 
   claim every placed: Suggestion {
-    result.hints.count_of(placed)
-      == outcomes.sum(outcome => times_placed(placed, outcome.hints, outcome, document, ticket))
+    result.hints.count_of(placed) == outcomes.sum(
+      outcome => times_placed(placed, outcome.hints, none, outcome, document, ticket)
+    )
   }
 
   // The switchboard gives no two outcomes one name.
@@ -326,7 +350,7 @@ pub fn combine(document: Document, ticket: Ticket, outcomes: [Frozen<Outcome>]) 
 
     invariant every placed: Suggestion {
       hints.count_of(placed)
-        == ranked[..at].sum(each => times_placed(placed, each.hints, each, document, ticket))
+        == ranked[..at].sum(each => times_placed(placed, each.hints, none, each, document, ticket))
     }
 
     var report = Report { name: outcome.name, status: outcome.status, stale: 0, outside: 0 }
@@ -395,6 +419,83 @@ proof fn was_sent(
   claim is_grouped_edit_of(placed, outcomes, document, ticket)
 }
 
+// Whether applying `placed` leaves alone all that's outside `selection`, wherever it has moved.
+spec fn changes_only(
+  placed: Suggestion,
+  selection: Span,
+  document: Document,
+  ticket: Ticket,
+) -> Bool {
+  opaque
+
+  // Text that was before the selection is before the edit, and text that was after it is after.
+  (every other: Span, shift: Int {
+    if other.start < other.end and document.keeps(ticket, other, shift) {
+      (other.end > selection.start or other.end + shift <= placed.start)
+        and (other.start < selection.end or placed.end <= other.start + shift)
+    }
+  })
+    // The edit is on text that was selected, and not on any that has been typed since.
+    and any chosen: Span {
+      selection.start <= chosen.start
+        and chosen.end <= selection.end
+        and chosen.end - chosen.start == placed.end - placed.start
+        and document.keeps(ticket, chosen, placed.start - chosen.start)
+    }
+}
+
+// In the editor's own terms: whatever the plugins send and the user types, a reply changes nothing
+// outside the selection, and no edit loses its place to one that would.
+pub proof fn changes_only_the_selection(
+  document: Document,
+  ticket: Ticket,
+  outcomes: [Frozen<Outcome>],
+  selection: Span,
+) {
+  require document.is_watched(ticket)
+  require every outcome in outcomes { outcome.selection == selection }
+
+  claim if combine(document, ticket, outcomes) returns combined {
+    (every placed in combined.edits { changes_only(placed, selection, document, ticket) })
+      and every loser in combined.set_aside {
+        any winner in combined.edits {
+          collide(winner, loser.suggestion) and changes_only(winner, selection, document, ticket)
+        }
+      }
+  }
+
+  prove every placed: Suggestion, proposal: Proposal, outcome: Frozen<Outcome> {
+    if lands(placed, proposal, selection, outcome, document, ticket) {
+      changes_only(placed, selection, document, ticket)
+    }
+  } by {
+    lands_in_selection(placed, proposal.span(), selection, document, ticket)
+  }
+}
+
+proof fn lands_in_selection(
+  placed: Suggestion,
+  chosen: Span,
+  selection: Span,
+  document: Document,
+  ticket: Ticket,
+) {
+  require selection.start <= chosen.start and chosen.end <= selection.end
+  require chosen.end - chosen.start == placed.end - placed.start
+  require document.keeps(ticket, chosen, placed.start - chosen.start)
+  claim changes_only(placed, selection, document, ticket)
+
+  prove every other: Span, shift: Int {
+    if other.start < other.end and document.keeps(ticket, other, shift) {
+      (other.end > selection.start or other.end + shift <= placed.start)
+        and (other.start < selection.end or placed.end <= other.start + shift)
+    }
+  } by {
+    document.keeps_order(ticket, other, chosen)
+    document.keeps_order(ticket, chosen, other)
+  }
+}
+
 // ## One plugin's turn
 
 // Whether `merged` has just the lone edits of the plugins that are `done`.
@@ -412,8 +513,9 @@ spec fn has_lone_edits_of(
     })
     and every placed: Suggestion {
       if placed.group is none {
-        copies(placed, merged.edits, merged.set_aside)
-          == done.sum(each => times_placed(placed, each.edits, each, document, ticket))
+        copies(placed, merged.edits, merged.set_aside) == done.sum(
+          each => times_placed(placed, each.edits, each.selection, each, document, ticket)
+        )
       }
     }
 }
@@ -546,7 +648,15 @@ fn add_lone_edits(
   claim has_lone_edits_of(ranked[..at + 1], merged, document, ticket)
   claim has_groups_of(ranked[..at + 1], groups, merged.edits, document, ticket)
   claim is_fair(ranked, merged, groups)
-  claim has_counted(old report, report, ranked[at].edits, ranked[at], document, ticket)
+  claim has_counted(
+    old report,
+    report,
+    ranked[at].edits,
+    ranked[at].selection,
+    ranked[at],
+    document,
+    ticket,
+  )
 
   outcome = ranked[at]
   offered = place(outcome.edits, outcome.selection, outcome, document, ticket, edit report)
@@ -572,14 +682,15 @@ spec fn has_counted(
   before: Report,
   after: Report,
   proposals: [Proposal],
+  limit: Span?,
   outcome: Frozen<Outcome>,
   document: Document,
   ticket: Ticket,
 ) -> Bool {
   after.name == before.name
     and after.status == before.status
-    and after.outside == before.outside + count_outside(proposals, outcome)
-    and after.stale == before.stale + count_stale(proposals, outcome, document, ticket)
+    and after.outside == before.outside + count_outside(proposals, limit, outcome)
+    and after.stale == before.stale + count_stale(proposals, limit, outcome, document, ticket)
 }
 
 // Moves proposals to where their text is now, and counts those that have to be dropped. `limit` is
@@ -593,21 +704,22 @@ fn place(
   edit report: Report,
 ) -> List<Suggestion> {
   claim every placed: Suggestion {
-    result.has(placed)
-      == any proposal in proposals { is_placed(placed, proposal, outcome, document, ticket) }
+    result.has(placed) == any proposal in proposals {
+      is_placed(placed, proposal, limit, outcome, document, ticket)
+    }
   }
 
   claim every placed: Suggestion {
-    result.count_of(placed) == times_placed(placed, proposals, outcome, document, ticket)
+    result.count_of(placed) == times_placed(placed, proposals, limit, outcome, document, ticket)
   }
 
-  claim has_counted(old report, report, proposals, outcome, document, ticket)
+  claim has_counted(old report, report, proposals, limit, outcome, document, ticket)
 
   var suggestions = List<Suggestion>()
   for at, proposal in proposals {
     invariant every placed: Suggestion {
       suggestions.count_of(placed)
-        == times_placed(placed, proposals[..at], outcome, document, ticket)
+        == times_placed(placed, proposals[..at], limit, outcome, document, ticket)
     }
 
     if not proposal.is_within(limit) or not outcome.coverage.holds(proposal.span()) {

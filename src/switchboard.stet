@@ -240,6 +240,7 @@ fn invite(name: Str, profile: Profile, question: Question) -> Outcome? {
     outcome.name == name
       and outcome.priority == profile.priority
       and outcome.coverage.is_of(question.layout, profile.languages)
+      and outcome.selection == (if question.only_range { question.span } else { none })
       and outcome.status is :timed_out
       and outcome.edits.is_empty()
       and outcome.hints.is_empty()
