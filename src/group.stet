@@ -207,8 +207,10 @@ pub fn decide_all(
   for done, group in outcome.groups {
     invariant reports.size == first + done and reports[..first] == old reports
 
-    // The batch has only this turn's edits, and they fit among the others.
+    // The batch has only this turn's edits.
     invariant every each in batch.edits { each.is_in_group_from(first) }
+
+    // They fit among the others.
     invariant are_clear_of(batch.edits, merged.edits)
     invariant are_decided_from(first, outcome, reports, batch.edits, document, ticket)
     invariant every at in first..reports.size {

@@ -342,7 +342,11 @@ pub fn combine(document: Document, ticket: Ticket, outcomes: [Frozen<Outcome>]) 
   for at, outcome in ranked {
     // The reply is right for the plugins that have had their turn.
     invariant has_lone_edits_of(ranked[..at], merged, document, ticket)
+
+    // Their groups are decided.
     invariant has_groups_of(ranked[..at], groups, merged.edits, document, ticket)
+
+    // Whatever was set aside lost to an edit that came before it.
     invariant is_fair(ranked, merged, groups)
     invariant every placed: Suggestion {
       is_hint_of(placed, ranked[..at], document, ticket) == hints.has(placed)
@@ -485,14 +489,12 @@ proof fn lands_in_selection(
   require document.keeps(ticket, chosen, placed.start - chosen.start)
   claim changes_only(placed, selection, document, ticket)
 
+  // Texts that are both unchanged keep their order.
   prove every other: Span, shift: Int {
     if other.start < other.end and document.keeps(ticket, other, shift) {
       (other.end > selection.start or other.end + shift <= placed.start)
         and (other.start < selection.end or placed.end <= other.start + shift)
     }
-  } by {
-    document.keeps_order(ticket, other, chosen)
-    document.keeps_order(ticket, chosen, other)
   }
 }
 
