@@ -37,6 +37,21 @@ The edit comes back four places further on:
 
     {"type":"reply","id":1,"document":"a.txt","version":2,"edits":[{"source":"spell","start":4,"end":7,"text":"the"}],"hints":[],"set_aside":[],"plugins":[{"name":"spell","status":"answered","stale":0,"outside":0}]}
 
+## Only what's selected
+Most formatters work on the whole file, whatever the range. With `"only_range":true`, the reply has only the edits that are within the request's range. For the second line of `a=1\nb=2\nc=3\n`:
+
+    {"type":"request","id":1,"document":"a.txt","kind":"format","start":4,"end":8,"only_range":true}
+
+If a plugin puts spaces around all three signs, the reply has one edit, and counts the other two:
+
+    "edits":[{"source":"fmt","start":5,"end":6,"text":" = "}]
+    "plugins":[{"name":"fmt","status":"answered","stale":0,"outside":2}]
+
+- An edit is within the range if it starts at or after its start, and ends at or before its end. So an insertion on either border is, and an empty range admits only an insertion at that place. That's judged in the text that came with the request, whatever is typed afterward.
+- Any other edit is left out, and never cut to fit. So a plugin that replaces the whole file in one edit changes nothing, unless it's all selected. Such an edit isn't in `set_aside`, and blocks no other. A lone one counts once in `outside`, and never in `stale`.
+- A group (see below) with any edit beyond the range is left out whole. Its status is `outside`, and it adds nothing to its plugin's count.
+- Hints and watched ranges may lie anywhere that they otherwise could. The same plugins are asked, and they're sent the same message.
+
 ## Edits that land together
 Sorting imports deletes a line and inserts it elsewhere, and half of that would break the code. So a plugin sends both edits as a group, which lands whole or not at all. For `import sys\nimport os\n`:
 
@@ -55,13 +70,13 @@ Plugins take turns by rank. In a plugin's turn its groups go first, as listed, a
 
 | Status | When |
 |-|-|
-| `outside` | One of its edits strays from its plugin's regions, or a watched range runs past the end of the text that was sent. |
+| `outside` | One of its edits strays from its plugin's regions or, with `only_range`, from the request's range. Or a watched range runs past the end of the text that was sent. |
 | `invalid` | Two of its own edits collide. |
 | `stale` | The text of one of its edits or watched ranges has changed. |
 | `set_aside` | One of its edits collides with an edit that's already in the reply. |
 | `included` | Otherwise. |
 
-**Editors should send just what changed.** An editor that resends whole lines leaves the relay unable to tell which of two twins was deleted, and it takes the first to be the one that's left. So if `the the cat` is resent as `the cat`, a late edit that deletes the first `the` still lands, grouped or not.
+**Editors should send just what changed.** An editor that resends whole lines leaves the relay unable to tell which of two twins was deleted, and it takes the first to be the one that's left. So if `the the cat` is resent as `the cat`, a late edit that deletes the first `the` still lands, grouped or not, and even with `only_range` if that's the one that was selected.
 
 ## The protocol
 Each message is one line of JSON over TCP, and its `type` says what it is. Positions count Unicode code points from 0, and `end` is exclusive. Fields in brackets are optional. The first message is `editor` or `plugin`, and gets `welcome`.
@@ -72,7 +87,7 @@ Each message is one line of JSON over TCP, and its `type` says what it is. Posit
 | `open` | document, language, version, text | `version` is any integer of the editor's. |
 | `change` | document, version, start, end, text | `text` has replaced that range. |
 | `close` | document | |
-| `request` | id, document, kind, start, end, [regions], [deadline_ms] | `kind` is any word that plugins know, such as `format`. `regions` lists the parts in other languages, as `{start, end, language}`. The deadline is 1,000 ms by default. |
+| `request` | id, document, kind, start, end, [regions], [deadline_ms], [only_range] | `kind` is any word that plugins know, such as `format`. `regions` lists the parts in other languages, as `{start, end, language}`. The deadline is 1,000 ms by default. `only_range` is `true` or `false`, which is the default. |
 
 | A plugin sends | With | |
 |-|-|-|
@@ -89,7 +104,7 @@ In a reply:
 - Positions fit the text at `version`, which is the last change that the relay had read. **If the editor has sent a later one, it has to shift the edits past that itself, or ask again.**
 - `edits` are in the document's order, so apply them from last to first. Then send them as changes, since the relay never applies one.
 - `set_aside` has each lone edit that lost a collision, as `{suggestion, collides_with}`.
-- `plugins` has each plugin that was asked. Its `status` is `answered`, `timed_out` or `disconnected`. `stale` counts its lone edits and hints that were dropped because their text had changed, and `outside` those that strayed from its regions.
+- `plugins` has each plugin that was asked. Its `status` is `answered`, `timed_out` or `disconnected`. `stale` counts its lone edits and hints that were dropped because their text had changed, and `outside` those that strayed from its regions. With `only_range`, `outside` also counts its lone edits that weren't within the range.
 - `groups` has `{source, label, status}` for each group that was sent, in order of turns, and is left out if none was. One that's set aside also has its `edits`, as they'd have been if it were included, and `collides_with`. That's the source of the first edit in the document, of those already in the reply, that collides with any of them.
 
 | At most | |
@@ -115,10 +130,16 @@ Each rule in NOTES.md is proved in pieces, one function at a time. The proofs st
 - A request is queued once for each plugin that answers its kind and covers some of its range, and for no other. The plugin's message has the request's kind, document, text and range, and just the regions in its languages.
 - A suggestion passes the test of its plugin's regions exactly when each character that it replaces is in one of them. An insertion has to be in one, or on its border.
 
+**A selection**
+- With `only_range`, every plugin's edits are held to the request's own range. Without it none are, and hints never are.
+- An edit passes the test of the range exactly when it starts at or after its start and ends at or before its end, in the text that was sent.
+- Whatever has been typed since, each edit in such a reply, grouped or not, is on text that was selected or at its border. All that's left of the text before the selection is before the edit, and all that's left of the text after it is after.
+- An edit only ever loses its place to one that's in the reply, and so to one that's within the range.
+
 **A reply**
 - It's the combination of the answers that were read for that request, on that request's document, and it names the version that the document then has.
-- Its edits never overlap, and no two insert at one place. Grouped or not, each was proposed by the plugin that it names, passes the test of its regions, and is on text that's intact.
-- Each lone edit or hint whose text is intact, and that passes the test of its regions, is in the reply or set aside, under its plugin's name, as many times as it was proposed. No other is.
+- Its edits never overlap, and no two insert at one place. Grouped or not, each was proposed by the plugin that it names, passes the tests of its regions and of any range, and is on text that's intact.
+- Each lone edit or hint whose text is intact, and that passes the tests that apply to it, is in the reply or set aside, under its plugin's name, as many times as it was proposed. No other is.
 - A lone edit is set aside only if it collides with one that's in the reply, from the plugin that `collides_with` names. That's a plugin of higher priority, or of equal priority and an earlier name. Or it's the same plugin, whose other edit is in a group, or starts first, or starts at the same place and is no longer.
 - `plugins` has one report for each plugin that was asked, in that order of rank, with its status and exact counts.
 - An answer is recorded under the name of the connection that it came on. It changes no other plugin's answer, and no earlier one of its own.
@@ -158,7 +179,7 @@ The sizes and ranges in a message are checked as it's read. So is the rule that 
 
 Nothing tests that a large answer is refused with `full` when memory runs short.
 
-src/main.tests runs the whole relay on a simulated network. test/run.py runs the built one, against a model with random typing and groups, at the largest sizes, and against the clock.
+src/main.tests runs the whole relay on a simulated network. test/run.py runs the built one, against a model with random typing, groups and selections, at the largest sizes, and against the clock.
 
 ## The source
 | In src/ | |
