@@ -117,12 +117,15 @@ In a reply:
 | An answer | 10,000 edits, lone and grouped together, 10,000 hints and 10,000 watched ranges. A group's label has 1 to 200 bytes |
 
 ## What's proved
-Each rule in NOTES.md is proved in pieces, one function at a time. The proofs start from a parsed message and stop at the one that's handed over to be written.
+The rules below are proved one function at a time, from a message that has been read to one that's ready to be written. They share three gaps:
+- **Running out of memory isn't covered.** Near its limit, the relay can cut off a plugin or an editor with no error, losing an answer of any size or a reply that's owed. REVIEWS.md has the cases.
+- **"The same text" is the relay's best guess.** It counts a change only from its first differing character to its last. So it can confuse two copies of a word in a resent line, even across the border of a selection. And after `wit` is replaced with `with`, it takes `wit` to be intact, so the same fix from a second request still lands, and gives `withh`.
+- **Timing is only tested,** including that a silent plugin never holds a reply past its deadline.
 
 **Late edits**
 - A suggestion that's moved lands on the same characters that its plugin was shown, in the same order and with nothing between them. An insertion lands between the same two characters, or at the same edge of the document.
-- A change counts from its first differing character to its last. It costs a suggestion its place exactly when that part replaces some of its text or splits it. An insertion goes by the character on each side. A character that's gone never comes back.
-- Every change that fits an open document is applied, and gives it its version. One that's refused closes it.
+- A change makes a suggestion stale exactly when the part that differs replaces some of its text or splits it. For an insertion, that text is the character on each side. Typing a deleted character again doesn't bring it back.
+- Every change that fits an open document is applied, and sets its version. One that's refused closes the document.
 
 **Regions**
 - A request is accepted exactly when its document is open, its range and regions fit, fewer than 128 are waiting, and memory isn't short.
@@ -137,13 +140,13 @@ Each rule in NOTES.md is proved in pieces, one function at a time. The proofs st
 - An edit only ever loses its place to one that's in the reply, and so to one that's within the range.
 
 **A reply**
-- It's the combination of the answers that were read for that request, on that request's document, and it names the version that the document then has.
+- It combines the answers that were recorded for that request, on that request's document, and it names the version that the document then has.
 - Its edits never overlap, and no two insert at one place. Grouped or not, each was proposed by the plugin that it names, passes the tests of its regions and of any range, and is on text that's intact.
 - Each lone edit or hint whose text is intact, and that passes the tests that apply to it, is in the reply or set aside, under its plugin's name, as many times as it was proposed. No other is.
 - A lone edit is set aside only if it collides with one that's in the reply, from the plugin that `collides_with` names. That's a plugin of higher priority, or of equal priority and an earlier name. Or it's the same plugin, whose other edit is in a group, or starts first, or starts at the same place and is no longer.
-- `plugins` has one report for each plugin that was asked, in that order of rank, with its status and exact counts.
+- `plugins` has one report for each plugin that was asked, by priority and then by name, with its recorded status and exact counts.
 - An answer is recorded under the name of the connection that it came on. It changes no other plugin's answer, and no earlier one of its own.
-- An answer that weighs up to 64 KiB is never refused for lack of memory. Weighing it is only tested: each suggestion, group and watched range counts 64 bytes, beside its text or label.
+- An answer of up to about 64 KiB skips the relay's own check for free memory. It can still be lost when memory runs out.
 
 **Groups**
 - `groups` has one report for each group that was sent, in order of turns, with its source and label. It's left out exactly when there's none.
@@ -153,31 +156,33 @@ Each rule in NOTES.md is proved in pieces, one function at a time. The proofs st
 - A group that's set aside has just its own edits, moved, marked and in order. No other has `edits` or `collides_with`.
 
 **Deadlines and responses**
-- The wait for an editor is the time to its first deadline, as worked out just before, and a request whose deadline has come is always found to be due.
-- A response that's due is sent before another line is read. An early reply is made only after a look for another line has found none, and nothing more was waiting in the socket.
-- A request that's accepted is owed one response, until one with its id is taken to be sent. Opening, changing or closing a document neither adds nor loses one.
-- A request counts as settled exactly when each plugin that was asked has answered or left. When one leaves, no request waits for it any longer, and each still waits for the others.
+- The relay sets each wait to end at that editor's next deadline, and never overlooks a request whose deadline has come.
+- A response that's due is sent before that editor's next line is read. An early reply is made only when no whole line from that editor is waiting to be read.
+- Each request that's accepted is owed exactly one response, with its id. Opening, changing or closing a document neither adds nor loses one.
+- A request is ready for an early reply exactly when each plugin that was asked has answered or left. When one leaves, no request waits for it any longer, and each still waits for the others.
 - A plugin is told the time that was left when its message was made, rounded down to a millisecond.
-- A document tracks changes for just the requests that are waiting on it, and making or ending one request doesn't disturb what's tracked for another. Hanging up on a request takes it off the switchboard and out of every plugin's queue.
+- A document tracks changes for just the requests that are waiting on it, and making or ending one request doesn't disturb what's tracked for another.
+- Clearing away a request that's over takes it out of every plugin's queue.
 
 **Tokens**
-- With TOKENS, a connection is served only after the library has found a token to be valid for its name, and the editors' token never admits a plugin.
+- With TOKENS, a connection is served only after its token has been accepted for its name, and the editors' token never admits a plugin.
 
 ## What's checked as it runs
 The sizes and ranges in a message are checked as it's read. So is the rule that a document's waiting requests have different tickets, which only a bug could break. That, like any other panic, would end the one connection: the relay isn't proved free of panics.
 
 ## What's only tested
 - That a reply really goes out at its deadline, beside plugins that are silent, stop halfway through a line or stop reading, during a burst of changes, and while others send or are sent very large messages. On real sockets, each has to be within 100 ms, plus any time for which the machine stalled the test.
-- That an early reply goes out when its request is settled, and no sooner, and that connections wake each other.
-- That a request which ends in any way is hung up on, that a refused one gets one error, and that a valid `open` is accepted.
+- That an early reply goes out as soon as it's ready, and no sooner, and that a queued request reaches its plugin.
+- That a request which ends in any way is cleared away, that a refused one gets one error, and that a valid `open` is accepted.
 - That an answer is read while its plugin is behind with its requests, even if it then hangs or crashes.
+- That a plugin which leaves keeps the answers that it gave, and is otherwise reported as `disconnected`.
 - That a typo which is deleted again changes nothing.
 - That grouped edits take about as long as lone ones. The test allows five times as long, with the reply's writing, and it usually measures one to two.
 - The order of hints, and which wins of one plugin's lone edits of the very same text.
 - That an editor is told nothing about another's documents, and a stranger nothing about the tokens or who has joined.
 - Reading and writing messages, passing each to the proved code, reading TOKENS, comparing tokens, and the limits.
 
-Nothing tests that a large answer is refused with `full` when memory runs short.
+Nothing tests that a large answer is refused with `full` when memory runs short. In a review, its plugin was cut off with no error instead.
 
 src/main.tests runs the whole relay on a simulated network. test/run.py runs the built one, against a model with random typing, groups and selections, at the largest sizes, and against the clock.
 
