@@ -34,3 +34,34 @@ These follow the written rules, or break none, but could hurt a user.
 - Wrong and borrowed tokens, a right one after 200 wrong ones, an HTTP request, and a shutdown during a request.
 - A deadline of 60 s, lines that took 70 s to arrive, long silences, slow plugins, a plugin that crashes just after a large answer, and 400,000 changes sent while a large reply was unread.
 - Another editor's deadlines beside very large replies and requests. The worst was 107 ms late, once, beside 30 plugins being sent 10,000 regions each. Most were under 30 ms late.
+
+## 2027-01-09, at e7b58c4
+I ran the built relay on real sockets, and looked where the review above didn't: mainly at plugins that are slow or hung for minutes. I found two small bugs, both in NOTES.md's rule that a peer is disconnected after 60 s of not reading. Neither needs memory to be short. The code hasn't changed, so the three bugs above still stand.
+
+### Bugs, worst first
+**1. A slow plugin is disconnected though it never stops reading.**
+- Input: an editor opens 1,000 `a`s, and asks ten times a second with a deadline of 4 s. A plugin reads one request through a buffer, as in README.md's Python, works for 2 s, answers it, and reads the next.
+- Right: the plugin stays connected, since it reads a request and answers every 2 s. NOTES.md disconnects only one that doesn't read for 60 s.
+- Seen: after 119 s it's reported as `disconnected`, and its connection is reset with no error. Later replies have `"plugins":[]`, and every editor has lost it. It happened in four runs of four. With 2,000 characters, two requests a second, 5 s of work and a deadline of 10 s, it took 216 s. Plugins that read 2 KB a second or more lasted the five minutes that I tried.
+
+**2. A hung plugin isn't disconnected after 60 s if the document is small.**
+- Input: plugin `hung` joins and never reads again. An editor opens `aaa`, and asks once a second with the default deadline.
+- Right: by the same rule, it's disconnected after 60 s. Replies then stop waiting for it, and its name is free.
+- Seen: after 300 s and 300 unread requests it's still connected. Every reply waits out its whole deadline, and a fresh copy of the plugin gets `name_taken`. With 5,000 characters it was disconnected after 141 s, and with 1,048,576 after 61 s.
+
+### For the owner to decide
+These follow the written rules, or break none, but could hurt a user.
+- **A plugin that's a little slower than the typing stops counting at all.** One took 150 ms for each request on `teh cat`, and was asked every 100 ms for 30 s with the default deadline. Only the first 17 of 300 replies had its edit, and it needed 15 s more to catch up. It read 280 requests that were already over, each with a `deadline_ms` of 999 or more, so it couldn't tell which to skip. They were sent in time, and waited in its socket. But NOTES.md's "a plugin that has fallen behind isn't sent a request that's over" reads as a promise that this can't happen.
+- **`only_range` can keep half of a move, and lose a line.** Select 11..21 of `import sys\nimport os\n`. A whole-file formatter sends two lone edits, which delete 11..21 and insert `import os\n` at 0. Applying the reply leaves `import sys\n`, and the only sign is an `outside` of 1, which is usual. A group would be safe, but the ticket says that no plugin has to change, and README.md's section on the option doesn't warn of it.
+- **`only_range` can indent the next line.** Select 4..8 of `a=1\nb=2\nc=3\n`, and have a formatter insert two spaces at 0, 4 and 8. Both `b=2` and the unselected `c=3` are indented. The ticket's case 3 asks for that, though its aim is to leave other lines alone.
+- **With resent lines, a late edit can land on a word that was just typed.** In `f(x)`, type `xs, ` before the `x`, and resend the line at each key. A late rename of 2..3 to `count` gives `f(counts, x)`, with `stale` 0, even with `only_range`. Likewise `teh` resent as `to teh` loses its fix as stale. NOTES.md and the advice to editors mention only deleting one of two twins.
+- **One long file disconnects a formatter for everyone.** Select one line of 10,001 lines of `a=1`, with `only_range`. The formatter's 10,001 edits are over the limit, so it gets `bad_message`, and another editor's waiting request loses it too. So does `"edits":null`, which is how Go writes a nil list, or half of a surrogate pair in a hint. Should just that answer be refused?
+- **An edit that changes nothing still wins collisions.** A formatter of priority 1 that replaces `teh cat` with `teh cat` sets aside a spelling fix.
+- **One waiting request is enough to slow a large replace-all.** 100,000 scattered changes to the largest document took 3 s with none waiting, and 21 s with one. 50,000 took 1.4 s and 6 s.
+- **Many editors leaving at once make another's reply late.** Each had 127 requests waiting on 31 plugins that don't read. With 10 editors a bystander was 7 ms late, with 30 about 0.2 s, and with 100 up to 2 s.
+
+### What held
+- Deadlines for an editor with 1,200 hints or 100,000 characters, beside up to eight large replies: at most 23 ms late on four cores (69 ms for a tiny reply), and 0.5 s on two cores beside four replies of about 450 MB. Old and new editors were at most 3 ms late beside six long bursts of changes.
+- Recovery after memory had been short, by documents or by answers. The relay stayed up, freed the memory and every plugin's name, and stopped waiting for plugins that had left.
+- 750 answers, each sent just before its plugin crashed with requests unread. All counted. A plugin that rejoins at once can get `name_taken`, for up to 10 ms after a crash, or 1 s after closing only its sending side.
+- Misspelled, repeated, null and wrongly typed fields in a plugin's first message, an answer and `only_range`, an object of 1,200,000 names, and eight odd forms of TOKENS. None let in a stranger or was ignored.
