@@ -635,6 +635,70 @@ test "requests that wait together each keep their own range" with scenarios {
   })
 }
 
+// ## Text that's replaced by text like it
+
+// Asks twice, and applies the first reply, whose one edit is `fix`. Returns the second reply.
+fn reply_to_asking_again(text: Str, fix: (Int, Int, Str), is_grouped: Bool = false) -> Text {
+  join_plugin("fmt")
+  join_editor(text)
+  expect send("editor", request(1, 0, text.size) + "\n" + request(2, 0, text.size)) == ""
+  answers = receive("fmt").lines().map(line => {
+    id = json.parse(line).at("id").int()
+    if is_grouped { answer(id, [], [group("Fix", [fix])]) } else { answer(id, [fix]) }
+  })
+
+  (start, end, typed) = fix
+  expect send("fmt", answers[0]) == ""
+  expect edits_in(receive("editor")) == ["fmt {start}..{end} {typed}"]
+  expect send("editor", change(2, start, end, typed)) == ""
+  expect send("fmt", answers[1]) == ""
+  receive("editor")
+}
+
+test "asking twice doesn't apply an edit twice" with scenarios {
+  (text, fix) = each(("if a:\nfoo()\n", (6, 11, "    foo()")), ("wit", (0, 3, "with")))
+  with_relay(() => {
+    line = reply_to_asking_again(text, fix)
+    expect edits_in(line).is_empty() and counts_in(line) == ["fmt: 0 outside, 1 stale"]
+  })
+}
+
+test "asking twice doesn't apply a group twice" with scenarios {
+  with_relay(() => {
+    line = reply_to_asking_again("import a\n", (0, 9, "import a\nimport b\n"), is_grouped: true)
+    expect edits_in(line).is_empty() and verdicts_in(line) == ["stale"]
+  })
+}
+
+test "a change replaces the whole range that it names, and no more" with scenarios {
+  (start, end, typed, edits, stale) = each(
+    (0, 7, "teh cats", "spell 9..12 the", 1),
+    (0, 7, "teh cat", "spell 8..11 the", 1),
+    (7, 7, "s", "spell 0..3 the,spell 9..12 the", 0),
+    (1, 1, "", "spell 0..3 the,spell 8..11 the", 0),
+  )
+  with_relay(() => {
+    join_plugin("spell")
+    ask_about("teh cat\nteh dog\n")
+    expect send("editor", change(2, start, end, typed)) == ""
+    respond("spell", [(0, 3, "the"), (8, 11, "the")])
+    line = receive("editor")
+    expect edits_in(line).join(",") == edits
+    expect counts_in(line) == ["spell: 0 outside, {stale} stale"]
+  })
+}
+
+test "an edit doesn't land on the twin of a selection in a resent line" with scenarios {
+  with_relay(() => {
+    join_plugin("p")
+    join_editor("the the cat")
+    expect send("editor", only_range(request(1, 0, 4)) + "\n" + change(2, 0, 11, "the cat")) == ""
+    respond("p", [(0, 4, "")])
+    line = receive("editor")
+    expect edits_in(line).is_empty() and counts_in(line) == ["p: 0 outside, 1 stale"]
+  })
+}
+
 // ## Deadlines
 
 // A read in a scene returns some time after its bytes arrive. `lag_ms` is that time, as measured on
