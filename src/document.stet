@@ -136,6 +136,13 @@ pub fn Document.change(edit self, span: Span, typed: [Char]) fails ChangeError {
     }
   }
 
+  // No character in the range is left, however alike the new text looks.
+  claim every ticket: Ticket, was: Int, earlier: Int {
+    if succeeds and (old self).carries(ticket, was, earlier) and span.start <= earlier < span.end {
+      every now: Int { not @carries(ticket, was, now) }
+    }
+  }
+
   // A character that's gone never comes back, even if the same one is typed in its place.
   claim every ticket: Ticket, was: Int, now: Int {
     if @carries(ticket, was, now) {

@@ -154,6 +154,7 @@ def check_only_selection_changes(shown, text, selection, edits):
 
 
 def random_typing():
+    """The model tells every character apart. In half the trials, they look alike to the relay."""
     rng, statuses = random.Random(1), Counter()
     plugins = {name: plugin(name, -rank) for rank, name in enumerate(["c", "a", "b"])}
 
@@ -168,9 +169,11 @@ def random_typing():
         return {"label": rng.choice("AB"), "edits": edits, "watch": watch}
 
     for trial in range(4000):
-        fresh = (chr(code) for code in range(0x1F300, 0x1F400))
+        codes = range(0x1F300, 0x1F400)
+        fresh = map(chr, codes)
         text = shown = "".join(next(fresh) for _ in range(rng.randrange(20)))
-        editor = editor_with(text)
+        looks = {code: rng.choice("aab") for code in codes} if trial % 2 else {}
+        editor = editor_with(text.translate(looks))
         if trial < 2000:
             selection = None
             editor.ask(1, len(text), deadline_ms=60_000)
@@ -182,14 +185,15 @@ def random_typing():
         for version in range(1, changes + 1):
             start, end = random_span(len(text))
             typed = "".join(next(fresh) for _ in range(rng.randrange(3)))
-            editor.send(type="change", document="a", version=version, **edit(start, end, typed))
+            change = edit(start, end, typed.translate(looks))
+            editor.send(type="change", document="a", version=version, **change)
             text = text[:start] + typed + text[end:]
         wait_until_read(editor)
 
         answers = {}
         for name, peer in plugins.items():
             request = peer.receive()
-            assert request["text"] == shown
+            assert request["text"] == shown.translate(looks)
             lone, groups = (4, 0) if trial < 500 else (rng.randrange(4), rng.randrange(5))
             answers[name] = {
                 "edits": [edit(*random_span(len(shown))) for _ in range(lone)],
