@@ -5,7 +5,7 @@
 
 ## Rules that must always hold
 1. The edits in a reply never overlap, grouped or not, so I can apply all of them.
-2. A late edit is dropped if the text that it meant to replace has changed. One that's in a reply, grouped or not, lands on exactly that text. A lone edit whose text is intact isn't dropped for being late, and a grouped one only along with its group.
+2. A late edit is dropped if a change has replaced the text that it meant to replace, however alike the new text looks. One that's in a reply, grouped or not, lands on exactly that text. A lone edit whose text is intact isn't dropped for being late, and a grouped one only along with its group.
 3. A silent plugin never holds my reply past its deadline.
 4. I get exactly one response to each request, and each suggestion in it names the plugin that made it.
 5. A plugin is asked only about the parts of a document that it covers, and can't edit any other part, even in a group.
@@ -20,7 +20,6 @@
 - Typing at the edge of a word doesn't change it: a late edit of `pri` still replaces just those three letters after the user has typed an `n`. A group can watch that edge, and an editor that wants more should ask again.
 - A collision is won by the plugin with the higher priority, then by the one whose name sorts first. Who answered first never matters. A lone edit loses by itself, and a group as a whole. The rest of that plugin's answer still counts.
 - The editor says what each part of a document is, by sending the regions that are in other languages with each request.
-- When an editor resends a whole line, the relay can't tell which of two twins was deleted, and keeps the first. So if `the the cat` is resent as `the cat`, a late edit that deletes the first `the` still lands.
 - A deadline ends the wait for answers, and the reply is made afterward. The largest that the limits allow is about 500 MB and takes over a second to make, so it's that late.
 - 128 requests may wait on one document for a minute. Each change then costs more for each of them, and for each place that has changed since. 10,000 scattered changes take 0.2 s with one request waiting, 1.5 s with ten and 20 s with 128, and that editor's next request isn't read until they're done.
 - An editor has no quota of memory. Its open documents can take 4 GB and its waiting requests 0.5 GB, which leaves other editors less room.
@@ -33,7 +32,6 @@
 - A deadline counts from when the relay reads the request. Making the reply comes after it, and takes a few milliseconds for 6,000 suggestions. That editor's other replies wait meanwhile. Other editors' don't, if the machine has a second core, though each line of 16 MiB that's read holds everyone up for about 7 ms.
 - A reply that's due goes out before any more of the editor's lines are read. One that's early waits for every line that has reached the relay, but not for the rest of one that's still being sent.
 - A typo that's deleted again doesn't change the text around it. But text that's deleted and then typed again has changed, even by an undo.
-- A change counts only from its first differing character to its last, so an editor may resend a whole line.
 - Edits that only touch don't collide. Two insertions at one place do, even from one plugin, and so do two identical edits.
 - Of one plugin's lone edits that collide, the one that starts first wins, then the shorter, then the one listed first.
 - A plugin may suggest something outside the request's range, such as an import, if it's within the regions that the plugin covers. With `only_range`, only its hints and watched ranges may lie there.

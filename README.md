@@ -37,6 +37,11 @@ The edit comes back four places further on:
 
     {"type":"reply","id":1,"document":"a.txt","version":2,"edits":[{"source":"spell","start":4,"end":7,"text":"the"}],"hints":[],"set_aside":[],"plugins":[{"name":"spell","status":"answered","stale":0,"outside":0}]}
 
+## Editors should send just what changed
+A change replaces the whole range that it names, even where the new characters are the same as the old. So once you've applied an edit and sent it as a change, the same edit in a second reply is stale. An empty range that's replaced with nothing changes nothing.
+
+**The limit is that an editor which resends whole lines loses the late suggestions on those lines.** That goes for edits, hints, groups and watched ranges alike.
+
 ## Only what's selected
 Most formatters work on the whole file, whatever the range. With `"only_range":true`, the reply has only the edits that are within the request's range. For the second line of `a=1\nb=2\nc=3\n`:
 
@@ -75,8 +80,6 @@ Plugins take turns by rank. In a plugin's turn its groups go first, as listed, a
 | `stale` | The text of one of its edits or watched ranges has changed. |
 | `set_aside` | One of its edits collides with an edit that's already in the reply. |
 | `included` | Otherwise. |
-
-**Editors should send just what changed.** An editor that resends whole lines leaves the relay unable to tell which of two twins was deleted, and it takes the first to be the one that's left. So if `the the cat` is resent as `the cat`, a late edit that deletes the first `the` still lands, grouped or not, and even with `only_range` if that's the one that was selected.
 
 ## The protocol
 Each message is one line of JSON over TCP, and its `type` says what it is. Positions count Unicode code points from 0, and `end` is exclusive. Fields in brackets are optional. The first message is `editor` or `plugin`, and gets `welcome`.
@@ -117,14 +120,13 @@ In a reply:
 | An answer | 10,000 edits, lone and grouped together, 10,000 hints and 10,000 watched ranges. A group's label has 1 to 200 bytes |
 
 ## What's proved
-The rules below are proved one function at a time, from a message that has been read to one that's ready to be written. They share three gaps:
+The rules below are proved one function at a time, from a message that has been read to one that's ready to be written. They share two gaps:
 - **Running out of memory isn't covered.** Near its limit, the relay can cut off a plugin or an editor with no error, losing an answer of any size or a reply that's owed. REVIEWS.md has the cases.
-- **"The same text" is the relay's best guess.** It counts a change only from its first differing character to its last. So it can confuse two copies of a word in a resent line, even across the border of a selection. And after `wit` is replaced with `with`, it takes `wit` to be intact, so the same fix from a second request still lands, and gives `withh`.
 - **Timing is only tested,** including that a silent plugin never holds a reply past its deadline.
 
 **Late edits**
 - A suggestion that's moved lands on the same characters that its plugin was shown, in the same order and with nothing between them. An insertion lands between the same two characters, or at the same edge of the document.
-- A change makes a suggestion stale exactly when the part that differs replaces some of its text or splits it. For an insertion, that text is the character on each side. Typing a deleted character again doesn't bring it back.
+- A change makes a suggestion stale exactly when it replaces some of its text or splits it, however alike the new text looks. For an insertion, that text is the character on each side. Typing a deleted character again doesn't bring it back.
 - Every change that fits an open document is applied, and sets its version. One that's refused closes the document.
 
 **Regions**

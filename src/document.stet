@@ -93,7 +93,7 @@ pub fn Document.stop_watching(edit self, ticket: Ticket) {
   @watches.swap_remove(ticket)
 }
 
-// Replaces `span` with `typed`.
+// Replaces all of `span` with `typed`, even where the new characters are the same as the old.
 pub fn Document.change(edit self, span: Span, typed: [Char]) fails ChangeError {
   claim succeeds
     == (span.end <= old @text.size and old @text.size - span.size() + typed.size <= max_size)
@@ -122,12 +122,12 @@ pub fn Document.change(edit self, span: Span, typed: [Char]) fails ChangeError {
     }
   }
 
-  // What's in the way of the part that really differs is lost, and nothing else is.
+  // What's in the change's way is lost, and nothing else is.
   claim if succeeds {
-    real = difference(old @text, span, typed)
+    replacement = Replacement { start: span.start, end: span.end, inserted: typed.size }
     every ticket: Ticket, kept: Span, shift: Int {
       if (old self).keeps(ticket, kept, shift) {
-        if real.shift_of(kept, shift) is some(moved) {
+        if replacement.shift_of(kept, shift) is some(moved) {
           @keeps(ticket, kept, moved)
         } else {
           every anywhere: Int { not @keeps(ticket, kept, anywhere) }
@@ -153,59 +153,20 @@ pub fn Document.change(edit self, span: Span, typed: [Char]) fails ChangeError {
   if span.end > @text.size { fail ChangeError.out_of_range }
   if @text.size - span.size() + typed.size > max_size { fail ChangeError.too_large }
 
-  // An editor may send a whole line for one key. What's the same at either end hasn't changed.
-  (head, tail) = shared_ends(@text[span.start..span.end], typed)
-  changed = Span { start: span.start + head, end: span.end - tail }
-  inserted = typed.size - head - tail
   spec before = @text
-  prove difference(before, span, typed)
-    == Difference { start: changed.start, end: changed.end, inserted }
   @text.replace_range(span.start, span.end, copy typed)
-  prove differ_only_in(before, @text, changed, inserted)
+  prove differ_only_in(before, @text, span, typed.size)
   for _, edit watch in @watches {
-    watch.record(changed, inserted, proof_only(before), proof_only(@text))
+    watch.record(span, typed.size, proof_only(before), proof_only(@text))
   }
 }
 
-// The part of a change that really differs: `start..end` gave way to `inserted` characters.
-spec data Difference { start: Int, end: Int, inserted: Int }
-
-// A change counts only from its first differing character to its last.
-spec fn difference(text: [Char], span: Span, typed: [Char]) -> Difference {
-  replaced = text[min(span.start, text.size)..min(span.end, text.size)]
-  head = shared_start(replaced, typed)
-  tail = shared_end(replaced[head..], typed[head..])
-  Difference { start: span.start + head, end: span.end - tail, inserted: typed.size - head - tail }
-}
-
-spec fn shared_start(first: [Char], second: [Char]) -> Int {
-  claim 0 <= result <= min(first.size, second.size)
-  claim every i in 0..result { first[i] == second[i] }
-  claim result == min(first.size, second.size) or first[result] != second[result]
-
-  if first.size == 0 or second.size == 0 or first[0] != second[0] { return 0 }
-  1 + shared_start(first[1..], second[1..])
-}
-
-spec fn shared_end(first: [Char], second: [Char]) -> Int {
-  claim 0 <= result <= min(first.size, second.size)
-  claim every i in first.size - result..first.size {
-    first[i] == second[i + second.size - first.size]
-  }
-
-  claim result == min(first.size, second.size)
-    or first[first.size - 1 - result] != second[second.size - 1 - result]
-
-  if first.size == 0 or second.size == 0 or first[first.size - 1] != second[second.size - 1] {
-    return 0
-  }
-
-  1 + shared_end(first[..first.size - 1], second[..second.size - 1])
-}
+// `start..end` gave way to `inserted` characters.
+spec data Replacement { start: Int, end: Int, inserted: Int }
 
 // How far a span that had moved by `shift` has moved now, or none if it was in the way. An empty
 // span needs the character on each side of it.
-spec fn Difference.shift_of(self, kept: Span, shift: Int) -> Int? {
+spec fn Replacement.shift_of(self, kept: Span, shift: Int) -> Int? {
   margin = if kept.start == kept.end { 1 } else { 0 }
   if (@start == @end and @inserted == 0) or kept.end + shift + margin <= @start { return shift }
   if kept.start + shift - margin >= @end { shift + @inserted + @start - @end } else { none }
@@ -230,7 +191,8 @@ fn Watch.record(
   proved require fits(@drift, @asked, before) and differ_only_in(before, after, changed, inserted)
   claim fits(@drift, @asked, after) and @asked == old @asked
   claim spares(old @drift, @drift, changed, inserted)
-  claim loses(old @drift, @drift, Difference { start: changed.start, end: changed.end, inserted })
+  claim loses(old @drift, @drift, Replacement { start: changed.start, end: changed.end, inserted })
+  claim forgets(old @drift, @drift, changed)
   claim revives_nothing(old @drift, @drift)
 
   proof @drift.carries_once()
@@ -247,14 +209,22 @@ spec fn spares(before: Drift, after: Drift, changed: Span, inserted: Int) -> Boo
   }
 }
 
-spec fn loses(before: Drift, after: Drift, real: Difference) -> Bool {
+spec fn loses(before: Drift, after: Drift, replacement: Replacement) -> Bool {
   every kept: Span, shift: Int {
     if before.keeps(kept, shift) {
-      if real.shift_of(kept, shift) is some(moved) {
+      if replacement.shift_of(kept, shift) is some(moved) {
         after.keeps(kept, moved)
       } else {
         every anywhere: Int { not after.keeps(kept, anywhere) }
       }
+    }
+  }
+}
+
+spec fn forgets(before: Drift, after: Drift, changed: Span) -> Bool {
+  every was: Int, earlier: Int {
+    if before.carries(was, earlier) and changed.start <= earlier < changed.end {
+      every now: Int { not after.carries(was, now) }
     }
   }
 }
@@ -314,25 +284,4 @@ pub fn Document.follow(self, ticket: Ticket, span: Span) -> Span? {
 
   watch = @watches.get(ticket) else panic("a request is watched until it has its reply")
   watch.drift.follow(span)
-}
-
-// Counts the characters that two texts share at their starts, and then, of the rest, at their ends.
-fn shared_ends(first: [Char], second: [Char]) -> (Size, Size) {
-  claim result.0 + result.1 <= min(first.size, second.size)
-  claim every i in 0..result.0 { first[i] == second[i] }
-  claim every i in first.size - result.1..first.size {
-    first[i] == second[i + second.size - first.size]
-  }
-
-  claim result.0 == shared_start(first, second)
-  claim result.1 == shared_end(first[result.0..], second[result.0..])
-
-  shortest = min(first.size, second.size)
-  var head = 0, tail = 0
-  while head < shortest and first[head] == second[head] { head += 1 }
-  while head + tail < shortest and first[first.size - 1 - tail] == second[second.size - 1 - tail] {
-    tail += 1
-  }
-
-  (head, tail)
 }

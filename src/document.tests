@@ -23,15 +23,10 @@ test "each request follows the text from its own moment" {
   expect document.follow(second, span(0, 2)) is none
 }
 
-test "text that's sent again as it was hasn't changed" {
+test "text that's sent again has changed, even where it's the same" {
   var document = watched("teh cat sat")
-  document.type_over(0, 11, "teh cat sat")
-  expect document.follow(first, span(0, 11)) == span(0, 11)
-
-  document.type_over(0, 11, "teh horse sat")
-  expect document.follow(first, span(0, 3)) == span(0, 3)
-  expect document.follow(first, span(4, 7)) is none
-  expect document.follow(first, span(8, 11)) == span(10, 13)
+  document.type_over(0, 11, each("teh cat sat", "teh horse sat"))
+  expect document.follow(first, each(span(0, 11), span(0, 3), span(4, 7), span(8, 11))) is none
 }
 
 test "an edit doesn't land on a twin that took its text's place" {
@@ -41,21 +36,26 @@ test "an edit doesn't land on a twin that took its text's place" {
   expect document.follow(first, span(4, 7)) == span(0, 3)
 }
 
-test "an insertion survives a line that's sent again, unless a neighbor differs" {
+test "an insertion doesn't survive a line that's sent again" {
   var document = watched("a+b")
   document.type_over(0, 3, "a-b")
-  expect document.follow(first, span(0, 0)) == span(0, 0)
-  expect document.follow(first, span(1, 1)) is none
-  expect document.follow(first, span(2, 2)) is none
-  expect document.follow(first, span(3, 3)) == span(3, 3)
+  at = each(0..4)
+  expect document.follow(first, span(at, at)) is none
 }
 
-test "where a change could have dropped either of two twins, the first is kept" {
+test "where a change could have dropped either of two twins, neither is kept" {
   var document = watched("aab")
   document.type_over(0, 3, "ab")
-  expect document.follow(first, span(0, 1)) == span(0, 1)
-  expect document.follow(first, span(1, 2)) is none
-  expect document.follow(first, span(2, 3)) == span(1, 2)
+  at = each(0..3)
+  expect document.follow(first, span(at, at + 1)) is none
+}
+
+test "an empty range that's replaced with nothing changes nothing" {
+  var document = watched("teh")
+  at = each(0..4)
+  document.type_over(at, at, "")
+  expect document.follow(first, span(0, 3)) == span(0, 3)
+  expect document.follow(first, span(at, at)) == span(at, at)
 }
 
 test "text that's deleted and typed again has changed" {
