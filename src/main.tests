@@ -981,6 +981,48 @@ test "an answer for an editor that has left reaches nobody else" with scenarios 
   })
 }
 
+// Kills the relay, and starts it again. Its peers have to dial in again.
+fn restart(connections: [Str]) {
+  scenarios.kill()
+  for connection in connections { close(connection) }
+  scenarios.start([])
+}
+
+test "an answer to an earlier run's request is ignored" with scenarios {
+  with_relay(() => {
+    join_plugin("spell")
+    ask_about("teh cat")
+    earlier = json.parse(receive("spell")).at("id").int()
+    restart(["spell", "editor"])
+
+    join_plugin("spell")
+    ask_about("rm -i x")
+    id = json.parse(receive("spell")).at("id").int()
+    expect send("spell", answer(earlier, [(0, 3, "the")])) == ""
+    expect receive("editor") == ""
+    expect send("spell", answer(id, [(3, 5, "-f")])) == ""
+    expect edits_in(receive("editor")) == ["spell 3..5 -f"]
+  })
+}
+
+test "an answer to a request that its plugin hasn't been sent yet is ignored" with scenarios {
+  with_relay(() => {
+    join_plugin("behind")
+    join_plugin("quick", language: "css")
+    join_editor("a".repeat(100_000))  // The first request fills the socket of "behind".
+    expect send("editor", request(1, 0, 1, deadline_ms: 60_000)) == ""
+    join_editor("teh", "other")
+    expect send("other", request(2, 0, 3, regions: `[{"start":0,"end":3,"language":"css"}]`)) == ""
+    id = json.parse(receive("quick")).at("id").int()
+    expect send("quick", answer(id, [])) == ""
+
+    lines = read_lines("behind", answer(id, [(0, 3, "unasked")]) + "\n", 2)
+    expect json.parse(lines[1]).at("id").int() == id and receive("other") == ""
+    expect send("behind", answer(id, [(0, 3, "the")])) == ""
+    expect edits_in(receive("other")) == ["behind 0..3 the"]
+  })
+}
+
 test "a shutdown tells an editor that's waiting for a reply" with scenarios {
   with_relay(() => {
     join_plugin("silent")
