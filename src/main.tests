@@ -1005,6 +1005,29 @@ test "an answer to an earlier run's request is ignored" with scenarios {
   })
 }
 
+test "no id is used twice, however the relay is restarted and the clock is set" with scenarios {
+  is_clock_set_back = each(true, false)
+  with_relay(() => {
+    var seen = Set<Int>()
+    for count in [3, 1, 128, 128, 2] {
+      began = checkpoint().since
+      join_plugin("spell")
+      join_editor("teh")
+      expect send("editor", List.filled_by(count, id => request(id, 0, 3)).join("\n")) == ""
+      for line in read_lines("spell", "", count) {
+        id = json.parse(line).at("id").int()
+        expect 0 < id < 1 << 53 and not seen.has(id)
+        seen.add(id)
+      }
+
+      if is_clock_set_back { move_clock(Duration.from_ms(began - checkpoint().since)) }
+      restart(["spell", "editor"])
+    }
+
+    expect seen.size == 262
+  })
+}
+
 test "an answer to a request that its plugin hasn't been sent yet is ignored" with scenarios {
   with_relay(() => {
     join_plugin("behind")

@@ -55,6 +55,10 @@ spec fn Switchboard.waits_for(self, ticket: Ticket, name: Str) -> Bool {
     and any outcome in call.outcomes { outcome.name == name and outcome.status is :timed_out }
 }
 
+spec fn Switchboard.has_yet_to_send(self, ticket: Ticket, name: Str) -> Bool {
+  @plugins.get(name) is some(plugin) and plugin.unsent.has(ticket)
+}
+
 // ## For plugins
 
 pub fn Switchboard.join(edit self, profile: Profile) {
@@ -126,6 +130,11 @@ pub fn Switchboard.settle(
             and before.status is :timed_out
             and now.outcomes[i].value == Outcome { ..before.value, status, edits, hints, groups })
       }
+  }
+
+  // A plugin can't answer what it hasn't been sent.
+  claim if (old self).has_yet_to_send(ticket, name) {
+    identical(@calls.get(ticket), (old @calls).get(ticket))
   }
 
   // An answer that's awaited is kept.
