@@ -13,6 +13,7 @@
 7. A reply's `edits` has all of a group's edits or none, and all exactly when its status is `included`.
 8. With `only_range`, applying a reply changes nothing outside what I selected.
 9. An edit that's left out for being beyond the range never costs another plugin's edit its place.
+10. An answer counts only for the request that its plugin was sent, even across a restart.
 
 ## Other rules that a user would notice
 - Rival completions all replace the same word, so they're sent as *hints*, which the editor shows and doesn't apply. Hints move and are dropped as lone edits are, but they may overlap.
@@ -39,7 +40,7 @@
 - A cursor on the border of two regions concerns the plugins of both, and either may insert there.
 - Hints come in order of their plugins' priority, and then as each plugin listed them.
 - A plugin that has fallen behind isn't sent a request that's over. Its answers count however far behind it is, and even if it then leaves. When its connection is ending, it has 1 s to read the rest of a request, or it isn't told why.
-- Only a plugin's first answer to a request counts. One that comes after the reply is ignored, and plugins aren't told when a request is over.
+- Only a plugin's first answer to a request counts. One that comes before the plugin was sent the request, or after the reply, is ignored, and plugins aren't told when a request is over.
 - A change that's refused closes its document, since the editor's text would no longer match the relay's. The editor has to open it again.
 - When a document is closed or opened again, each request that's waiting on it gets the error `closed`.
 - The relay won't start if TOKENS is set but empty.

@@ -103,6 +103,9 @@ Each message is one line of JSON over TCP, and its `type` says what it is. Posit
 | `reply`, to the editor | id, document, version, edits, hints, set_aside, plugins, [groups] | It's sent once every plugin that was asked has answered or left, or at the deadline. |
 | `error` | code, message, [document], [id] | One that names no document ends the connection. src/protocol.stet lists the codes. |
 
+In a request to a plugin:
+- `id` is the relay's own number, a positive integer below 2^53. An answer is ignored if it's late, or is to an earlier run's request. Each run's ids start at a random one of 2^52 places, so there's less than one chance in 10^12 that an old id is among a thousand that are waiting.
+
 In a reply:
 - Positions fit the text at `version`, which is the last change that the relay had read. **If the editor has sent a later one, it has to shift the edits past that itself, or ask again.**
 - `edits` are in the document's order, so apply them from last to first. Then send them as changes, since the relay never applies one.
@@ -147,7 +150,8 @@ The rules below are proved one function at a time, from a message that has been 
 - Each lone edit or hint whose text is intact, and that passes the tests that apply to it, is in the reply or set aside, under its plugin's name, as many times as it was proposed. No other is.
 - A lone edit is set aside only if it collides with one that's in the reply, from the plugin that `collides_with` names. That's a plugin of higher priority, or of equal priority and an earlier name. Or it's the same plugin, whose other edit is in a group, or starts first, or starts at the same place and is no longer.
 - `plugins` has one report for each plugin that was asked, by priority and then by name, with its recorded status and exact counts.
-- An answer is recorded under the name of the connection that it came on. It changes no other plugin's answer, and no earlier one of its own.
+- An answer is recorded under the name of the connection that it came on. It changes no other plugin's answer, and no earlier one of its own. It's ignored while its request is still in that plugin's queue.
+- The ids that one run gives its requests only go up.
 - An answer of up to about 64 KiB skips the relay's own check for free memory. It can still be lost when memory runs out.
 
 **Groups**
@@ -170,7 +174,7 @@ The rules below are proved one function at a time, from a message that has been 
 - With TOKENS, a connection is served only after its token has been accepted for its name, and the editors' token never admits a plugin.
 
 ## What's checked as it runs
-The sizes and ranges in a message are checked as it's read. So is the rule that a document's waiting requests have different tickets, which only a bug could break. That, like any other panic, would end the one connection: the relay isn't proved free of panics.
+The sizes and ranges in a message are checked as it's read. So are the rules that a document's waiting requests have different tickets, and that ids stay below 2^53, which only a bug could break. That, like any other panic, would end the one connection: the relay isn't proved free of panics.
 
 ## What's only tested
 - That a reply really goes out at its deadline, beside plugins that are silent, stop halfway through a line or stop reading, during a burst of changes, and while others send or are sent very large messages. On real sockets, each has to be within 100 ms, plus any time for which the machine stalled the test.
@@ -178,6 +182,7 @@ The sizes and ranges in a message are checked as it's read. So is the rule that 
 - That a request which ends in any way is cleared away, that a refused one gets one error, and that a valid `open` is accepted.
 - That an answer is read while its plugin is behind with its requests, even if it then hangs or crashes.
 - That a plugin which leaves keeps the answers that it gave, and is otherwise reported as `disconnected`.
+- That a restarted relay uses other ids, and so ignores an answer to an earlier run's request.
 - That a typo which is deleted again changes nothing.
 - That grouped edits take about as long as lone ones. The test allows five times as long, with the reply's writing, and it usually measures one to two.
 - The order of hints, and which wins of one plugin's lone edits of the very same text.

@@ -228,14 +228,18 @@ fn edit_list(edits: [(Int, Int, Str)]) -> Text {
   "[{items.join(",")}]"
 }
 
+fn answer_with(id: Int, fields: Str) -> Text { "\{\"type\":\"answer\",\"id\":{id},{fields}}" }
+
 fn answer(id: Int, edits: [(Int, Int, Str)], groups: [Text] = []) -> Text {
   more = if groups.is_empty() { "" } else { ",\"groups\":[{groups.join(",")}]" }
-  "\{\"type\":\"answer\",\"id\":{id},\"edits\":{edit_list(edits)}{more}}"
+  answer_with(id, "\"edits\":{edit_list(edits)}{more}")
 }
+
+fn id_in(line: Str) -> Int { json.parse(line).at("id").int() }
 
 // Reads a plugin's next request, and answers it.
 fn respond(plugin: Str, edits: [(Int, Int, Str)], groups: [Text] = []) {
-  id = json.parse(receive(plugin)).at("id").int()
+  id = id_in(receive(plugin))
   expect send(plugin, answer(id, edits, groups)) == ""
 }
 
@@ -307,14 +311,17 @@ test "a plugin hears only of requests about what it covers" with scenarios {
     regions = `[{"start":4,"end":7,"language":"python"}]`
     expect send("editor", request(7, 5, 6, regions: regions)) == ""
     expect receive("spell") == "" and receive("words") == ""
-    expect receive("black")
-      == `{"type":"request","id":1,"kind":"fix","document":"a","start":5,`
+    asked = receive("black")
+    id = id_in(asked)
+    expect asked
+      == "\{\"type\":\"request\",\"id\":{id},"
+        + `"kind":"fix","document":"a","start":5,`
         + `"end":6,"regions":`
         + regions
         + `,"deadline_ms":5000,"text":"run x=1 now"}`
 
-    expect send("spell", answer(1, [(0, 3, "unasked")])) == ""
-    expect send("black", answer(1, [(5, 6, " = "), (0, 3, "Run")])) == ""
+    expect send("spell", answer(id, [(0, 3, "unasked")])) == ""
+    expect send("black", answer(id, [(5, 6, " = "), (0, 3, "Run")])) == ""
     expect edits_in(receive("editor")) == ["black 5..6  = "]
   })
 }
@@ -473,7 +480,7 @@ test "an empty list of groups gives the reply none" with scenarios {
   with_relay(() => {
     join_plugin("p")
     ask_about("teh")
-    _ = send("p", `{"type":"answer","id":1,"groups":[]}`)
+    _ = send("p", answer_with(id_in(receive("p")), `"groups":[]`))
     expect receive("editor").ends_with(`"status":"answered","stale":0,"outside":0}]}`)
   })
 }
@@ -483,12 +490,12 @@ test "an answer may have 10,000 edits, lone and grouped together" with scenarios
   with_relay(() => {
     join_plugin("p")
     ask_about("a".repeat(10_000))
-    _ = read_lines("p", "", 1)
+    id = id_in(read_lines("p", "", 1)[0])
     if each(true, false) {
-      _ = send("p", answer(1, [], groups))
+      _ = send("p", answer(id, [], groups))
       expect edits_in(read_lines("editor", "", 1)[0]) == List.filled_by(10_000, i => "p {i}..{i} ")
     } else {
-      line = answer(1, [(10_000, 10_000, "")], groups)
+      line = answer(id, [(10_000, 10_000, "")], groups)
       expect code_of(read_lines("p", "{line}\n", 1)[0]) == "bad_message"
       expect statuses_in(receive("editor")) == ["p disconnected"]
     }
@@ -579,10 +586,13 @@ test "only_range changes neither what a plugin is sent nor its hints" with scena
   with_relay(() => {
     join_plugin("lint")
     select(4, 8)
-    expect receive("lint")
-      == `{"type":"request","id":1,"kind":"fix","document":"a","start":4,"end":8,"regions":[`
+    asked = receive("lint")
+    id = id_in(asked)
+    expect asked
+      == "\{\"type\":\"request\",\"id\":{id},"
+        + `"kind":"fix","document":"a","start":4,"end":8,"regions":[`
         + `{"start":0,"end":12,"language":"prose"}],"deadline_ms":5000,"text":"a=1\nb=2\nc=3\n"}`
-    _ = send("lint", `{"type":"answer","id":1,"hints":[{"start":0,"end":1,"text":"unused"}]}`)
+    _ = send("lint", answer_with(id, `"hints":[{"start":0,"end":1,"text":"unused"}]`))
     line = receive("editor")
     expect field_of(line, "hints") == `[{"source":"lint","start":0,"end":1,"text":"unused"}]`
     expect counts_in(line) == ["lint: 0 outside, 0 stale"]
@@ -627,7 +637,7 @@ test "requests that wait together each keep their own range" with scenarios {
     join_editor(three_lines)
     lines = [only_range(request(1, 0, 4)), request(2, 0, 4), only_range(request(3, 8, 12))]
     expect send("editor", lines.join("\n")) == ""
-    ids = receive("fmt").lines().map(line => json.parse(line).at("id").int())
+    ids = receive("fmt").lines().map(line => id_in(line))
     expect send("fmt", ids.map(id => answer(id, spaced)).join("\n")) == ""
     replies = receive("editor").lines().map(line => reply_in(line))
     expect replies.map(reply => (reply.id, reply.combined.value.edits.map(each => each.start)))
@@ -643,7 +653,7 @@ fn reply_to_asking_again(text: Str, fix: (Int, Int, Str), is_grouped: Bool = fal
   join_editor(text)
   expect send("editor", request(1, 0, text.size) + "\n" + request(2, 0, text.size)) == ""
   answers = receive("fmt").lines().map(line => {
-    id = json.parse(line).at("id").int()
+    id = id_in(line)
     if is_grouped { answer(id, [], [group("Fix", [fix])]) } else { answer(id, [fix]) }
   })
 
@@ -971,7 +981,7 @@ test "an answer for an editor that has left reaches nobody else" with scenarios 
     join_plugin("slow")
     join_editor("teh")
     expect send("editor", request(1, 0, 3)) == ""
-    id = json.parse(receive("slow")).at("id").int()
+    id = id_in(receive("slow"))
     close("editor")
 
     join_editor("new")
@@ -992,12 +1002,12 @@ test "an answer to an earlier run's request is ignored" with scenarios {
   with_relay(() => {
     join_plugin("spell")
     ask_about("teh cat")
-    earlier = json.parse(receive("spell")).at("id").int()
+    earlier = id_in(receive("spell"))
     restart(["spell", "editor"])
 
     join_plugin("spell")
     ask_about("rm -i x")
-    id = json.parse(receive("spell")).at("id").int()
+    id = id_in(receive("spell"))
     expect send("spell", answer(earlier, [(0, 3, "the")])) == ""
     expect receive("editor") == ""
     expect send("spell", answer(id, [(3, 5, "-f")])) == ""
@@ -1015,7 +1025,7 @@ test "no id is used twice, however the relay is restarted and the clock is set" 
       join_editor("teh")
       expect send("editor", List.filled_by(count, id => request(id, 0, 3)).join("\n")) == ""
       for line in read_lines("spell", "", count) {
-        id = json.parse(line).at("id").int()
+        id = id_in(line)
         expect 0 < id < 1 << 53 and not seen.has(id)
         seen.add(id)
       }
@@ -1032,15 +1042,15 @@ test "an answer to a request that its plugin hasn't been sent yet is ignored" wi
   with_relay(() => {
     join_plugin("behind")
     join_plugin("quick", language: "css")
-    join_editor("a".repeat(100_000))  // The first request fills the socket of "behind".
+    join_editor("a".repeat(500_000))  // The first request takes "behind" many reads.
     expect send("editor", request(1, 0, 1, deadline_ms: 60_000)) == ""
     join_editor("teh", "other")
     expect send("other", request(2, 0, 3, regions: `[{"start":0,"end":3,"language":"css"}]`)) == ""
-    id = json.parse(receive("quick")).at("id").int()
+    id = id_in(receive("quick"))
     expect send("quick", answer(id, [])) == ""
 
     lines = read_lines("behind", answer(id, [(0, 3, "unasked")]) + "\n", 2)
-    expect json.parse(lines[1]).at("id").int() == id and receive("other") == ""
+    expect id_in(lines[1]) == id and receive("other") == ""
     expect send("behind", answer(id, [(0, 3, "the")])) == ""
     expect edits_in(receive("other")) == ["behind 0..3 the"]
   })

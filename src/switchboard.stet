@@ -1,5 +1,6 @@
 // The state that all connections share: the plugins, and the requests that they're being asked.
 // Nothing here waits or writes to a socket, so one connection can't hold up another.
+import clock
 import shared_state { SharedState, Table, Tx, Visitor }
 import tasks
 import ./coverage { Layout }
@@ -10,6 +11,9 @@ import ./reply { Outcome, Proposal, Status, have_own_names }
 import ./span { Span }
 
 pub const max_plugins = 32
+
+// Plugins see tickets as ids, and JavaScript's numbers are exact only below this.
+const ticket_limit = 1 << 53
 
 pub const question_added = tasks.Notify.new()
 pub const call_settled = tasks.Notify.new()
@@ -38,16 +42,19 @@ pub shared port Board = SharedState<Switchboard>
 pub type Switchboard {
   plugins: Table<Text, Plugin> = Table(),
   calls: Table<Ticket, Call> = Table(),
-  tickets_issued: Int = 0,
-}
+  last_ticket: Int = 0,
+} where 0 <= last_ticket < ticket_limit
 
 fn Switchboard.visit_tables(edit self, edit visitor: Visitor) {
   @plugins.visit(edit visitor)
   @calls.visit(edit visitor)
 }
 
+// A plugin may still answer an earlier run's request, so each run's tickets start at a place of
+// their own. It's random, since nothing is saved and the clock can be set back.
 pub fn new() -> SharedState<Switchboard> {
-  shared_state.new(Switchboard {}, Switchboard.visit_tables)
+  board = Switchboard { last_ticket: clock.random_id(ticket_limit / 2) }
+  shared_state.new(board, Switchboard.visit_tables)
 }
 
 spec fn Switchboard.waits_for(self, ticket: Ticket, name: Str) -> Bool {
@@ -104,8 +111,8 @@ pub fn Switchboard.next_question(edit self, name: Str) -> (Ticket, Frozen<Questi
   (ticket, @calls.at(ticket).question)
 }
 
-// Records what came of asking a plugin. It's ignored if the call is over, if the plugin wasn't
-// asked, or if it has already answered.
+// Records what came of asking a plugin. It's ignored if the call is over, if the plugin hasn't
+// been sent it, or if it has already answered.
 pub fn Switchboard.settle(
   edit self,
   edit tx: Tx,
@@ -139,6 +146,7 @@ pub fn Switchboard.settle(
 
   // An answer that's awaited is kept.
   claim if (old @calls).get(ticket) is some(was)
+      and not (old self).has_yet_to_send(ticket, name)
       and (any before in was.outcomes { before.name == name and before.status is :timed_out }) {
     @calls.get(ticket) is some(now) and any after in now.outcomes {
       after.name == name
@@ -150,12 +158,13 @@ pub fn Switchboard.settle(
   }
 
   claim every each: Ticket, other: Text {
-    if status is not :timed_out {
+    if status is not :timed_out and not (old self).has_yet_to_send(ticket, name) {
       @waits_for(each, other)
         == ((each != ticket or other != name) and (old self).waits_for(each, other))
     }
   }
 
+  if @plugins.get(name) is some(plugin) and plugin.unsent.has(ticket) { return }
   edit call = @calls.get_to_edit(ticket) else return
   at = call.outcomes.find_where(each => each.name == name and each.status is :timed_out) else return
   call.outcomes[at].edit_value(outcome => {
@@ -171,10 +180,11 @@ pub fn Switchboard.settle(
 // ## For editors
 
 pub fn Switchboard.issue_ticket(edit self) -> Ticket {
-  claim Int(result) == @tickets_issued and @tickets_issued > old @tickets_issued
+  claim Int(result) == @last_ticket and @last_ticket > old @last_ticket
+  claim 0 < Int(result) < 1 << 53
 
-  @tickets_issued += 1
-  Ticket(@tickets_issued)
+  @last_ticket += 1
+  Ticket(@last_ticket)
 }
 
 // Queues a question for each plugin that answers its kind and covers that part of the document.

@@ -46,6 +46,7 @@ test "only the first answer of a plugin that was asked counts" {
   board.answer(ticket, "latecomer", "no")
   expect not board.is_settled(ticket)
 
+  expect board.next_question("asked")?.0 == ticket
   board.answer(ticket, "asked", "first")
   board.answer(ticket, "asked", "second")
   expect board.is_settled(ticket)
@@ -57,6 +58,7 @@ test "a plugin that leaves keeps what it answered, and isn't waited for" {
   board.add("spell")
   answered = board.ask_about(0, 3)
   unanswered = board.ask_about(0, 3)
+  expect board.next_question("spell")?.0 == answered
   board.answer(answered, "spell", "the")
   board.leave(edit tx, "spell")
 
