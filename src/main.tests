@@ -865,6 +865,19 @@ test "a plugin that has fallen behind is sent only what's still wanted" with sce
   })
 }
 
+fn deadline_in(line: Str) -> Int { json.parse(line).at("deadline_at_ms").int() }
+
+test "a plugin that's slow to read a request can tell when its deadline falls" with scenarios {
+  with_relay(() => {
+    join_plugin("slow")
+    join_editor("teh")
+    sent_ms = checkpoint().at
+    expect send("editor", request(1, 0, 3, deadline_ms: 5000)) == ""
+    wait(1s)
+    expect 4998 <= deadline_in(receive("slow")) - sent_ms <= 5002
+  })
+}
+
 // ## When things go wrong
 
 test "a plugin that leaves or talks nonsense isn't waited for" with scenarios {

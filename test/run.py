@@ -395,6 +395,30 @@ def answers_of_a_plugin_that_is_behind():
             check_answer_counts(size, queued, then)
 
 
+def plugin_that_is_slower_than_the_typing():
+    """It's asked every 100 ms and takes 150, so it skips what it can't finish in time."""
+    slow, editor = plugin("slow"), editor_with("teh cat")
+
+    def answer_in_time():
+        for _ in range(50):
+            request = slow.receive()
+            if request["deadline_at_ms"] - time.time() * 1000 >= 200:
+                time.sleep(0.15)
+                slow.send(type="answer", id=request["id"], edits=[edit(0, 3, "the")])
+
+    with ThreadPoolExecutor() as pool:
+        answering = pool.submit(answer_in_time)
+        for id in range(50):
+            editor.ask(id, 7)
+            time.sleep(0.1)
+        answering.result()
+    replies = [editor.receive() for _ in range(50)]
+    fixed = [reply["id"] for reply in replies if reply["edits"]]
+    assert len(fixed) >= 30 and max(fixed) >= 45, fixed
+    editor.close()
+    slow.close()
+
+
 def largest_document():
     editor = editor_with("😀" * (MAX_SIZE + 1))
     assert editor.receive()["code"] == "too_large"
@@ -601,6 +625,7 @@ CHECKS = [
     most_groups,
     long_lines_both_ways,
     answers_of_a_plugin_that_is_behind,
+    plugin_that_is_slower_than_the_typing,
     largest_document,
     longest_request,
     deadline_with_a_stuck_plugin,
