@@ -878,6 +878,27 @@ test "a plugin that's slow to read a request can tell when its deadline falls" w
   })
 }
 
+test "a reply comes when the clock says what its plugin was told" with scenarios {
+  size = each(3, 100_000)  // The second request waits in the plugin's socket, or in the relay.
+  deadline_ms = each(2001, 60_000)
+  jump = each(0s, -1h, 1234ms)
+  with_relay(() => {
+    join_plugin("slow")
+    join_editor("a".repeat(size))
+    if size == 3 { move_clock(jump) }
+    stopwatch = start_stopwatch()
+    lines = request(1, 0, 3, deadline_ms: 500) + "\n" + request(2, 0, 3, deadline_ms)
+    expect send("editor", lines) == ""
+    if size != 3 { move_clock(jump) }
+    expect reply_in(stopwatch.expect_line_at(500)).id == 1
+
+    wait(1s)
+    told_ms = deadline_in(read_lines("slow", "", 2)[1])
+    expect reply_in(stopwatch.expect_line_at(deadline_ms)).id == 2
+    expect -2 <= checkpoint().at - stopwatch.lag_ms - told_ms <= 2
+  })
+}
+
 // ## When things go wrong
 
 test "a plugin that leaves or talks nonsense isn't waited for" with scenarios {
