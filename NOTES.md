@@ -39,7 +39,7 @@
 - With `only_range`, an edit has to start at or after the range's start and end at or before its end, in the text that was sent. A lone one that doesn't is left out whole, and counts once in `outside`, even if it also strays from its regions or its text has changed.
 - A cursor on the border of two regions concerns the plugins of both, and either may insert there.
 - Hints come in order of their plugins' priority, and then as each plugin listed them.
-- A plugin that has fallen behind isn't sent a request that's over. Its answers count however far behind it is, and even if it then leaves. When its connection is ending, it has 1 s to read the rest of a request, or it isn't told why.
+- A request that's over before the relay starts to send it is never sent. But thousands of short ones can wait in a plugin's socket, and it still reads those once they're over. Its timely answers count however far behind it is, and even if it then leaves. When its connection is ending, it has 1 s to read the rest of a request, or it isn't told why.
 - Only a plugin's first answer to a request counts. One that comes before the plugin was sent the request, or after the reply, is ignored, and plugins aren't told when a request is over.
 - A change that's refused closes its document, since the editor's text would no longer match the relay's. The editor has to open it again.
 - When a document is closed or opened again, each request that's waiting on it gets the error `closed`.

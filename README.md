@@ -99,12 +99,15 @@ Each message is one line of JSON over TCP, and its `type` says what it is. Posit
 
 | The relay sends | With | |
 |-|-|-|
-| `request`, to a plugin | id, kind, document, start, end, regions, deadline_ms, text | `regions` are the parts that this plugin covers, and `deadline_ms` is the time left. |
+| `request`, to a plugin | id, kind, document, start, end, regions, deadline_ms, deadline_at_ms, text | `regions` are the parts that this plugin covers. |
 | `reply`, to the editor | id, document, version, edits, hints, set_aside, plugins, [groups] | It's sent once every plugin that was asked has answered or left, or at the deadline. |
 | `error` | code, message, [document], [id] | One that names no document ends the connection. src/protocol.stet lists the codes. |
 
 In a request to a plugin:
 - `id` is the relay's own number, a positive integer below 2^53. An answer is ignored if it's late, or is to an earlier run's request. Each run's ids start at a random one of 2^52 places, so there's less than one chance in 10^12 that an old id is among a thousand that are waiting.
+- `deadline_at_ms` is when the deadline falls by the machine's clock, in whole milliseconds since 1970 UTC, rounded down. **Plugin authors should compare it with the clock, and skip any request that they can't finish in time.** Otherwise a plugin that's slower than the typing falls behind, and soon counts in no reply. An answer with no edits skips one without keeping its reply waiting.
+- `deadline_ms` is the time that was left when the relay made the message. It leaves out any time that the request then spent unread, so it can promise a second when there's none.
+- Setting the machine's clock never moves a reply's deadline. It does make `deadline_at_ms` wrong in the requests that were already sent.
 
 In a reply:
 - Positions fit the text at `version`, which is the last change that the relay had read. **If the editor has sent a later one, it has to shift the edits past that itself, or ask again.**
@@ -166,7 +169,7 @@ The rules below are proved one function at a time, from a message that has been 
 - A response that's due is sent before that editor's next line is read. An early reply is made only when no whole line from that editor is waiting to be read.
 - Each request that's accepted is owed exactly one response, with its id. Opening, changing or closing a document neither adds nor loses one.
 - A request is ready for an early reply exactly when each plugin that was asked has answered or left. When one leaves, no request waits for it any longer, and each still waits for the others.
-- A plugin is told the time that was left when its message was made, rounded down to a millisecond.
+- A plugin is told the time that was left when its message was made, and what the clock will say once that has passed, each rounded down to a millisecond. Reading the clocks is only tested.
 - A document tracks changes for just the requests that are waiting on it, and making or ending one request doesn't disturb what's tracked for another.
 - Clearing away a request that's over takes it out of every plugin's queue.
 
@@ -178,6 +181,7 @@ The sizes and ranges in a message are checked as it's read. So are the rules tha
 
 ## What's only tested
 - That a reply really goes out at its deadline, beside plugins that are silent, stop halfway through a line or stop reading, during a burst of changes, and while others send or are sent very large messages. On real sockets, each has to be within 100 ms, plus any time for which the machine stalled the test.
+- That setting the clock doesn't move a deadline, and that a slow plugin which skips requests by `deadline_at_ms` keeps counting.
 - That an early reply goes out as soon as it's ready, and no sooner, and that a queued request reaches its plugin.
 - That a request which ends in any way is cleared away, that a refused one gets one error, and that a valid `open` is accepted.
 - That an answer is read while its plugin is behind with its requests, even if it then hangs or crashes.

@@ -318,7 +318,8 @@ test "a plugin hears only of requests about what it covers" with scenarios {
         + `"kind":"fix","document":"a","start":5,`
         + `"end":6,"regions":`
         + regions
-        + `,"deadline_ms":5000,"text":"run x=1 now"}`
+        + ",\"deadline_ms\":5000,\"deadline_at_ms\":{deadline_in(asked)},"
+        + `"text":"run x=1 now"}`
 
     expect send("spell", answer(id, [(0, 3, "unasked")])) == ""
     expect send("black", answer(id, [(5, 6, " = "), (0, 3, "Run")])) == ""
@@ -591,7 +592,9 @@ test "only_range changes neither what a plugin is sent nor its hints" with scena
     expect asked
       == "\{\"type\":\"request\",\"id\":{id},"
         + `"kind":"fix","document":"a","start":4,"end":8,"regions":[`
-        + `{"start":0,"end":12,"language":"prose"}],"deadline_ms":5000,"text":"a=1\nb=2\nc=3\n"}`
+        + `{"start":0,"end":12,"language":"prose"}],"deadline_ms":5000,`
+        + "\"deadline_at_ms\":{deadline_in(asked)},"
+        + `"text":"a=1\nb=2\nc=3\n"}`
     _ = send("lint", answer_with(id, `"hints":[{"start":0,"end":1,"text":"unused"}]`))
     line = receive("editor")
     expect field_of(line, "hints") == `[{"source":"lint","start":0,"end":1,"text":"unused"}]`

@@ -51,7 +51,7 @@ fn read_answers(edit connection: Connection, name: Str) {
 fn send_questions(socket: net.ConnId, profile: Profile) {
   added = switchboard.question_added.derive_from_text(profile.name)
   while added.wait_for_item(() => next_question(profile.name)) is :ok((ticket, question)) {
-    request = forwarded(ticket, question.value, profile, Clock.monotonic())
+    request = forwarded(ticket, question.value, profile, Clock.now(), Clock.monotonic())
     line = wire.encode(request) else return
     (ending, sent) = net.write_counted(socket, line.value, protocol.max_silence)
     match ending {
@@ -102,10 +102,12 @@ fn next_question(name: Str) -> (Ticket, Frozen<Question>)? {
   shared_state.change(Board, (board, _) => board.next_question(name))
 }
 
+// `date` is what the machine's clock says at `now`. It can be set, so no wait goes by it.
 fn forwarded(
   ticket: Ticket,
   question: Question,
   profile: Profile,
+  date: Moment,
   now: MonotonicTime,
 ) -> Forwarded {
   claim result.id == Int(ticket) and result.text == question.text
@@ -118,6 +120,10 @@ fn forwarded(
   claim Duration.from_ms(result.deadline_ms) <= left
   claim left - Duration.from_ms(result.deadline_ms) < 1ms
 
+  // The same goes for the deadline by the clock, even if it has passed.
+  spec due = date + (question.deadline - now)
+  claim 0 <= due.micros() - 1000 * result.deadline_at_ms < 1000
+
   Forwarded {
     id: Int(ticket),
     kind: question.kind,
@@ -126,6 +132,7 @@ fn forwarded(
     end: question.span.end,
     regions: question.layout.regions_in(profile.languages),
     deadline_ms: max((question.deadline - now).ms(), 0),
+    deadline_at_ms: (date + (question.deadline - now)).ms(),
     text: question.text,
   }
 }

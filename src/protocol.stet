@@ -92,7 +92,8 @@ pub data Forwarded {
   start: Size,
   end: Size,
   regions: List<Region>,
-  deadline_ms: Int,
+  deadline_ms: Int,     // the time that was left when this was made
+  deadline_at_ms: Int,  // when the deadline falls by the machine's clock, since 1970
   text: Text,
 }
 
