@@ -1118,6 +1118,44 @@ test "an answer with too many edits closes its plugin's connection" with scenari
   })
 }
 
+// ## Answers that have too much
+
+// The fields of an answer with that many lone edits, grouped edits, hints and watched ranges.
+fn fields_with(lone: Size = 0, grouped: Size = 0, hints: Size = 0, watched: Size = 0) -> Text {
+  groups = if grouped == 0 {
+    ""
+  } else {
+    group("Many", List.filled(grouped, (0, 0, "")), List.filled(watched, (0, 0)))
+  }
+
+  "\"edits\":{edit_list(List.filled(lone, (0, 3, "")))},"
+    + "\"hints\":{edit_list(List.filled(hints, (0, 3, "")))},\"groups\":[{groups}]"
+}
+
+const refusal = `{"type":"reply","id":1,"document":"a","version":1,"edits":[],"hints":[],`
+  + `"set_aside":[],"plugins":[{"name":"fmt","status":"refused","stale":0,"outside":0}]}`
+
+test "an answer that has too much is refused, and costs another editor nothing" with scenarios {
+  fields = each(
+    fields_with(lone: 10_001, hints: 1),
+    fields_with(lone: 1, hints: 10_001),
+    fields_with(grouped: 1, watched: 10_001),
+  )
+  with_relay(() => {
+    join_plugin("fmt")
+    for name in ["ann", "bob"] {
+      join_editor("teh", name)
+      expect send(name, request(1, 0, 3, deadline_ms: 30_000)) == ""
+    }
+
+    ids = receive("fmt").lines().map(line => id_in(line))
+    expect send("fmt", answer_with(ids[0], fields)) == ""
+    expect receive("ann") == refusal
+    expect send("fmt", answer(ids[1], [(0, 3, "the")])) == ""
+    expect edits_in(receive("bob")) == ["fmt 0..3 the"]
+  })
+}
+
 // ## Everyone at once
 
 // All that one editor is sent, while another has a document called "a" or has nothing.
