@@ -1156,6 +1156,56 @@ test "an answer that has too much is refused, and costs another editor nothing" 
   })
 }
 
+test "whatever an answer's size, only its own request is affected" with scenarios {
+  set_time_limit(120s)
+  (lone, grouped) = each((1, 1), (9999, 1), (10_000, 1), (0, 10_000), (0, 10_001), (5001, 5000))
+  (hints, watched) = each((0, 0), (10_000, 10_000), (10_001, 0), (0, 10_001))
+  fields = fields_with(lone, grouped, hints, watched)
+  fits = lone + grouped <= 10_000 and hints <= 10_000 and watched <= 10_000
+  with_relay(() => {
+    join_plugin("fmt")
+    join_plugin("spell")
+    ask_about("teh cat")
+    id = id_in(receive("fmt"))
+
+    // Only the first answer counts, whichever of them has too much.
+    expect send("fmt", answer_with(id, fields)) == ""
+    expect send("fmt", answer(id, [(0, 3, "second")])) == ""
+    expect send("fmt", answer_with(id, fields_with(lone: 10_001))) == ""
+    respond("spell", [(4, 7, "dog")])
+    line = read_lines("editor", "", 1)[0]
+    combined = reply_in(line).combined.value
+    if fits {
+      expect statuses_in(line) == ["fmt answered", "spell answered"]
+      expect combined.hints.size == hints and verdicts_in(line).size == 1
+    } else {
+      expect statuses_in(line) == ["fmt refused", "spell answered"]
+      expect counts_in(line)[0] == "fmt: 0 outside, 0 stale" and combined.groups is none
+      expect combined.edits.size == 1
+        and combined.hints.is_empty()
+        and combined.set_aside.is_empty()
+    }
+
+    expect edits_in(line).last() == "spell 4..7 dog" and not line.contains("second")
+    expect send("editor", request(2, 0, 3)) == ""
+    respond("fmt", [(0, 3, "the")])
+    respond("spell", [])
+    expect edits_in(receive("editor")) == ["fmt 0..3 the"]
+  })
+}
+
+test "an answer that has too much and another fault is still a bad message" with scenarios {
+  last = each(`{"start":2,"end":1,"text":""}`, `{"start":0,"end":1}`, "null")
+  with_relay(() => {
+    join_plugin("fmt")
+    ask_about("teh")
+    edits = edit_list(List.filled(10_001, (0, 0, ""))).replace("]", ",{last}]")
+    line = answer_with(id_in(receive("fmt")), "\"edits\":{edits}")
+    expect code_of(read_lines("fmt", "{line}\n", 1)[0]) == "bad_message"
+    expect statuses_in(receive("editor")) == ["fmt disconnected"]
+  })
+}
+
 // ## Everyone at once
 
 // All that one editor is sent, while another has a document called "a" or has nothing.
