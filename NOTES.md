@@ -46,7 +46,7 @@
 - The relay won't start if TOKENS is set but empty.
 - With TOKENS, no plugin may be called `editor`, since that's the editors' token, and a plugin sees every editor's documents.
 - The relay doesn't check that request ids or versions are unique. It only passes them back.
-- A message with an unknown field, a backward range, a group with no edits or no label, or a list, a name or a label that's over its limit is `bad_message`, and ends the connection.
+- A message with an unknown field, a backward range, a group with no edits or no label, or a list, a name or a label that's over its limit is `bad_message`, and ends the connection. The exception is an answer whose only fault is too many edits, hints or watched ranges. That's `refused`, or ignored if any answer would have been.
 - When memory is short, a request gets the error `full`. An answer of over about 64 KiB that doesn't fit gets it too, which disconnects its plugin. An editor whose open documents don't fit is cut off with no error.
 - When an editor's connection ends, even by closing just its sending side or by a shutdown, its documents and waiting requests go with it.
 - A peer may be silent for as long as it likes between messages. It's disconnected after 60 s of silence before its first message or within a line, or of not reading what it's sent.

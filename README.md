@@ -113,7 +113,7 @@ In a reply:
 - Positions fit the text at `version`, which is the last change that the relay had read. **If the editor has sent a later one, it has to shift the edits past that itself, or ask again.**
 - `edits` are in the document's order, so apply them from last to first. Then send them as changes, since the relay never applies one.
 - `set_aside` has each lone edit that lost a collision, as `{suggestion, collides_with}`.
-- `plugins` has each plugin that was asked. Its `status` is `answered`, `timed_out` or `disconnected`. `stale` counts its lone edits and hints that were dropped because their text had changed, and `outside` those that strayed from its regions. With `only_range`, `outside` also counts its lone edits that weren't within the range.
+- `plugins` has each plugin that was asked. Its `status` is `answered`, `refused`, `timed_out` or `disconnected`. `stale` counts its lone edits and hints that were dropped because their text had changed, and `outside` those that strayed from its regions. With `only_range`, `outside` also counts its lone edits that weren't within the range.
 - `groups` has `{source, label, status}` for each group that was sent, in order of turns, and is left out if none was. One that's set aside also has its `edits`, as they'd have been if it were included, and `collides_with`. That's the source of the first edit in the document, of those already in the reply, that collides with any of them.
 
 | At most | |
@@ -124,6 +124,8 @@ In a reply:
 | A request | 10,000 regions, and a deadline of 60 s |
 | Plugins | 32, each with 64 kinds and 64 languages. A name, a kind or a language has 64 bytes |
 | An answer | 10,000 edits, lone and grouped together, 10,000 hints and 10,000 watched ranges. A group's label has 1 to 200 bytes |
+
+An answer whose only fault is too many edits, hints or watched ranges is refused by itself, and none of it counts. The reply doesn't wait for that plugin, and gives it the status `refused`, with both counts 0. The plugin is told nothing and stays connected, and a second answer to that request is ignored. Any other bad message ends the connection, and so does a line that's too long.
 
 ## What's proved
 The rules below are proved one function at a time, from a message that has been read to one that's ready to be written. They share two gaps:
@@ -154,6 +156,7 @@ The rules below are proved one function at a time, from a message that has been 
 - A lone edit is set aside only if it collides with one that's in the reply, from the plugin that `collides_with` names. That's a plugin of higher priority, or of equal priority and an earlier name. Or it's the same plugin, whose other edit is in a group, or starts first, or starts at the same place and is no longer.
 - `plugins` has one report for each plugin that was asked, by priority and then by name, with its recorded status and exact counts.
 - An answer is recorded under the name of the connection that it came on. It changes no other plugin's answer, and no earlier one of its own. It's ignored while its request is still in that plugin's queue.
+- An answer that's refused is recorded as `refused`, with no edits, hints or groups. Counting them, to decide that, is only tested.
 - The ids that one run gives its requests only go up.
 - An answer of up to about 64 KiB skips the relay's own check for free memory. It can still be lost when memory runs out.
 
@@ -168,7 +171,7 @@ The rules below are proved one function at a time, from a message that has been 
 - The relay sets each wait to end at that editor's next deadline, and never overlooks a request whose deadline has come.
 - A response that's due is sent before that editor's next line is read. An early reply is made only when no whole line from that editor is waiting to be read.
 - Each request that's accepted is owed exactly one response, with its id. Opening, changing or closing a document neither adds nor loses one.
-- A request is ready for an early reply exactly when each plugin that was asked has answered or left. When one leaves, no request waits for it any longer, and each still waits for the others.
+- A request is ready for an early reply exactly when each plugin that was asked has answered, been refused or left. When one leaves, no request waits for it any longer, and each still waits for the others.
 - A plugin is told the time that was left when its message was made, and what the clock will say once that has passed, each rounded down to a millisecond. Reading the clocks is only tested.
 - A document tracks changes for just the requests that are waiting on it, and making or ending one request doesn't disturb what's tracked for another.
 - Clearing away a request that's over takes it out of every plugin's queue.
@@ -185,6 +188,7 @@ The sizes and ranges in a message are checked as it's read. So are the rules tha
 - That an early reply goes out as soon as it's ready, and no sooner, and that a queued request reaches its plugin.
 - That a request which ends in any way is cleared away, that a refused one gets one error, and that a valid `open` is accepted.
 - That an answer is read while its plugin is behind with its requests, even if it then hangs or crashes.
+- That a plugin whose answer is refused stays connected.
 - That a plugin which leaves keeps the answers that it gave, and is otherwise reported as `disconnected`.
 - That a restarted relay uses other ids, and so ignores an answer to an earlier run's request.
 - That a typo which is deleted again changes nothing.

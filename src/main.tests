@@ -497,8 +497,8 @@ test "an answer may have 10,000 edits, lone and grouped together" with scenarios
       expect edits_in(read_lines("editor", "", 1)[0]) == List.filled_by(10_000, i => "p {i}..{i} ")
     } else {
       line = answer(id, [(10_000, 10_000, "")], groups)
-      expect code_of(read_lines("p", "{line}\n", 1)[0]) == "bad_message"
-      expect statuses_in(receive("editor")) == ["p disconnected"]
+      expect send("p", line) == ""
+      expect statuses_in(receive("editor")) == ["p refused"]
     }
   })
 }
@@ -1106,18 +1106,6 @@ test "a shutdown tells an editor that's waiting for a reply" with scenarios {
   })
 }
 
-test "an answer with too many edits closes its plugin's connection" with scenarios {
-  with_relay(() => {
-    join_plugin("chatty")
-    join_editor("teh")
-    expect send("editor", request(1, 0, 3)) == ""
-    _ = receive("chatty")
-    line = answer(1, List.filled(10_001, (0, 0, "")))
-    expect code_of(write_bytes("chatty", "{line}\n", 1s).bytes().utf8_lossy()) == "bad_message"
-    expect statuses_in(receive("editor")) == ["chatty disconnected"]
-  })
-}
-
 // ## Answers that have too much
 
 // The fields of an answer with that many lone edits, grouped edits, hints and watched ranges.
@@ -1157,7 +1145,6 @@ test "an answer that has too much is refused, and costs another editor nothing" 
 }
 
 test "whatever an answer's size, only its own request is affected" with scenarios {
-  set_time_limit(120s)
   (lone, grouped) = each((1, 1), (9999, 1), (10_000, 1), (0, 10_000), (0, 10_001), (5001, 5000))
   (hints, watched) = each((0, 0), (10_000, 10_000), (10_001, 0), (0, 10_001))
   fields = fields_with(lone, grouped, hints, watched)

@@ -5,7 +5,7 @@ import tasks
 import server/config
 import server/listener { Connection }
 import ./document { Ticket }
-import ./protocol { Answer, Forwarded, FromPlugin, Outgoing, Profile, Refusal }
+import ./protocol { Answer, Forwarded, Outgoing, Profile, Refusal }
 import ./switchboard { Board, Question }
 import ./wire
 import ./work { max_light_weight }
@@ -23,6 +23,7 @@ fn leave(name: Str) {
 // plugin hasn't read yet.
 pub fn serve(edit connection: Connection, profile: Profile) {
   claim before pass_on(name, _) { name == profile.name }
+  claim before refuse(name, _) { name == profile.name }
   claim before next_question(name) { name == profile.name }
 
   shared_state.change(Board, (board, _) => board.join(profile)) catch refusal {
@@ -40,9 +41,12 @@ pub fn serve(edit connection: Connection, profile: Profile) {
 
 fn read_answers(edit connection: Connection, name: Str) {
   loop {
-    message = wire.decode<FromPlugin>(connection.read_line(protocol.max_line_size))
-    :answer(answer) = message.value
-    pass_on(name, answer)
+    screened = wire.decode_answer(connection.read_line(protocol.max_line_size))
+    match screened.value {
+      :accepted(answer) => pass_on(name, answer)
+      :refused(id) => refuse(name, id)
+    }
+
     connection.mark_idle()
   }
 }
@@ -96,6 +100,24 @@ fn pass_on(name: Str, answer: Answer) {
       answer.groups,
     )
   })
+}
+
+// The request stops waiting for this plugin, which is told nothing.
+fn refuse(name: Str, id: Int) {
+  claim succeeds and switchboard.Switchboard.settle called
+  claim before switchboard.Switchboard.settle(_, _, ticket, source, status, edits, hints, groups) {
+    ticket == Ticket(id)
+      and source == name
+      and status is :refused
+      and edits.is_empty()
+      and hints.is_empty()
+      and groups.is_empty()
+  }
+
+  shared_state.change(
+    Board,
+    (board, tx) => board.settle(edit tx, Ticket(id), name, :refused, [], [], []),
+  )
 }
 
 fn next_question(name: Str) -> (Ticket, Frozen<Question>)? {

@@ -71,9 +71,18 @@ pub data Answer {
   hints: List<Proposal> = [],
   groups: List<Group> = [],
 }
-  where edits.size + groups.sum(each => each.edits.size) <= max_proposals
-    and hints.size <= max_proposals
-    and groups.sum(each => each.watch.size) <= max_watched
+
+// An answer that has too much isn't a bad message, since any long file can cause one. It's refused
+// by itself, and only its id is left.
+pub type Screened = accepted(Answer) | refused(id: Int)
+
+pub fn screen(take message: FromPlugin) -> Screened {
+  :answer(answer) = take message
+  has_too_much = answer.edits.size + answer.groups.sum(each => each.edits.size) > max_proposals
+    or answer.hints.size > max_proposals
+    or answer.groups.sum(each => each.watch.size) > max_watched
+  if has_too_much { :refused(answer.id) } else { :accepted(answer) }
+}
 
 pub fn Answer.weight(self) -> Int {
   weight_of(@edits) + weight_of(@hints) + @groups.sum(each => each.weight())

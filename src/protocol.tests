@@ -40,9 +40,13 @@ test "every name in a message is held to its limit" {
   for sample in from_editors { check_sizes<FromEditor>(sample) }
 }
 
-fn are_groups_accepted(groups: [Text]) -> Bool {
-  is_accepted<FromPlugin>(`{"type":"answer","id":1,"groups":[` + groups.join(",") + "]}")
+fn answer_of(groups: [Text]) -> Text {
+  `{"type":"answer","id":1,"groups":[` + groups.join(",") + "]}"
 }
+
+fn are_groups_accepted(groups: [Text]) -> Bool { is_accepted<FromPlugin>(answer_of(groups)) }
+
+fn screened(groups: [Text]) -> Screened { screen(parse<FromPlugin>(answer_of(groups))) }
 
 fn group_with(label: Str = "a", edits: Size = 1, watched: Size = 0) -> Text {
   edit_list = List.filled(edits, `{"start":0,"end":0,"text":""}`).join(",")
@@ -57,9 +61,9 @@ test "a label has 1 to 200 bytes" {
 
 test "the limits on edits and watched ranges are for all of an answer's groups" {
   full = [group_with(edits: 4000, watched: 6000), group_with(edits: 6000, watched: 4000)]
-  expect are_groups_accepted(full)
-  expect not are_groups_accepted([group_with(edits: 4000), group_with(edits: 6001)])
-  expect not are_groups_accepted([group_with(watched: 6000), group_with(watched: 4001)])
+  expect screened(full) is :accepted(_)
+  expect screened([group_with(edits: 4000), group_with(edits: 6001)]) is :refused(1)
+  expect screened([group_with(watched: 6000), group_with(watched: 4001)]) is :refused(1)
 }
 
 test "a group with no edits, a backward range or an unknown field is refused" {

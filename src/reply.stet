@@ -29,7 +29,7 @@ pub fn weight_of(proposals: [Proposal]) -> Int {
   proposals.sum(each => item_weight + each.text.size)
 }
 
-pub type Status = answered | timed_out | disconnected
+pub type Status = answered | refused | timed_out | disconnected
 
 // What came of asking one plugin.
 pub data Outcome {

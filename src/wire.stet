@@ -2,7 +2,7 @@
 import json { Json }
 import tasks
 import server/listener { Connection, EndReason }
-import ./protocol { Forwarded, Outgoing, max_line_size }
+import ./protocol { Forwarded, FromPlugin, Outgoing, Screened, max_line_size }
 import ./work
 
 const never_woken = tasks.Notify.new()
@@ -47,4 +47,10 @@ pub fn encode(take request: Forwarded) -> Frozen<Text>? {
 
 pub fn decode<T: Json + Copy + Owned>(line: [u8]) -> Frozen<T> {
   work.run(line.size, () => protocol.parse<T>(line)) else fail EndReason.aborted
+}
+
+// The job also screens the answer, so that one which has too much is never freed on this core.
+pub fn decode_answer(line: [u8]) -> Frozen<Screened> {
+  work.run(line.size, () => protocol.screen(protocol.parse<FromPlugin>(line)))
+    else fail EndReason.aborted
 }

@@ -557,6 +557,24 @@ def deadline_beside_long_lines():
             peer.close()
 
 
+def deadline_beside_refused_answers():
+    """Many plugins send the most groups that fit in a line, and are still there afterward."""
+    plugins, editor = [plugin(f"plugin-{i}") for i in range(12)], editor_with("teh")
+    answer = answer_line(groups=divided([edit(0, 0)], 1) * (MAX_LINE // 67))
+    assert MAX_LINE * 0.98 < len(answer) < MAX_LINE - 20
+    editor.ask(1, 0, deadline_ms=60_000)
+    (id,) = {peer.receive()["id"] for peer in plugins}
+    answer = answer.replace(b"ID", b"%d" % id, 1)
+    with bystander():
+        for peer in plugins:
+            peer.socket.sendall(answer)
+        assert [each["status"] for each in editor.receive()["plugins"]] == ["refused"] * 12
+    editor.ask(2, 0)
+    assert [peer.receive()["type"] for peer in plugins] == ["request"] * 12
+    for peer in plugins + [editor]:
+        peer.close()
+
+
 def deadline_beside_long_requests():
     """Each of many plugins is sent the document that takes longest to write."""
     plugins, editor = [plugin(f"plugin-{i}") for i in range(31)], editor_with("\1" * MAX_SIZE)
@@ -632,6 +650,7 @@ CHECKS = [
     deadline_in_a_burst_of_changes,
     deadline_beside_the_largest_reply,
     deadline_beside_long_lines,
+    deadline_beside_refused_answers,
     deadline_beside_long_requests,
     deadline_beside_many_edits,
 ]
