@@ -53,6 +53,7 @@ def running_relay(**settings):
         assert relay.wait(10) == 0
     finally:
         relay.kill()
+        relay.wait()
 
 
 def plugin(name, priority=0):
@@ -606,6 +607,15 @@ def deadline_beside_many_edits():
         editor.close()
 
 
+def greedy_editor():
+    """Fills the relay with requests to a silent plugin, until it's told that there's no room."""
+    greedy = editor_with("😀" * MAX_SIZE)
+    for request in range(128):
+        greedy.ask(request, 0, deadline_ms=60_000)
+    assert greedy.receive()["code"] == "full"
+    return greedy
+
+
 def answers_when_memory_is_short():
     """One editor's requests to a silent plugin fill the relay, while another's plugin answers."""
     spell = Peer(type="plugin", name="spell", kinds=["other"], languages=["*"])
@@ -613,16 +623,55 @@ def answers_when_memory_is_short():
     editor.ask(1, 0, "other", deadline_ms=60_000)
     id = spell.receive()["id"]
 
-    silent, greedy = plugin("silent"), editor_with("😀" * MAX_SIZE)
-    for request in range(128):
-        greedy.ask(request, 0, deadline_ms=60_000)
-    assert greedy.receive()["code"] == "full"
-
+    silent, greedy = plugin("silent"), greedy_editor()
     spell.send(type="answer", id=id, edits=[edit(0, 3)])
     reply = editor.receive()
     assert reply["edits"] == [{"source": "spell", **edit(0, 3)}], reply
     for peer in [greedy, silent, editor, spell]:
         peer.close()
+
+
+def other_plugins(count):
+    hello = dict(type="plugin", kinds=["other"], languages=["*"])
+    return [Peer(name=f"other-{i}", **hello) for i in range(count)]
+
+
+def receive_reply_or_full(editor, id):
+    response = editor.receive()
+    assert response["type"] == "reply" or response["code"] == "full", response
+    assert (response["document"], response["id"]) == ("a", id)
+    return response
+
+
+def check_recovers(editor):
+    """Its document is still open, it's sent no second response, and the memory is soon free."""
+    for _ in range(100):
+        editor.ask(99, 3, "nobody's")
+        if receive_reply_or_full(editor, 99)["type"] == "reply":
+            return
+        time.sleep(0.05)
+    assert False, "the relay is still full"
+
+
+def reply_beside_a_greedy_editor():
+    (spell,), editor = other_plugins(1), editor_with("teh")
+    editor.ask(1, 3, "other", deadline_ms=60_000)
+    id = spell.receive()["id"]
+    silent, greedy = plugin("silent"), greedy_editor()
+    spell.send(type="answer", id=id, edits=[edit(0, 3, "x" * 6_000_000)])
+    receive_reply_or_full(editor, 1)
+    greedy.close()
+    check_recovers(editor)
+    silent.close()
+
+
+def reply_of_five_long_hints():
+    plugins, editor = other_plugins(5), editor_with("teh")
+    editor.ask(1, 3, "other", deadline_ms=60_000)
+    for peer in plugins:
+        peer.send(type="answer", id=peer.receive()["id"], hints=[edit(0, 3, "x" * 15_000_000)])
+    receive_reply_or_full(editor, 1)
+    check_recovers(editor)
 
 
 def unusable_tokens():
@@ -660,5 +709,6 @@ with running_relay():
         started = time.monotonic()
         check()
         print(f"{check.__name__}: {time.monotonic() - started:.1f} s")
-with running_relay(STET_MEMORY="300M"):
-    answers_when_memory_is_short()
+for check in [answers_when_memory_is_short, reply_beside_a_greedy_editor, reply_of_five_long_hints]:
+    with running_relay(STET_MEMORY="300M"):
+        check()
