@@ -9,8 +9,8 @@ import threading
 import time
 from collections import Counter
 from concurrent.futures import ThreadPoolExecutor
-from contextlib import contextmanager
-from itertools import combinations
+from contextlib import contextmanager, suppress
+from itertools import combinations, product
 
 PORT = int(os.environ["PORT"])
 MAX_SIZE = 1 << 20
@@ -662,7 +662,7 @@ def reply_beside_a_greedy_editor():
     receive_reply_or_full(editor, 1)
     greedy.close()
     check_recovers(editor)
-    silent.close()
+    crash(silent)
 
 
 def reply_of_five_long_hints():
@@ -672,6 +672,77 @@ def reply_of_five_long_hints():
         peer.send(type="answer", id=peer.receive()["id"], hints=[edit(0, 3, "x" * 15_000_000)])
     receive_reply_or_full(editor, 1)
     check_recovers(editor)
+
+
+@contextmanager
+def editor_that_keeps_asking():
+    """Meanwhile, an editor with next to nothing open has to get a response to every request."""
+    editor, is_over = editor_with("teh"), threading.Event()
+
+    def keep_asking():
+        while not is_over.is_set():
+            editor.ask(1, 0, "nobody's")
+            receive_reply_or_full(editor, 1)
+
+    with ThreadPoolExecutor() as pool:
+        asking = pool.submit(keep_asking)
+        try:
+            yield
+        finally:
+            is_over.set()
+        asking.result()
+
+
+def responses_to(count, hints, documents, is_crowded):
+    """Two editors have that many large documents, and get `hints` from each of `count` plugins."""
+    last, *plugins = other_plugins(count + 1)
+    silent, editors = plugin("silent"), [editor_with("teh"), editor_with("teh")]
+    for editor in editors:
+        for name in range(documents):
+            text = "a" * MAX_SIZE
+            editor.send(type="open", document=str(name), language="prose", version=0, text=text)
+        editor.ask(1, 0, "other", deadline_ms=60_000)
+        editor.ask(2, 0, deadline_ms=60_000)
+        wait_until_read(editor)
+    ids = [[peer.receive()["id"] for _ in editors] for peer in plugins]
+    greedy = greedy_editor() if is_crowded else None
+
+    answer = answer_line(hints=hints)
+    for peer, own in zip(plugins, ids):
+        with suppress(ConnectionError):  # A plugin is still cut off if its answer doesn't fit.
+            for id in own:
+                peer.socket.sendall(answer.replace(b"ID", b"%d" % id, 1))
+        with suppress(OSError):
+            peer.close()
+    with editor_that_keeps_asking():
+        last.socket.shutdown(socket.SHUT_WR)
+        responses = [receive_reply_or_full(editor, 1) for editor in editors]
+
+    if greedy:
+        greedy.close()
+    crash(silent)
+    for editor in editors:
+        assert receive_reply_or_full(editor, 2)["type"] == "reply"
+        check_recovers(editor)
+        editor.close()
+    return [each["type"] for each in responses]
+
+
+def one_response_whatever_fills_the_memory():
+    """Replies of each shape grow past what fits, beside open documents and waiting requests."""
+    shapes = [
+        lambda size: [edit(0, 3, "x" * size)],
+        lambda size: [edit(0, 3, "\1" * (size // 6))],  # This takes six times as much to write.
+        lambda size: [edit(0, 3, "x" * (size // 10_000))] * 10_000,
+    ]
+    loads = [(1, 6), (5, 600_000), (4, 4_000_000), (5, 10_000_000), (9, 15_000_000)]
+    for shape, documents, is_crowded in product(shapes, [0, 8], [False, True]):
+        seen = []
+        for count, size in loads:
+            with running_relay(STET_MEMORY="300M"):
+                seen.append(responses_to(count, shape(size), documents, is_crowded))
+        assert seen[0] == ["reply"] * 2, seen
+        assert is_crowded or (seen[:3] == [["reply"] * 2] * 3 and "error" in seen[4]), seen
 
 
 def unusable_tokens():
@@ -712,3 +783,4 @@ with running_relay():
 for check in [answers_when_memory_is_short, reply_beside_a_greedy_editor, reply_of_five_long_hints]:
     with running_relay(STET_MEMORY="300M"):
         check()
+one_response_whatever_fills_the_memory()
