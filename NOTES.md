@@ -7,7 +7,7 @@
 1. The edits in a reply never overlap, grouped or not, so I can apply all of them.
 2. A late edit is dropped if a change has replaced the text that it meant to replace, however alike the new text looks. One that's in a reply, grouped or not, lands on exactly that text. A lone edit whose text is intact isn't dropped for being late, and a grouped one only along with its group.
 3. A silent plugin never holds my reply past its deadline.
-4. I get exactly one response to each request, and each suggestion in it names the plugin that made it.
+4. I get exactly one response to each request, even if its reply doesn't fit in memory. Each suggestion in a reply names the plugin that made it.
 5. A plugin is asked only about the parts of a document that it covers, and can't edit any other part, even in a group.
 6. An edit is set aside only if it, or another in its group, collides with one that's in the reply.
 7. A reply's `edits` has all of a group's edits or none, and all exactly when its status is `included`.
@@ -47,6 +47,7 @@
 - With TOKENS, no plugin may be called `editor`, since that's the editors' token, and a plugin sees every editor's documents.
 - The relay doesn't check that request ids or versions are unique. It only passes them back.
 - A message with an unknown field, a backward range, a group with no edits or no label, or a list, a name or a label that's over its limit is `bad_message`, and ends the connection. The exception is an answer whose only fault is too many edits, hints or watched ranges. That's `refused`, or ignored if any answer would have been.
-- When memory is short, a request gets the error `full`. An answer of over about 64 KiB that doesn't fit gets it too, which disconnects its plugin. An editor whose open documents don't fit is cut off with no error.
+- A new request gets `full` once waiting requests and answers take about 70% of memory, or if its copy of a large document would take the relay past 75%. A reply gets it if making it would take the relay past 87%.
+- Large replies that might not fit in memory together are made one after another, so the later ones can be late.
 - When an editor's connection ends, even by closing just its sending side or by a shutdown, its documents and waiting requests go with it.
 - A peer may be silent for as long as it likes between messages. It's disconnected after 60 s of silence before its first message or within a line, or of not reading what it's sent.

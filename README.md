@@ -127,6 +127,9 @@ In a reply:
 
 An answer whose only fault is too many edits, hints or watched ranges is refused by itself, and none of it counts. The reply doesn't wait for that plugin, and gives it the status `refused`, with both counts 0. The plugin is told nothing and stays connected, and a second answer to that request is ignored. Any other bad message ends the connection, and so does a line that's too long.
 
+## When memory is short
+`STET_MEMORY`, such as `2G`, sets the relay's limit, which is otherwise the container's or the machine's. A request gets the error `full`, with its document and id, if there's no room to accept it or its reply doesn't fit. The editor keeps its connection, its documents and its other requests, and may ask again. Making a reply takes about three times its size, beside the answers themselves.
+
 ## What's proved
 The rules below are proved one function at a time, from a message that has been read to one that's ready to be written. They share two gaps:
 - **Running out of memory isn't covered.** Near its limit, the relay can cut off a plugin or an editor with no error, losing an answer of any size or a reply that's owed. REVIEWS.md has the cases.
@@ -138,7 +141,7 @@ The rules below are proved one function at a time, from a message that has been 
 - Every change that fits an open document is applied, and sets its version. One that's refused closes the document.
 
 **Regions**
-- A request is accepted exactly when its document is open, its range and regions fit, fewer than 128 are waiting, and memory isn't short.
+- A request is accepted exactly when its document is open, its range and regions fit, fewer than 128 are waiting, memory isn't short, and its copy of the text could be made.
 - A request's regions are refused exactly when they overlap or run past the end. The rest of the document is in its own language.
 - A request is queued once for each plugin that answers its kind and covers some of its range, and for no other. The plugin's message has the request's kind, document, text and range, and just the regions in its languages.
 - A suggestion passes the test of its plugin's regions exactly when each character that it replaces is in one of them. An insertion has to be in one, or on its border.
@@ -150,7 +153,7 @@ The rules below are proved one function at a time, from a message that has been 
 - An edit only ever loses its place to one that's in the reply, and so to one that's within the range.
 
 **A reply**
-- It combines the answers that were recorded for that request, on that request's document, and it names the version that the document then has.
+- It combines the answers that were recorded for that request, on that request's document, and it names the version that the document then has. The error `full`, with the request's document and id, takes its place only if making it failed. When that happens is only tested.
 - Its edits never overlap, and no two insert at one place. Grouped or not, each was proposed by the plugin that it names, passes the tests of its regions and of any range, and is on text that's intact.
 - Each lone edit or hint whose text is intact, and that passes the tests that apply to it, is in the reply or set aside, under its plugin's name, as many times as it was proposed. No other is.
 - A lone edit is set aside only if it collides with one that's in the reply, from the plugin that `collides_with` names. That's a plugin of higher priority, or of equal priority and an earlier name. Or it's the same plugin, whose other edit is in a group, or starts first, or starts at the same place and is no longer.
@@ -191,6 +194,7 @@ The sizes and ranges in a message are checked as it's read. So are the rules tha
 - That a plugin whose answer is refused stays connected.
 - That a plugin which leaves keeps the answers that it gave, and is otherwise reported as `disconnected`.
 - That a restarted relay uses other ids, and so ignores an answer to an earlier run's request.
+- That a request or a reply which doesn't fit gets `full` and costs no editor its connection, and that one which plainly fits doesn't. That's at a limit of 300 MB, with replies of several shapes and sizes.
 - That a typo which is deleted again changes nothing.
 - That grouped edits take about as long as lone ones. The test allows five times as long, with the reply's writing, and it usually measures one to two.
 - The order of hints, and which wins of one plugin's lone edits of the very same text.
@@ -199,7 +203,7 @@ The sizes and ranges in a message are checked as it's read. So are the rules tha
 
 Nothing tests that a large answer is refused with `full` when memory runs short. In a review, its plugin was cut off with no error instead.
 
-src/main.tests runs the whole relay on a simulated network. test/run.py runs the built one, against a model with random typing, groups and selections, at the largest sizes, and against the clock.
+src/main.tests runs the whole relay on a simulated network. test/run.py runs the built one, against a model with random typing, groups and selections, at the largest sizes, with little memory, and against the clock.
 
 ## The source
 | In src/ | |
@@ -210,3 +214,4 @@ src/main.tests runs the whole relay on a simulated network. test/run.py runs the
 | desk | One editor's documents and deadlines |
 | name, protocol, wire, talk, editor, plugin, main | Messages and connections |
 | work | Keeps long work off the core that serves them |
+| memory | Keeps a request or a reply that doesn't fit from ending its connection |

@@ -3,9 +3,10 @@
 import format
 import shared_state
 import server/config
-import server/listener
+import server/listener { EndReason }
 import ./coverage { Layout }
 import ./document { ChangeError, Document, Ticket, max_size }
+import ./memory { Room, Shortage }
 import ./name { Name }
 import ./protocol { Change, Open, Outgoing, Refusal, Reply, Request, Written }
 import ./reply { Outcome }
@@ -180,7 +181,7 @@ table refusal_for(error: ChangeError) -> Refusal {
 
 // ## Requests
 
-pub fn Desk.ask(edit self, request: Request, now: MonotonicTime) fails Refusal {
+pub fn Desk.ask(edit self, request: Request, now: MonotonicTime) fails Refusal | EndReason {
   claim every id: Int {
     @owed(id) == (old self).owed(id) + Int(succeeds and id == request.id)
   }
@@ -193,7 +194,8 @@ pub fn Desk.ask(edit self, request: Request, now: MonotonicTime) fails Refusal {
       and request.end <= was.document.text.size
       and coverage.fit_in(request.regions, was.document.text.size)
       and old @pending.size < max_pending
-      and config.has_memory_for_growth never returned false)
+      and config.has_memory_for_growth never returned false
+      and Room.contain never failed)
 
   // The plugins are asked about the text that's watched, under the same ticket and deadline.
   claim if succeeds {
@@ -221,20 +223,40 @@ pub fn Desk.ask(edit self, request: Request, now: MonotonicTime) fails Refusal {
   if @pending.size >= max_pending { fail Refusal.too_many_requests }
   if not config.has_memory_for_growth(protocol.max_line_size) { fail Refusal.full }
 
-  ticket = shared_state.change(Board, (board, _) => board.issue_ticket())
   deadline = now + Duration.from_ms(request.deadline_ms)
+  question = make_question(request, file, layout, deadline) catch Shortage(_) { fail Refusal.full }
+  ticket = shared_state.change(Board, (board, _) => board.issue_ticket())
   @pending.push(Pending { ticket, id: request.id, document: request.document, deadline })
-  question = Frozen.of(Question {
+  file.document.watch(ticket)
+  shared_state.change(Board, (board, tx) => board.ask(edit tx, ticket, question))
+}
+
+// It has a copy of the document, which may not fit.
+fn make_question(
+  request: Request,
+  file: File,
+  layout: Layout,
+  deadline: MonotonicTime,
+) -> Frozen<Question> {
+  claim if succeeds {
+    result.deadline == deadline
+      and result.kind == request.kind
+      and result.document == request.document
+      and result.span == Span { start: request.start, end: request.end }
+      and result.only_range == request.only_range
+      and result.text == Text.from_chars(file.document.text)
+      and result.layout == layout
+  }
+
+  memory.room_for_question(file.document.text.size).contain(() => Frozen.of(Question {
     kind: request.kind,
     document: request.document,
     span: Span { start: request.start, end: request.end },
     only_range: request.only_range,
-    text: file.document.watch(ticket),
+    text: Text.from_chars(file.document.text),
     layout,
     deadline,
-  })
-
-  shared_state.change(Board, (board, tx) => board.ask(edit tx, ticket, question))
+  }))
 }
 
 // How long the connection may wait before a reply is due.
@@ -288,12 +310,21 @@ pub fn Desk.next_settled(edit self) -> Frozen<Written>? {
 }
 
 // Whether `response` combines the answers that the switchboard gave for this request's ticket, on
-// its own document, and names that document's version.
+// its own document, and names that document's version. If that didn't fit in memory, it's the error
+// that says so.
 spec fn is_reply_to(request: Pending, response: Outgoing, files: Map<Text, File>) -> Bool {
-  files.get(request.document) is some(file)
-    and any Switchboard.outcomes(_, ticket) returned outcomes {
-      ticket == request.ticket and is_made_from(response, request, file, outcomes)
-    }
+  (Room.contain failed and is_full_error(response, request))
+    or (files.get(request.document) is some(file)
+      and any Switchboard.outcomes(_, ticket) returned outcomes {
+        ticket == request.ticket and is_made_from(response, request, file, outcomes)
+      })
+}
+
+spec fn is_full_error(response: Outgoing, request: Pending) -> Bool {
+  response is :error(problem)
+    and problem.code is :full
+    and problem.document == request.document
+    and problem.id == request.id
 }
 
 spec fn is_made_from(
@@ -313,20 +344,38 @@ fn Desk.finish(edit self, at: Int) -> Frozen<Written> {
   claim if succeeds { is_reply_to((old @pending)[at], result.message, old @files) }
   claim if succeeds { @owes_as(old self, result) and @has_texts_of(old self) }
 
-  request = @pending.remove(at)
+  request = @pending[at]
   ticket = request.ticket
   outcomes = shared_state.read(Board, board => board.outcomes(ticket))
 
   edit file = @files.get(request.document) else panic("a pending request's document is open")
-  spec was = file
+  response = write_reply(request, file, outcomes) catch Shortage(_) {
+    Frozen.of(Outgoing.error(Refusal.full.about(request.document, request.id)).written())
+  }
 
-  // The job that makes the reply also writes it, so that its many parts are never copied or freed
-  // on this core. As JSON they take up to about twice their weight.
-  weight = outcomes.sum(each => each.value.weight())
-  response = work.run(weight, () => reply_to(request, file, outcomes).written(2 * weight))
-  prove if response is some(frozen) { is_made_from(frozen.message, request, was, outcomes) }
   file.document.stop_watching(ticket)
-  response else fail listener.EndReason.aborted  // The connection's task was canceled.
+  _ = @pending.remove(at)
+  response
+}
+
+// The job that makes the reply also writes it, so that its many parts are never copied or freed on
+// this core. As JSON they take up to about twice their weight.
+fn write_reply(request: Pending, file: File, outcomes: [Frozen<Outcome>]) -> Frozen<Written> {
+  claim if succeeds { is_made_from(result.message, request, file, outcomes) }
+  claim if fails Shortage(_) { Room.contain failed }
+
+  weight = outcomes.sum(each => each.value.weight())
+  room = memory.room_for_reply(weight)
+  response = room.contain(() => work.run(weight, () => {
+    written = reply_to(request, file, outcomes).written(2 * weight)
+
+    // Freezing copies the line, and the runtime doesn't hold that copy to the room. A third allows
+    // for both, with their spare capacity.
+    if written.line.size > room.bytes / 3 { fail Shortage {} }
+    written
+  }))
+
+  response else fail EndReason.aborted  // The connection's task was canceled.
 }
 
 fn reply_to(request: Pending, file: File, outcomes: [Frozen<Outcome>]) -> Outgoing {

@@ -67,11 +67,10 @@ pub fn Document.new(take text: List<Char>) -> Document fails ChangeError {
   Document { text }
 }
 
-// Starts to track changes for a request, and returns the text to show its plugins.
-pub fn Document.watch(edit self, ticket: Ticket) -> Text {
+// Starts to track changes for a request, whose plugins are shown the text as it is now.
+pub fn Document.watch(edit self, ticket: Ticket) {
   require not @watches.has(ticket)
   claim @is_watched(ticket) and @asked(ticket) == @text and @text == old @text
-  claim result == Text.from_chars(@text)
   claim every span: Span {
     if span.end <= @text.size { @keeps(ticket, span, 0) }
   }
@@ -81,7 +80,6 @@ pub fn Document.watch(edit self, ticket: Ticket) -> Text {
   }
 
   @watches[ticket] = Watch { asked: proof_only(@text), size: @text.size, drift: Drift(@text.size) }
-  Text.from_chars(@text)
 }
 
 pub fn Document.stop_watching(edit self, ticket: Ticket) {

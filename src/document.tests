@@ -5,7 +5,7 @@ fn span(start: Size, end: Size) -> Span { Span { start, end } }
 
 fn watched(text: Str) -> Document {
   var document = Document(text.char_list())
-  expect document.watch(first) == text
+  document.watch(first)
   document
 }
 
@@ -16,7 +16,8 @@ fn Document.type_over(edit self, start: Size, end: Size, text: Str) {
 test "each request follows the text from its own moment" {
   var document = watched("teh cat")
   document.type_over(0, 0, "é😀 ")
-  expect document.watch(second) == "é😀 teh cat"
+  document.watch(second)
+  expect Text.from_chars(document.text) == "é😀 teh cat"
   document.type_over(0, 1, "")
   expect document.follow(first, span(4, 7)) == span(6, 9)
   expect document.follow(second, span(7, 10)) == span(6, 9)

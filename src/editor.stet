@@ -1,8 +1,8 @@
 // Serves one editor's connection.
 import shared_state
-import server/listener { Connection }
+import server/listener { Connection, EndReason }
 import ./desk { Desk }
-import ./protocol { FromEditor, Problem }
+import ./protocol { FromEditor, Problem, Refusal }
 import ./switchboard { Board }
 import ./wire { LineReader }
 
@@ -48,12 +48,12 @@ fn take_turn(edit connection: Connection, edit desk: Desk, edit lines: LineReade
   }
 }
 
-fn handle(edit desk: Desk, message: FromEditor) fails Problem {
+fn handle(edit desk: Desk, message: FromEditor) fails Problem | EndReason {
   match message {
     :open(open) => desk.open(open) catch refusal { fail refusal.about(open.document) }
     :change(change) => desk.change(change) catch refusal { fail refusal.about(change.document) }
     :close(close) => desk.close(close.document)
-    :request(request) => desk.ask(request, Clock.monotonic()) catch refusal {
+    :request(request) => desk.ask(request, Clock.monotonic()) catch Refusal(refusal) {
       fail refusal.about(request.document, request.id)
     }
   }

@@ -13,7 +13,7 @@ fn placed(
   selection: Span? = none,
 ) -> List<Range> {
   var document = Document("ab cd".char_list())
-  _ = document.watch(ticket)
+  document.watch(ticket)
   for (start, end, text) in changes { document.change(Span { start, end }, text.char_list()) }
   layout = Layout(5, "prose", [Region { start: 3, end: 5, language: "css" }])
   coverage = layout.coverage([copy language])

@@ -6,7 +6,7 @@ fn proposal(start: Size, end: Size, text: Str) -> Proposal { Proposal { start, e
 
 fn watched(text: Str) -> Document {
   var document = Document(text.char_list())
-  _ = document.watch(ticket)
+  document.watch(ticket)
   document
 }
 
