@@ -1,6 +1,7 @@
 #!/usr/bin/env python3
 """Drives the built relay on real sockets: random typing against a model, and the largest sizes."""
 import json
+import multiprocessing
 import os
 import random
 import socket
@@ -728,21 +729,37 @@ def responses_to(count, hints, documents, is_crowded):
     return [each["type"] for each in responses]
 
 
-def one_response_whatever_fills_the_memory():
-    """Replies of each shape grow past what fits, beside open documents and waiting requests."""
-    shapes = [
-        lambda size: [edit(0, 3, "x" * size)],
-        lambda size: [edit(0, 3, "\1" * (size // 6))],  # This takes six times as much to write.
-        lambda size: [edit(0, 3, "x" * (size // 10_000))] * 10_000,
-    ]
+def one_long_hint(size):
+    return [edit(0, 3, "x" * size)]
+
+
+def one_escaped_hint(size):
+    return [edit(0, 3, "\1" * (size // 6))]  # Each of these takes six bytes to write.
+
+
+def most_hints(size):
+    return [edit(0, 3, "x" * (size // 10_000))] * 10_000
+
+
+def check_growing_replies(shape, port):
+    """This runs in a process of its own, and starts its relays on `port`."""
+    global PORT
+    PORT = port
     loads = [(1, 6), (5, 600_000), (4, 4_000_000), (5, 10_000_000), (9, 15_000_000)]
-    for shape, documents, is_crowded in product(shapes, [0, 8], [False, True]):
+    for documents, is_crowded in product([0, 8], [False, True]):
         seen = []
         for count, size in loads:
             with running_relay(STET_MEMORY="300M"):
                 seen.append(responses_to(count, shape(size), documents, is_crowded))
         assert seen[0] == ["reply"] * 2, seen
         assert is_crowded or (seen[:3] == [["reply"] * 2] * 3 and "error" in seen[4]), seen
+
+
+def one_response_whatever_fills_the_memory():
+    """Replies of each shape grow past what fits, beside open documents and waiting requests."""
+    shapes = [one_long_hint, one_escaped_hint, most_hints]
+    with multiprocessing.get_context("fork").Pool(len(shapes)) as pool:
+        pool.starmap(check_growing_replies, zip(shapes, range(PORT, PORT + len(shapes))))
 
 
 def unusable_tokens():
