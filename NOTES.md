@@ -1,7 +1,7 @@
 # Notes
 
 ## Open questions about the spec
-- **With `only_range`, what becomes of a group that reaches beyond the range?** The ticket doesn't mention groups, and keeping just the edits that are within it would break rule 7. So the whole group is left out, with the status `outside`. Like any other group, it adds nothing to its plugin's `outside` count, which is of lone edits and hints. The alternative is to count each of its edits that's beyond the range there too.
+None.
 
 ## Rules that must always hold
 1. The edits in a reply never overlap, grouped or not, so I can apply all of them.
@@ -30,7 +30,7 @@
 - Each edit of a group that's set aside has its `source` and its `group`, as it would have had in the reply.
 - An empty `groups` in an answer is the same as none, so it doesn't give the reply a `groups`.
 - Grouped edits take about as long to combine as the same number of lone ones, however they're divided.
-- A deadline counts from when the relay reads the request. Making the reply comes after it, and takes a few milliseconds for 6,000 suggestions. That editor's other replies wait meanwhile. Other editors' don't, if the machine has a second core, though each line of 16 MiB that's read holds everyone up for about 7 ms.
+- A deadline counts from when the relay reads the request. Making the reply comes after it, and takes a few milliseconds for 6,000 suggestions. That editor's other replies wait meanwhile. Other editors' usually don't, if the machine has a second core. But each line of 16 MiB that's read holds everyone up for about 7 ms, several of the largest replies can cost others 0.5 s on two cores, and 100 busy editors that leave at once up to 2 s.
 - A reply that's due goes out before any more of the editor's lines are read. One that's early waits for every line that has reached the relay, but not for the rest of one that's still being sent.
 - A typo that's deleted again doesn't change the text around it. But text that's deleted and then typed again has changed, even by an undo.
 - Edits that only touch don't collide. Two insertions at one place do, even from one plugin, and so do two identical edits.
@@ -50,4 +50,5 @@
 - A new request gets `full` once waiting requests and answers take about 70% of memory, or if its copy of a large document would take the relay past 75%. A reply gets it if making it would take the relay past 87%.
 - Large replies that might not fit in memory together are made one after another, so the later ones can be late.
 - When an editor's connection ends, even by closing just its sending side or by a shutdown, its documents and waiting requests go with it.
-- A peer may be silent for as long as it likes between messages. It's disconnected after 60 s of silence before its first message or within a line, or of not reading what it's sent.
+- A peer may be silent for as long as it likes between messages. It's disconnected after 60 s of silence before its first message or within a line.
+- A peer is also disconnected, with no error, once its socket is full and has taken nothing more for 60 s. That isn't the same as 60 s of not reading. A hung plugin stays, and keeps its name, until enough requests have filled its socket, which can take hours for a small document. And a full socket takes more only in large steps, so a plugin that's far behind and reads less than about 2 KB a second can be cut off.

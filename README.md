@@ -57,6 +57,8 @@ If a plugin puts spaces around all three signs, the reply has one edit, and coun
 - A group (see below) with any edit beyond the range is left out whole. Its status is `outside`, and it adds nothing to its plugin's count.
 - Hints and watched ranges may lie anywhere that they otherwise could. The same plugins are asked, and they're sent the same message.
 
+**`only_range` can keep half of a move that isn't a group.** Say that you select the second line of `import sys\nimport os\n`, and a plugin moves it to the top with two lone edits. The reply has the deletion and not the insertion, so applying it loses that line. The only sign is the count in `outside`. Plugins should send a move as a group.
+
 ## Edits that land together
 Sorting imports deletes a line and inserts it elsewhere, and half of that would break the code. So a plugin sends both edits as a group, which lands whole or not at all. For `import sys\nimport os\n`:
 
@@ -130,9 +132,13 @@ An answer whose only fault is too many edits, hints or watched ranges is refused
 ## When memory is short
 `STET_MEMORY`, such as `2G`, sets the relay's limit, which is otherwise the container's or the machine's. A request gets the error `full`, with its document and id, if there's no room to accept it or its reply doesn't fit. The editor keeps its connection, its documents and its other requests, and may ask again. Making a reply takes about three times its size, beside the answers themselves.
 
+That doesn't cover everything that can fill memory:
+- **An answer that doesn't fit disconnects its plugin, usually with no error,** so don't count on `full` there. Near the limit, that can happen to an answer of any size. The reply then calls the plugin `disconnected`.
+- **An editor can still be cut off with no error,** and lose its documents and requests. That happens if a document or a line that it sends doesn't fit, or if open documents and waiting answers together take about 87% of the limit.
+
 ## What's proved
 The rules below are proved one function at a time, from a message that has been read to one that's ready to be written. They share two gaps:
-- **Running out of memory isn't covered.** Near its limit, the relay can cut off a plugin or an editor with no error, losing an answer of any size or a reply that's owed. REVIEWS.md has the cases.
+- **Running out of memory isn't covered.** The error `full` for a reply that doesn't fit is only tested, and the relay can still cut off a plugin or an editor, as the section above says.
 - **Timing is only tested,** including that a silent plugin never holds a reply past its deadline.
 
 **Late edits**
@@ -195,13 +201,14 @@ The sizes and ranges in a message are checked as it's read. So are the rules tha
 - That a plugin which leaves keeps the answers that it gave, and is otherwise reported as `disconnected`.
 - That a restarted relay uses other ids, and so ignores an answer to an earlier run's request.
 - That a request or a reply which doesn't fit gets `full` and costs no editor its connection, and that one which plainly fits doesn't. That's at a limit of 300 MB, with replies of several shapes and sizes.
+- That a plugin is disconnected once its socket has been full for 60 s. With small requests, a hung one can stay for hours.
 - That a typo which is deleted again changes nothing.
 - That grouped edits take about as long as lone ones. The test allows five times as long, with the reply's writing, and it usually measures one to two.
 - The order of hints, and which wins of one plugin's lone edits of the very same text.
 - That an editor is told nothing about another's documents, and a stranger nothing about the tokens or who has joined.
 - Reading and writing messages, passing each to the proved code, reading TOKENS, comparing tokens, and the limits.
 
-Nothing tests that a large answer is refused with `full` when memory runs short. In a review, its plugin was cut off with no error instead.
+Nothing tests what becomes of an answer or a document that doesn't fit in memory.
 
 src/main.tests runs the whole relay on a simulated network. test/run.py runs the built one, against a model with random typing, groups and selections, at the largest sizes, with little memory, and against the clock.
 
