@@ -34,10 +34,12 @@ None.
 - A reply that's due goes out before any more of the editor's lines are read. One that's early waits for every line that has reached the relay, but not for the rest of one that's still being sent.
 - A typo that's deleted again doesn't change the text around it. But text that's deleted and then typed again has changed, even by an undo.
 - Edits that only touch don't collide. Two insertions at one place do, even from one plugin, and so do two identical edits.
+- An edit that changes nothing still wins collisions.
 - Of one plugin's lone edits that collide, the one that starts first wins, then the shorter, then the one listed first.
 - A plugin may suggest something outside the request's range, such as an import, if it's within the regions that the plugin covers. With `only_range`, only its hints and watched ranges may lie there.
 - With `only_range`, an edit has to start at or after the range's start and end at or before its end, in the text that was sent. A lone one that doesn't is left out whole, and counts once in `outside`, even if it also strays from its regions or its text has changed.
 - A cursor on the border of two regions concerns the plugins of both, and either may insert there.
+- An empty region that's strictly inside a request's range gets its plugin asked.
 - Hints come in order of their plugins' priority, and then as each plugin listed them.
 - A request that's over before the relay starts to send it is never sent. But thousands of short ones can wait in a plugin's socket, and it still reads those once they're over. Its timely answers count however far behind it is, and even if it then leaves. When its connection is ending, it has 1 s to read the rest of a request, or it isn't told why.
 - Only a plugin's first answer to a request counts. One that comes before the plugin was sent the request, or after the reply, is ignored, and plugins aren't told when a request is over.
@@ -46,6 +48,9 @@ None.
 - The relay won't start if TOKENS is set but empty.
 - With TOKENS, no plugin may be called `editor`, since that's the editors' token, and a plugin sees every editor's documents.
 - The relay doesn't check that request ids or versions are unique. It only passes them back.
+- Requests that no plugin is asked about count toward an editor's 128.
+- A plugin that rejoins at once can briefly get `name_taken`.
+- `null` in place of a list is `bad_message`.
 - A message with an unknown field, a backward range, a group with no edits or no label, or a list, a name or a label that's over its limit is `bad_message`, and ends the connection. The exception is an answer whose only fault is too many edits, hints or watched ranges. That's `refused`, or ignored if any answer would have been.
 - A new request gets `full` once waiting requests and answers take about 70% of memory, or if its copy of a large document would take the relay past 75%. A reply gets it if making it would take the relay past 87%.
 - Large replies that might not fit in memory together are made one after another, so the later ones can be late.
