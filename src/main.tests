@@ -4,9 +4,11 @@ import tasks
 import server/scenarios {
   checkpoint, close, move_clock, send_sigterm, wait, write_bytes, write_bytes_until,
 }
-import ./protocol
-
-const welcome = `{"type":"welcome"}`
+import ./scenes/messages {
+  Edit, answer, answer_with, change, code_of, counts_in, deadline_in, edit_list, editor_hello,
+  edits_in, field_of, group, hello, id_in, open, reply_in, request, statuses_in, time_left_in,
+  verdicts_in, welcome, with_field,
+}
 
 fn with_relay(scene: fn()) { scenarios.run(main, settings: ["--port", "8090"], scene) }
 
@@ -19,18 +21,6 @@ fn write(connection: Str, text: Str) -> Text {
 fn send(connection: Str, line: Str) -> Text { write(connection, "{line}\n") }
 
 fn receive(connection: Str) -> Text { write(connection, "") }
-
-fn code_of(line: Str) -> Text { json.parse(line).at("code").text() }
-
-fn hello(name: Str, kind: Str = "fix", language: Str = "*", priority: Int = 0) -> Text {
-  json.object()
-    .put("type", "plugin")
-    .put("name", name)
-    .put("kinds", [kind])
-    .put("languages", [language])
-    .put("priority", priority)
-    .finish()
-}
 
 // ## Joining
 
@@ -81,23 +71,20 @@ test "a bad first line closes the connection" with scenarios {
   })
 }
 
-fn with_token(line: Str, token: Str) -> Text { "{line.trim_suffix("}")},\"token\":\"{token}\"}" }
-
 test "with TOKENS, each name needs its own token" with scenarios {
   (editors, spells) = ("e".repeat(32), "s".repeat(32))
   scenarios.run(
     main,
     settings: ["--port", "8090", "TOKENS=editor:{editors},spell:{spells}"],
     () => {
-      editor = `{"type":"editor"}`
       refused = [
-        copy editor,
-        with_token(editor, spells),
+        editor_hello(),
+        editor_hello(spells),
         hello("spell"),
-        with_token(hello("spell"), "wrong"),
-        with_token(hello("spell"), editors),
-        with_token(hello("format"), spells),
-        with_token(hello("editor"), editors),  // It would be shown other editors' documents.
+        hello("spell", token: "wrong"),
+        hello("spell", token: editors),
+        hello("format", token: spells),
+        hello("editor", token: editors),  // It would be shown other editors' documents.
       ]
       for i, line in refused {
         reply = write_bytes("stranger-{i}", "{line}\n", 1s)
@@ -105,8 +92,8 @@ test "with TOKENS, each name needs its own token" with scenarios {
         expect reply.is_closed()
       }
 
-      expect send("editor", with_token(editor, editors)) == welcome
-      expect send("spell", with_token(hello("spell"), spells)) == welcome
+      expect send("editor", editor_hello(editors)) == welcome
+      expect send("spell", hello("spell", token: spells)) == welcome
     },
   )
 }
@@ -115,11 +102,13 @@ test "a stranger is told the same, whatever the token is and whoever has joined"
   token = each("s".repeat(32), "s".repeat(31) + "t", "u".repeat(40))
   scenarios.run(main, settings: ["--port", "8090", "TOKENS=spell:{token}"], () => {
     if each(true, false) {
-      expect send("spell", with_token(hello("spell"), token)) == welcome
+      expect send("spell", hello("spell", token: token)) == welcome
     }
 
-    for i, line in [hello("spell"), hello("unknown"), `{"type":"editor"}`] {
-      expect send("stranger-{i}", with_token(line, "s".repeat(31) + "x"))
+    wrong = "s".repeat(31) + "x"
+    lines = [hello("spell", token: wrong), hello("unknown", token: wrong), editor_hello(wrong)]
+    for i, line in lines {
+      expect send("stranger-{i}", line)
         == `{"type":"error","code":"bad_token","message":"that token isn't for that name"}`
     }
   })
@@ -138,29 +127,8 @@ test "a shutdown doesn't wait for an idle plugin" with scenarios {
 
 // ## Documents
 
-fn open(text: Str, document: Str = "a") -> Text {
-  json.object()
-    .put("type", "open")
-    .put("document", document)
-    .put("language", "prose")
-    .put("version", 1)
-    .put("text", text)
-    .finish()
-}
-
-fn change(version: Int, start: Int, end: Int, text: Str, document: Str = "a") -> Text {
-  json.object()
-    .put("type", "change")
-    .put("document", document)
-    .put("version", version)
-    .put("start", start)
-    .put("end", end)
-    .put("text", text)
-    .finish()
-}
-
 fn join_editor(text: Str, connection: Str = "editor") {
-  expect send(connection, `{"type":"editor"}` + "\n" + open(text)) == welcome
+  expect send(connection, editor_hello() + "\n" + open(text)) == welcome
 }
 
 test "a document can be changed from when it's opened until it's closed" with scenarios {
@@ -195,7 +163,7 @@ test "a backward or negative range closes the connection" with scenarios {
 test "editors don't see each other's documents" with scenarios {
   with_relay(() => {
     join_editor("abc")
-    expect send("other", `{"type":"editor"}`) == welcome
+    expect send("other", editor_hello()) == welcome
     expect code_of(send("other", change(2, 0, 0, "x"))) == "not_open"
   })
 }
@@ -215,46 +183,10 @@ fn join_plugin(name: Str, kind: Str = "fix", language: Str = "*", priority: Int 
   expect send(name, hello(name, kind, language, priority)) == welcome
 }
 
-fn request(id: Int, start: Int, end: Int, deadline_ms: Int = 5000, regions: Str = "[]") -> Text {
-  "\{\"type\":\"request\",\"id\":{id},\"document\":\"a\",\"kind\":\"fix\",\"start\":{start},"
-    + "\"end\":{end},\"deadline_ms\":{deadline_ms},\"regions\":{regions}}"
-}
-
-fn edit_list(edits: [(Int, Int, Str)]) -> Text {
-  items = edits.map(((start, end, text)) => {
-    json.object().put("start", start).put("end", end).put("text", text).finish()
-  })
-
-  "[{items.join(",")}]"
-}
-
-fn answer_with(id: Int, fields: Str) -> Text { "\{\"type\":\"answer\",\"id\":{id},{fields}}" }
-
-fn answer(id: Int, edits: [(Int, Int, Str)], groups: [Text] = []) -> Text {
-  more = if groups.is_empty() { "" } else { ",\"groups\":[{groups.join(",")}]" }
-  answer_with(id, "\"edits\":{edit_list(edits)}{more}")
-}
-
-fn id_in(line: Str) -> Int { json.parse(line).at("id").int() }
-
 // Reads a plugin's next request, and answers it.
-fn respond(plugin: Str, edits: [(Int, Int, Str)], groups: [Text] = []) {
+fn respond(plugin: Str, edits: [Edit], groups: [Text] = []) {
   id = id_in(receive(plugin))
   expect send(plugin, answer(id, edits, groups)) == ""
-}
-
-fn reply_in(line: Str) -> protocol.Reply {
-  :reply(reply) = json.decode<protocol.Outgoing>(line) else panic("not a reply: {line}")
-  reply
-}
-
-fn edits_in(line: Str) -> List<Text> {
-  reply_in(line).combined.value.edits
-    .map(each => "{each.source} {each.start}..{each.end} {each.text}")
-}
-
-fn statuses_in(line: Str) -> List<Text> {
-  reply_in(line).combined.value.plugins.map(each => "{each.name} {each.status.name}")
 }
 
 test "answers are merged, shifted past typing, and named" with scenarios {
@@ -284,7 +216,7 @@ test "requests on two documents each get their own text, answers and version" wi
   with_relay(() => {
     join_plugin("spell")
     join_editor("teh")
-    about_b = request(2, 0, 3).replace(`"document":"a"`, `"document":"b"`)
+    about_b = request(2, 0, 3, document: "b")
     lines = [open("dgo", "b"), request(1, 0, 3), about_b, change(8, 0, 0, "a ", "b")]
     expect send("editor", lines.join("\n")) == ""
     asked = receive("spell").lines().map(line => json.parse(line))
@@ -336,23 +268,11 @@ test "a request that no plugin covers is answered at once" with scenarios {
 
 // ## Groups
 
-fn group(label: Str, edits: [(Int, Int, Str)], watch: [(Int, Int)] = []) -> Text {
-  ranges = watch.map(((start, end)) => json.object().put("start", start).put("end", end).finish())
-  more = if watch.is_empty() { "" } else { ",\"watch\":[{ranges.join(",")}]" }
-  "\{\"label\":{json.quote(label)},\"edits\":{edit_list(edits)}{more}}"
-}
-
 // Asks about the whole of a new document, and then types `typed` at `at`.
 fn ask_about(text: Str, typed: Str = "", at: Int = 0, regions: Str = "[]") {
   join_editor(text)
   expect send("editor", request(1, 0, text.size, regions: regions)) == ""
   if not typed.is_empty() { expect send("editor", change(2, at, at, typed)) == "" }
-}
-
-fn field_of(line: Str, name: Str) -> Text { json.parse(line).at(name).json() }
-
-fn verdicts_in(line: Str) -> List<Text> {
-  json.parse(line).at("groups").items().map(each => each.at("status").text())
 }
 
 fn reply_to_sorting(typed: Str) -> Text {
@@ -506,21 +426,12 @@ test "an answer may have 10,000 edits, lone and grouped together" with scenarios
 // ## Only what's selected
 
 const three_lines = "a=1\nb=2\nc=3\n"
-const spaced: [(Int, Int, Str)] = [(1, 2, " = "), (5, 6, " = "), (9, 10, " = ")]
-
-fn only_range(line: Str, value: Str = "true") -> Text {
-  "{line.trim_suffix("}")},\"only_range\":{value}}"
-}
+const spaced: [Edit] = [(1, 2, " = "), (5, 6, " = "), (9, 10, " = ")]
 
 // Opens the three lines, and asks for just the edits that are within a range of them.
 fn select(start: Int, end: Int) {
   join_editor(three_lines)
-  expect send("editor", only_range(request(1, start, end))) == ""
-}
-
-fn counts_in(line: Str) -> List<Text> {
-  reply_in(line).combined.value.plugins
-    .map(each => "{each.name}: {each.outside} outside, {each.stale} stale")
+  expect send("editor", request(1, start, end, only_range: true)) == ""
 }
 
 test "with only_range, a reply has just the edits within the range" with scenarios {
@@ -539,7 +450,8 @@ test "without only_range, edits may lie beyond the range" with scenarios {
   with_relay(() => {
     join_plugin("fmt")
     join_editor(three_lines)
-    expect send("editor", each(request(1, 4, 8), only_range(request(1, 4, 8), "false"))) == ""
+    asking = each(request(1, 4, 8), with_field(request(1, 4, 8), "only_range", "false"))
+    expect send("editor", asking) == ""
     respond("fmt", spaced)
     line = receive("editor")
     expect edits_in(line) == ["fmt 1..2  = ", "fmt 5..6  = ", "fmt 9..10  = "]
@@ -617,7 +529,7 @@ test "an edit has to be within both the range and its plugin's regions" with sce
     join_plugin("p", language: "css")
     join_editor("ab cd")
     regions = `[{"start":3,"end":5,"language":"css"}]`
-    expect send("editor", only_range(request(1, 1, 4, regions: regions))) == ""
+    expect send("editor", request(1, 1, 4, regions: regions, only_range: true)) == ""
     respond("p", [(0, 1, "x"), (1, 2, "x"), (3, 4, "x"), (4, 5, "x")])
     line = receive("editor")
     expect edits_in(line) == ["p 3..4 x"] and counts_in(line) == ["p: 3 outside, 0 stale"]
@@ -627,7 +539,8 @@ test "an edit has to be within both the range and its plugin's regions" with sce
 test "only_range is true or false, or the connection ends" with scenarios {
   with_relay(() => {
     join_editor(three_lines)
-    line = only_range(request(1, 4, 8), each(`"yes"`, `"true"`, "1", "0", "null", "[]"))
+    value = each(`"yes"`, `"true"`, "1", "0", "null", "[]")
+    line = with_field(request(1, 4, 8), "only_range", value)
     reply = write_bytes("editor", "{line}\n", 1s)
     expect code_of(reply.bytes().utf8_lossy()) == "bad_message"
     expect reply.is_closed()
@@ -638,7 +551,11 @@ test "requests that wait together each keep their own range" with scenarios {
   with_relay(() => {
     join_plugin("fmt")
     join_editor(three_lines)
-    lines = [only_range(request(1, 0, 4)), request(2, 0, 4), only_range(request(3, 8, 12))]
+    lines = [
+      request(1, 0, 4, only_range: true),
+      request(2, 0, 4),
+      request(3, 8, 12, only_range: true),
+    ]
     expect send("editor", lines.join("\n")) == ""
     ids = receive("fmt").lines().map(line => id_in(line))
     expect send("fmt", ids.map(id => answer(id, spaced)).join("\n")) == ""
@@ -651,7 +568,7 @@ test "requests that wait together each keep their own range" with scenarios {
 // ## Text that's replaced by text like it
 
 // Asks twice, and applies the first reply, whose one edit is `fix`. Returns the second reply.
-fn reply_to_asking_again(text: Str, fix: (Int, Int, Str), is_grouped: Bool = false) -> Text {
+fn reply_to_asking_again(text: Str, fix: Edit, is_grouped: Bool = false) -> Text {
   join_plugin("fmt")
   join_editor(text)
   expect send("editor", request(1, 0, text.size) + "\n" + request(2, 0, text.size)) == ""
@@ -705,7 +622,8 @@ test "an edit doesn't land on the twin of a selection in a resent line" with sce
   with_relay(() => {
     join_plugin("p")
     join_editor("the the cat")
-    expect send("editor", only_range(request(1, 0, 4)) + "\n" + change(2, 0, 11, "the cat")) == ""
+    expect send("editor", request(1, 0, 4, only_range: true) + "\n" + change(2, 0, 11, "the cat"))
+      == ""
     respond("p", [(0, 4, "")])
     line = receive("editor")
     expect edits_in(line).is_empty() and counts_in(line) == ["p: 0 outside, 1 stale"]
@@ -820,18 +738,13 @@ test "a plugin that has stopped reading holds up nobody" with scenarios {
     expect send("editor", lines) == ""
 
     expect send("editor", open("teh", "b")) == ""
-    expect send(
-      "editor",
-      `{"type":"request","id":3,"document":"b","kind":"complete","start":0,"end":0}`,
-    ) == ""
+    expect send("editor", request(3, 0, 0, 1000, document: "b", kind: "complete")) == ""
     respond("quick", [(0, 3, "the")])
     expect edits_in(receive("editor")) == ["quick 0..3 the"]
     expect statuses_in(stopwatch.expect_line_at(2000)) == ["stuck timed_out"]
     expect statuses_in(stopwatch.expect_line_at(3000)) == ["stuck timed_out"]
   })
 }
-
-fn time_left_in(line: Str) -> Int { json.parse(line).at("deadline_ms").int() }
 
 test "a plugin is told how long it has" with scenarios {
   with_relay(() => {
@@ -867,8 +780,6 @@ test "a plugin that has fallen behind is sent only what's still wanted" with sce
     expect receive("behind") == ""
   })
 }
-
-fn deadline_in(line: Str) -> Int { json.parse(line).at("deadline_at_ms").int() }
 
 test "a plugin that's slow to read a request can tell when its deadline falls" with scenarios {
   with_relay(() => {
@@ -1007,7 +918,7 @@ test "a region's language has a name's limit" with scenarios {
   with_relay(() => {
     join_plugin("spell")
     join_editor("teh")
-    regions = `[{"start":0,"end":1,"language":"LANGUAGE"}]`.replace("LANGUAGE", "x".repeat(65))
+    regions = `[{"start":0,"end":1,"language":"` + "x".repeat(65) + `"}]`
     expect send("editor", request(1, 0, 3, regions: regions)).contains("bad_message")
     expect receive("spell") == ""
   })
@@ -1206,7 +1117,7 @@ fn transcript_beside(secret: Str?) -> List<Text> {
     }
 
     lines = [
-      `{"type":"editor"}`,
+      editor_hello(),
       request(1, 0, 0),
       change(2, 0, 0, "x"),
       `{"type":"close","document":"a"}`,
