@@ -4,23 +4,14 @@ import tasks
 import server/scenarios {
   checkpoint, close, move_clock, send_sigterm, wait, write_bytes, write_bytes_until,
 }
+import ./scenes/peers {
+  ask_about, join_editor, join_plugin, read_lines, receive, respond, send, with_relay, write,
+}
 import ./scenes/messages {
   Edit, answer, answer_with, change, code_of, counts_in, deadline_in, edit_list, editor_hello,
   edits_in, field_of, group, hello, id_in, open, reply_in, request, statuses_in, time_left_in,
   verdicts_in, welcome, with_field,
 }
-
-fn with_relay(scene: fn()) { scenarios.run(main, settings: ["--port", "8090"], scene) }
-
-// Writes on the named connection, which stays open, and returns what arrives at once. That takes
-// up to about 150 ms.
-fn write(connection: Str, text: Str) -> Text {
-  write_bytes(connection, text, 10ms).bytes().utf8_lossy().trim()
-}
-
-fn send(connection: Str, line: Str) -> Text { write(connection, "{line}\n") }
-
-fn receive(connection: Str) -> Text { write(connection, "") }
 
 // ## Joining
 
@@ -127,10 +118,6 @@ test "a shutdown doesn't wait for an idle plugin" with scenarios {
 
 // ## Documents
 
-fn join_editor(text: Str, connection: Str = "editor") {
-  expect send(connection, editor_hello() + "\n" + open(text)) == welcome
-}
-
 test "a document can be changed from when it's opened until it's closed" with scenarios {
   with_relay(() => {
     join_editor("é😀")
@@ -178,16 +165,6 @@ test "an editor may have 1,000 documents open" with scenarios {
 }
 
 // ## Requests
-
-fn join_plugin(name: Str, kind: Str = "fix", language: Str = "*", priority: Int = 0) {
-  expect send(name, hello(name, kind, language, priority)) == welcome
-}
-
-// Reads a plugin's next request, and answers it.
-fn respond(plugin: Str, edits: [Edit], groups: [Text] = []) {
-  id = id_in(receive(plugin))
-  expect send(plugin, answer(id, edits, groups)) == ""
-}
 
 test "answers are merged, shifted past typing, and named" with scenarios {
   with_relay(() => {
@@ -267,13 +244,6 @@ test "a request that no plugin covers is answered at once" with scenarios {
 }
 
 // ## Groups
-
-// Asks about the whole of a new document, and then types `typed` at `at`.
-fn ask_about(text: Str, typed: Str = "", at: Int = 0, regions: Str = "[]") {
-  join_editor(text)
-  expect send("editor", request(1, 0, text.size, regions: regions)) == ""
-  if not typed.is_empty() { expect send("editor", change(2, at, at, typed)) == "" }
-}
 
 fn reply_to_sorting(typed: Str) -> Text {
   join_plugin("sort")
@@ -1138,16 +1108,6 @@ test "nothing that an editor is sent depends on another's documents or requests"
   alone = transcript_beside(none)
   expect alone.count(line => not line.is_empty()) == 6
   expect transcript_beside("Ann's diary") == alone
-}
-
-fn read_lines(connection: Str, text: Str, count: Int) -> List<Text> {
-  reply = write_bytes_until(
-    connection,
-    text,
-    30s,
-    so_far => so_far.bytes().count(byte => byte == '\n') >= count,
-  )
-  reply.bytes().utf8_lossy().lines().map(line => copy line)
 }
 
 // Plays a plugin that puts the first word of each of two documents in brackets.
