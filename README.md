@@ -210,7 +210,7 @@ The sizes and ranges in a message are checked as it's read. So are the rules tha
 
 Nothing tests what becomes of an answer or a document that doesn't fit in memory.
 
-src/main.tests runs the whole relay on a simulated network. test/run.py runs the built one, against a model with random typing, groups and selections, at the largest sizes, with little memory, and against the clock.
+src/scenes/ runs the whole relay on a simulated network. test/run.py runs the built one, against a model with random typing, groups and selections, at the largest sizes, with little memory, and against the clock.
 
 ## The source
 | In src/ | |
