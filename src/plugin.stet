@@ -51,7 +51,8 @@ fn read_answers(edit connection: Connection, name: Str) {
   }
 }
 
-// Returns once the plugin has left, or has read nothing for too long.
+// Returns once the connection is ending, or the plugin's socket is full and has taken nothing more
+// for `max_silence`.
 fn send_questions(socket: net.ConnId, profile: Profile) {
   added = switchboard.question_added.derive_from_text(profile.name)
   while added.wait_for_item(() => next_question(profile.name)) is :ok((ticket, question)) {

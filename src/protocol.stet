@@ -13,7 +13,7 @@ pub const max_regions = 10_000
 pub const max_proposals = 10_000
 pub const max_watched = 10_000
 
-// How long a peer may stall within a line, whether it's writing or reading it.
+// How long a peer may be silent within a line, and how long its full socket may take nothing more.
 pub const max_silence = 60s
 
 // ## Joining

@@ -2,7 +2,7 @@
 import json
 import server/scenarios { checkpoint, close, move_clock, wait, write_bytes }
 import ./messages {
-  change, code_of, deadline_in, edits_in, open, reply_in, request, statuses_in, time_left_in,
+  change, code_of, deadline_in, edits_in, id_in, open, reply_in, request, statuses_in, time_left_in,
 }
 import ./peers { join_editor, join_plugin, read_lines, receive, respond, send, with_relay, write }
 
@@ -60,7 +60,8 @@ test "typing, half a line and a change of date don't move a deadline" with scena
     join_editor("teh")
     stopwatch = start_stopwatch()
     expect send("editor", request(1, 0, 3, deadline_ms: 3000)) == ""
-    _ = write("mumbler", `{"type":"answer","id":1,`)
+    id = id_in(receive("mumbler"))
+    expect write("mumbler", "\{\"type\":\"answer\",\"id\":{id},") == ""
     for version in 2..=9 { expect send("editor", change(version, 0, 0, "x")) == "" }
     expect write("editor", `{"type":"close",`) == ""
     move_clock(each(-1h, 1h))

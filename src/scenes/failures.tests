@@ -2,7 +2,7 @@
 import json
 import server/scenarios { checkpoint, close, move_clock, send_sigterm, wait, write_bytes }
 import ./messages {
-  answer, code_of, edits_in, hello, id_in, reply_in, request, statuses_in, welcome,
+  answer, answer_with, code_of, edits_in, hello, id_in, reply_in, request, statuses_in, welcome,
 }
 import ./peers { ask_about, join_editor, join_plugin, read_lines, receive, send, with_relay, write }
 
@@ -11,8 +11,8 @@ test "a plugin that leaves or talks nonsense isn't waited for" with scenarios {
     join_plugin("flaky")
     join_editor("teh")
     expect send("editor", request(1, 0, 3)) == ""
-    _ = receive("flaky")
-    nonsense = each("", "oops", answer(1, [(2, 1, "x")]), `{"type":"answer","id":1,"edtis":[]}`)
+    id = id_in(receive("flaky"))
+    nonsense = each("", "oops", answer(id, [(2, 1, "x")]), answer_with(id, `"edtis":[]`))
     if nonsense.is_empty() {
       close("flaky")
     } else {
@@ -48,10 +48,10 @@ test "a peer may be silent between messages, but for only 60 s within one" with 
   })
 }
 
-test "a plugin that reads nothing for 60 s is disconnected" with scenarios {
+test "a plugin is disconnected once its full socket has taken nothing for 60 s" with scenarios {
   with_relay(() => {
     join_plugin("stuck")
-    join_editor("a".repeat(100_000))
+    join_editor("a".repeat(100_000))  // The request fills the plugin's socket.
     expect reply_in(read_lines("editor", request(1, 0, 3, deadline_ms: 100) + "\n", 1)[0]).id == 1
     wait(55s)
     expect code_of(send("early", hello("stuck"))) == "name_taken"
