@@ -1,8 +1,9 @@
 // Answers that count only in part, or not at all.
+import json
 import server/scenarios { close }
 import ./messages {
-  answer, answer_with, code_of, counts_in, edit_list, edits_in, group, id_in, reply_in, request,
-  statuses_in, verdicts_in,
+  answer, answer_with, code_of, counts_in, edit_list, edits_in, field_of, group, id_in, reply_in,
+  request, statuses_in, verdicts_in,
 }
 import ./peers {
   ask_about, join_editor, join_plugin, read_lines, receive, respond, send, with_relay,
@@ -17,6 +18,17 @@ test "an edit far past the end is counted, and the rest still land" with scenari
     line = receive("editor")
     expect edits_in(line) == ["wild 3..3 !"]
     expect reply_in(line).combined.value.plugins[0].outside == 3
+  })
+}
+
+test "null in place of a list is a bad message, and none of that answer counts" with scenarios {
+  with_relay(() => {
+    join_plugin("p")
+    ask_about("teh")
+    line = answer_with(id_in(receive("p")), `"edits":null,"hints":` + edit_list([(0, 3, "typo")]))
+    expect code_of(send("p", line)) == "bad_message"
+    reply = receive("editor")
+    expect field_of(reply, "hints") == "[]" and statuses_in(reply) == ["p disconnected"]
   })
 }
 
@@ -105,6 +117,22 @@ test "an answer that has too much is refused, and costs another editor nothing" 
     expect receive("ann") == refusal
     expect send("fmt", answer(ids[1], [(0, 3, "the")])) == ""
     expect edits_in(receive("bob")) == ["fmt 0..3 the"]
+  })
+}
+
+test "a plugin that's refused and then leaves is still reported as refused" with scenarios {
+  with_relay(() => {
+    join_plugin("fmt")
+    join_plugin("spell")
+    join_editor("teh")
+    expect send("editor", request(1, 0, 3, deadline_ms: 30_000)) == ""
+    respond("fmt", List.filled(10_001, (0, 3, "")))
+    close("fmt")
+    expect receive("editor") == ""
+
+    bare = json.object().put("type", "answer").put("id", id_in(receive("spell"))).finish()
+    expect send("spell", bare) == ""
+    expect statuses_in(receive("editor")) == ["fmt refused", "spell answered"]
   })
 }
 

@@ -1,10 +1,12 @@
 // Opening and changing documents, and what a change does to a late suggestion.
 import server/scenarios { write_bytes }
 import ./messages {
-  Edit, answer, change, code_of, counts_in, editor_hello, edits_in, group, id_in, open, request,
-  verdicts_in, welcome,
+  Edit, answer, change, code_of, counts_in, editor_hello, edits_in, field_of, group, id_in, open,
+  request, verdicts_in, welcome,
 }
-import ./peers { ask_about, join_editor, join_plugin, receive, respond, send, with_relay }
+import ./peers {
+  ask_about, join_editor, join_plugin, read_lines, receive, respond, send, with_relay,
+}
 
 test "a document can be changed from when it's opened until it's closed" with scenarios {
   with_relay(() => {
@@ -23,6 +25,21 @@ test "a change that doesn't fit closes its document" with scenarios {
     expect code_of(send("editor", change(2, 3, 3, "x"))) == "out_of_range"
     expect code_of(send("editor", change(3, 0, 0, "x"))) == "not_open"
     expect send("editor", open("again") + "\n" + change(2, 3, 3, "x")) == ""
+  })
+}
+
+test "opening a document again with too much text closes it" with scenarios {
+  with_relay(() => {
+    join_plugin("silent")
+    join_editor("teh")
+    expect send("editor", request(7, 0, 3)) == ""
+    expect read_lines("editor", open("a".repeat(1_048_577)) + "\n", 2) == [
+      `{"type":"error","code":"too_large",`
+        + `"message":"the document would have over 1,048,576 characters","document":"a"}`,
+      `{"type":"error","code":"closed",`
+        + `"message":"the document was closed before the reply was ready","document":"a","id":7}`,
+    ]
+    expect code_of(send("editor", request(8, 0, 0))) == "not_open"
   })
 }
 
@@ -114,5 +131,21 @@ test "an edit doesn't land on the twin of a selection in a resent line" with sce
     respond("p", [(0, 4, "")])
     line = receive("editor")
     expect edits_in(line).is_empty() and counts_in(line) == ["p: 0 outside, 1 stale"]
+  })
+}
+
+test "a word that's sent again loses its hint, and a group that watches it" with scenarios {
+  with_relay(() => {
+    join_plugin("p")
+    ask_about("teh cat")
+    expect send("editor", change(2, 0, 3, "teh")) == ""
+    respond("p", [], [group("Fix", [(4, 7, "dog")], watch: [(0, 3)])], hints: [
+      (0, 3, "typo"),
+      (4, 7, "noun"),
+    ])
+    line = receive("editor")
+    expect edits_in(line).is_empty() and verdicts_in(line) == ["stale"]
+    expect field_of(line, "hints") == `[{"source":"p","start":4,"end":7,"text":"noun"}]`
+    expect counts_in(line) == ["p: 0 outside, 1 stale"]
   })
 }

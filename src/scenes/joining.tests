@@ -1,8 +1,9 @@
 // Who may join, and under what name.
+import json
 import tasks
 import server/scenarios { close, wait, write_bytes }
 import /src/main
-import ./messages { code_of, editor_hello, hello, welcome }
+import ./messages { code_of, editor_hello, hello, type_or_code_of, welcome }
 import ./peers { send, with_relay }
 
 test "a plugin's name is its own until it leaves" with scenarios {
@@ -33,6 +34,26 @@ test "there's room for 32 plugins" with scenarios {
   with_relay(() => {
     for i in 0..32 { expect send("plugin-{i}", hello("plugin-{i}")) == welcome }
     expect code_of(send("extra", hello("extra"))) == "too_many_plugins"
+  })
+}
+
+test "a plugin may have 64 kinds and 64 languages" with scenarios {
+  (kinds, languages, expected) =
+    each((64, 1, "welcome"), (65, 1, "bad_message"), (1, 64, "welcome"), (1, 65, "bad_message"))
+  line = json.object()
+    .put("type", "plugin")
+    .put("name", "p")
+    .texts("kinds", List.filled_by(kinds, i => "kind-{i}"))
+    .texts("languages", List.filled_by(languages, i => "language-{i}"))
+    .finish()
+  with_relay(() => { expect type_or_code_of(send("p", line)) == expected })
+}
+
+test "a first line may have 65,536 bytes" with scenarios {
+  (size, expected) = each((65_536, "welcome"), (65_537, "too_long"))
+  line = each(hello("p"), editor_hello())
+  with_relay(() => {
+    expect type_or_code_of(send("peer", line.pad_end(size))) == expected
   })
 }
 

@@ -95,9 +95,11 @@ pub fn group(label: Str, edits: [Edit], watch: [(Int, Int)] = []) -> Text {
 // An answer whose fields, after its id, are just as they're written.
 pub fn answer_with(id: Int, fields: Str) -> Text { "\{\"type\":\"answer\",\"id\":{id},{fields}}" }
 
-pub fn answer(id: Int, edits: [Edit], groups: [Text] = []) -> Text {
-  more = if groups.is_empty() { "" } else { ",\"groups\":[{groups.join(",")}]" }
-  answer_with(id, "\"edits\":{edit_list(edits)}{more}")
+pub fn answer(id: Int, edits: [Edit], groups: [Text] = [], hints: [Edit] = []) -> Text {
+  var line = answer_with(id, "\"edits\":{edit_list(edits)}")
+  if not groups.is_empty() { line = with_field(line, "groups", "[{groups.join(",")}]") }
+  if not hints.is_empty() { line = with_field(line, "hints", edit_list(hints)) }
+  line
 }
 
 // ## Reading
@@ -107,6 +109,15 @@ pub const welcome = `{"type":"welcome"}`
 pub fn field_of(line: Str, name: Str) -> Text { json.parse(line).at(name).json() }
 
 pub fn code_of(line: Str) -> Text { json.parse(line).at("code").text() }
+
+// An error's code, or any other message's type.
+pub fn type_or_code_of(line: Str) -> Text {
+  if field_of(line, "type") == `"error"` {
+    code_of(line)
+  } else {
+    json.parse(line).at("type").text()
+  }
+}
 
 pub fn id_in(line: Str) -> Int { json.parse(line).at("id").int() }
 

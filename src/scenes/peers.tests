@@ -45,7 +45,7 @@ pub fn ask_about(text: Str, typed: Str = "", at: Int = 0, regions: Str = "[]") {
 }
 
 // Reads a plugin's next request, and answers it.
-pub fn respond(plugin: Str, edits: [Edit], groups: [Text] = []) {
+pub fn respond(plugin: Str, edits: [Edit], groups: [Text] = [], hints: [Edit] = []) {
   id = id_in(receive(plugin))
-  expect send(plugin, answer(id, edits, groups)) == ""
+  expect send(plugin, answer(id, edits, groups, hints)) == ""
 }

@@ -2,9 +2,12 @@
 import json
 import server/scenarios { wait }
 import ./messages {
-  answer, change, code_of, deadline_in, edits_in, id_in, open, reply_in, request, statuses_in,
+  answer, change, code_of, deadline_in, edits_in, field_of, id_in, open, reply_in, request,
+  statuses_in, type_or_code_of,
 }
-import ./peers { join_editor, join_plugin, receive, respond, send, with_relay }
+import ./peers {
+  ask_about, join_editor, join_plugin, read_lines, receive, respond, send, with_relay,
+}
 
 test "answers are merged, shifted past typing, and named" with scenarios {
   with_relay(() => {
@@ -29,6 +32,20 @@ test "answers are merged, shifted past typing, and named" with scenarios {
   })
 }
 
+test "an edit that changes nothing still wins a collision" with scenarios {
+  with_relay(() => {
+    join_plugin("fmt")
+    join_plugin("spell")
+    ask_about("teh cat")
+    respond("spell", [(0, 3, "the")])
+    respond("fmt", [(0, 7, "teh cat")])
+    line = receive("editor")
+    expect edits_in(line) == ["fmt 0..7 teh cat"]
+    expect field_of(line, "set_aside")
+      == `[{"suggestion":{"source":"spell","start":0,"end":3,"text":"the"},"collides_with":"fmt"}]`
+  })
+}
+
 test "requests on two documents each get their own text, answers and version" with scenarios {
   with_relay(() => {
     join_plugin("spell")
@@ -48,6 +65,22 @@ test "requests on two documents each get their own text, answers and version" wi
     first = receive("editor")
     expect first.starts_with(`{"type":"reply","id":1,"document":"a","version":1,`)
     expect edits_in(first) == ["spell 0..3 the"]
+  })
+}
+
+test "requests that the editor gave one id each get their own reply" with scenarios {
+  with_relay(() => {
+    join_plugin("p")
+    join_editor("teh")
+    expect send("editor", request(5, 0, 3) + "\n" + request(5, 0, 3)) == ""
+    ids = receive("p").lines().map(line => id_in(line))
+    expect ids.size == 2 and ids[0] != ids[1]
+
+    expect send("p", answer(ids[1], [(0, 3, "B")])) == ""
+    expect send("p", answer(ids[0], [(0, 3, "A")])) == ""
+    replies = receive("editor").lines()
+    expect replies.map(line => id_in(line)) == [5, 5]
+    expect replies.map(line => edits_in(line).join(",")) == ["p 0..3 B", "p 0..3 A"]
   })
 }
 
@@ -97,6 +130,19 @@ test "a request that's refused says which it was" with scenarios {
     expect code_of(send("editor", request(128, 0, 3))) == "too_many_requests"
     wait(5s)
     expect receive("editor").lines().map(line => reply_in(line).id) == List.filled_by(128, id => id)
+  })
+}
+
+test "a request may have 10,000 regions" with scenarios {
+  (count, expected) = each((10_000, "reply"), (10_001, "bad_message"))
+  regions = List.filled_by(count, at => {
+    json.object().put("start", at).put("end", at + 1).put("language", "js").finish()
+  })
+
+  with_relay(() => {
+    join_editor("a".repeat(count))
+    line = request(1, 0, count, regions: "[{regions.join(",")}]")
+    expect type_or_code_of(read_lines("editor", "{line}\n", 1)[0]) == expected
   })
 }
 

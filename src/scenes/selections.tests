@@ -145,3 +145,14 @@ test "requests that wait together each keep their own range" with scenarios {
       == [(1, [1]), (2, [1, 5, 9]), (3, [9])]
   })
 }
+
+test "only_range keeps half of a move that isn't a group" with scenarios {
+  with_relay(() => {
+    join_plugin("sort")
+    join_editor("import sys\nimport os\n")
+    expect send("editor", request(1, 11, 21, only_range: true)) == ""
+    respond("sort", [(11, 21, ""), (0, 0, "import os\n")])
+    line = receive("editor")
+    expect edits_in(line) == ["sort 11..21 "] and counts_in(line) == ["sort: 1 outside, 0 stale"]
+  })
+}
