@@ -36,6 +36,11 @@ class Peer:
     def ask(self, id, end, kind="fix", start=0, **more):
         self.send(type="request", id=id, document="a", kind=kind, start=start, end=end, **more)
 
+    def send_answer(self, id, fields):
+        """`fields` come from `encoded`."""
+        self.socket.sendall(b'{"type":"answer","id":%d,' % id)
+        self.socket.sendall(fields)
+
     def close(self):
         self.socket.shutdown(socket.SHUT_WR)
         self.lines.read()  # The relay closes its side once the name is free.
@@ -57,8 +62,12 @@ def running_relay(**settings):
         relay.wait()
 
 
-def plugin(name, priority=0):
-    return Peer(type="plugin", name=name, kinds=["fix"], languages=["*"], priority=priority)
+def plugin(name, priority=0, kind="fix"):
+    return Peer(type="plugin", name=name, kinds=[kind], languages=["*"], priority=priority)
+
+
+def many_plugins(count, kind="fix"):
+    return [plugin(f"plugin-{i}", kind=kind) for i in range(count)]
 
 
 def editor_with(text):
@@ -69,6 +78,16 @@ def editor_with(text):
 
 def edit(start, end, text="x"):
     return {"start": start, "end": end, "text": text}
+
+
+def encoded(**fields):
+    """The rest of an answer's line after its id, so that a large one is only encoded once."""
+    return json.dumps(fields).encode()[1:] + b"\n"
+
+
+def divided(edits, size, **more):
+    starts = range(0, len(edits), size)
+    return [{"label": "Fix", "edits": edits[at : at + size], **more} for at in starts]
 
 
 def burst_of(changes):
@@ -234,7 +253,7 @@ def typing_before_an_answer():
 
 def most_plugins_and_edits():
     """32 plugins send 10,000 edits and hints each, after 10,000 changes to the largest document."""
-    plugins = [plugin(f"plugin-{i}") for i in range(32)]
+    plugins = many_plugins(32)
     editor = editor_with("😀" * MAX_SIZE)
     regions = [{"start": i * 100, "end": i * 100 + 50, "language": "js"} for i in range(10_000)]
     editor.ask(1, MAX_SIZE, deadline_ms=60_000, regions=regions)
@@ -256,7 +275,7 @@ def most_plugins_and_edits():
 
 def most_edits_around_a_selection():
     """32 plugins send 10,000 edits and hints each, and half of the largest text is selected."""
-    plugins = [plugin(f"plugin-{i}") for i in range(32)]
+    plugins = many_plugins(32)
     editor = editor_with("😀" * MAX_SIZE)
     editor.ask(1, 750_000, start=250_000, deadline_ms=60_000, only_range=True)
     editor.send(type="change", document="a", version=1, **edit(0, 200_000, ""))
@@ -279,7 +298,7 @@ def time_combining(answers):
     plugins = [plugin(f"plugin-{i}", -i) for i in range(len(answers))]
     editor.ask(1, 0, deadline_ms=60_000)
     for peer, answer in zip(plugins, answers):
-        peer.socket.sendall(answer.replace(b"ID", b"%d" % peer.receive()["id"], 1))
+        peer.send_answer(peer.receive()["id"], answer)
     for peer in plugins:
         peer.close()
     started = time.monotonic()
@@ -291,15 +310,6 @@ def time_combining(answers):
     return delay, reply
 
 
-def answer_line(**answer):
-    return b'{"type":"answer","id":ID,' + json.dumps(answer).encode()[1:] + b"\n"
-
-
-def divided(edits, size, **more):
-    starts = range(0, len(edits), size)
-    return [{"label": "Fix", "edits": edits[at : at + size], **more} for at in starts]
-
-
 def groups_are_as_quick_as_lone_edits():
     """Each edit goes before all that its plugin has listed so far, which is worst for a list."""
     edits = [[edit(i * 100 + n, i * 100 + n + 1) for i in range(9999, -1, -1)] for n in range(4)]
@@ -309,9 +319,9 @@ def groups_are_as_quick_as_lone_edits():
         assert len(json.loads(runs[0][1])["edits"]) == 40_000
         return min(delay for delay, _ in runs)
 
-    lone = best_time([answer_line(edits=own) for own in edits])
+    lone = best_time([encoded(edits=own) for own in edits])
     for size in [1, 2, 100, 10_000]:
-        grouped = best_time([answer_line(groups=divided(own, size)) for own in edits])
+        grouped = best_time([encoded(groups=divided(own, size)) for own in edits])
         print(f"  groups of {size}: {grouped / lone:.1f} times as long as lone edits")
         assert grouped < 5 * lone, (size, grouped, lone)  # The groups' reports take time to write.
 
@@ -320,7 +330,7 @@ def most_groups():
     """31 plugins send 10,000 groups each, with the longest labels, and all watch the whole text."""
     more = {"label": "\1" * 200, "watch": [{"start": 0, "end": MAX_SIZE}]}
     groups = divided([edit(i * 100, i * 100 + 99) for i in range(10_000)], 1, **more)
-    _, reply = time_combining([answer_line(groups=groups)] * 31)
+    _, reply = time_combining([encoded(groups=groups)] * 31)
     assert reply.count(b'"status":"included"') == 10_000
     assert reply.count(b'"collides_with":"plugin-0"') == 300_000
     assert reply.endswith(b'"group":309999}],"collides_with":"plugin-0"}]}\n')
@@ -435,7 +445,7 @@ def largest_document():
 def longest_request():
     """Everything in it is at its limit, in characters that take six bytes to write."""
     name, document = "\1" * 64, "\1" * 4096
-    reader = Peer(type="plugin", name="reader", kinds=[name], languages=["*"])
+    reader = plugin("reader", kind=name)
     editor = Peer(type="editor")
     editor.send(type="open", document=document, language=name, version=0, text="\1" * MAX_SIZE)
     starts = range(MAX_SIZE - 20_000, MAX_SIZE, 2)
@@ -504,14 +514,13 @@ def deadline_in_a_burst_of_changes():
 
 
 @contextmanager
-def bystander():
-    """Meanwhile, another editor keeps asking a silent plugin, and each reply has to be on time."""
-    silent = Peer(type="plugin", name="silent", kinds=["other"], languages=["*"])
+def editor_that_keeps_asking(ask):
+    """Meanwhile, an editor with next to nothing open is passed to `ask`, over and over."""
     editor, is_over = editor_with("teh"), threading.Event()
 
     def keep_asking():
         while not is_over.is_set():
-            time_reply(editor, 10, kind="other")
+            ask(editor)
 
     with ThreadPoolExecutor() as pool:
         asking = pool.submit(keep_asking)
@@ -521,18 +530,26 @@ def bystander():
             is_over.set()
         asking.result()
     editor.close()
+
+
+@contextmanager
+def bystander():
+    """Meanwhile, another editor keeps asking a silent plugin, and each reply has to be on time."""
+    silent = plugin("silent", kind="other")
+    with editor_that_keeps_asking(lambda editor: time_reply(editor, 10, kind="other")):
+        yield
     silent.close()
 
 
 def deadline_beside_the_largest_reply():
-    plugins, editor = [plugin(f"plugin-{i}") for i in range(31)], editor_with("a" * 5000)
+    plugins, editor = many_plugins(31), editor_with("a" * 5000)
     editor.ask(1, 0, deadline_ms=60_000)
     (id,) = {peer.receive()["id"] for peer in plugins}
     edits = [edit(i, i + 1, "\n" * 750) for i in range(5000)]
-    answer = json.dumps(dict(type="answer", id=id, edits=edits, hints=edits)).encode() + b"\n"
+    answer = encoded(edits=edits, hints=edits)
     with bystander():
         for peer in plugins:
-            peer.socket.sendall(answer)
+            peer.send_answer(id, answer)
         size = 0
         while not (piece := editor.lines.readline(1 << 20)).endswith(b"\n"):
             assert piece
@@ -561,15 +578,14 @@ def deadline_beside_long_lines():
 
 def deadline_beside_refused_answers():
     """Many plugins send the most groups that fit in a line, and are still there afterward."""
-    plugins, editor = [plugin(f"plugin-{i}") for i in range(12)], editor_with("teh")
-    answer = answer_line(groups=divided([edit(0, 0)], 1) * (MAX_LINE // 67))
-    assert MAX_LINE * 0.98 < len(answer) < MAX_LINE - 20
+    plugins, editor = many_plugins(12), editor_with("teh")
+    answer = encoded(groups=divided([edit(0, 0)], 1) * (MAX_LINE // 67))
+    assert MAX_LINE * 0.98 < len(answer) < MAX_LINE - 45  # That leaves room for the type and id.
     editor.ask(1, 0, deadline_ms=60_000)
     (id,) = {peer.receive()["id"] for peer in plugins}
-    answer = answer.replace(b"ID", b"%d" % id, 1)
     with bystander():
         for peer in plugins:
-            peer.socket.sendall(answer)
+            peer.send_answer(id, answer)
         assert [each["status"] for each in editor.receive()["plugins"]] == ["refused"] * 12
     editor.ask(2, 0)
     assert [peer.receive()["type"] for peer in plugins] == ["request"] * 12
@@ -579,7 +595,7 @@ def deadline_beside_refused_answers():
 
 def deadline_beside_long_requests():
     """Each of many plugins is sent the document that takes longest to write."""
-    plugins, editor = [plugin(f"plugin-{i}") for i in range(31)], editor_with("\1" * MAX_SIZE)
+    plugins, editor = many_plugins(31), editor_with("\1" * MAX_SIZE)
     wait_until_read(editor)
     with bystander():
         time_reply(editor, 20)
@@ -589,15 +605,14 @@ def deadline_beside_long_requests():
 
 def deadline_beside_many_edits():
     """Eight replies of 600,000 suggestions are combined at once, when the last plugin leaves."""
-    last, *plugins = [plugin(f"plugin-{i}") for i in range(31)]
+    last, *plugins = many_plugins(31)
     editors = [editor_with("a" * 10_000) for _ in range(8)]
-    edits = json.dumps([edit(i, i + 1) for i in range(10_000)])
+    edits = [edit(i, i + 1) for i in range(10_000)]
+    answer = encoded(edits=edits, hints=edits)
     for editor in editors:
         editor.ask(1, 0, deadline_ms=60_000)
         for peer in plugins:
-            id = peer.receive()["id"]
-            answer = f'{{"type":"answer","id":{id},"edits":{edits},"hints":{edits}}}'
-            peer.socket.sendall(answer.encode() + b"\n")
+            peer.send_answer(peer.receive()["id"], answer)
     for peer in plugins:
         peer.close()
     with bystander():
@@ -617,26 +632,6 @@ def greedy_editor():
     return greedy
 
 
-def answers_when_memory_is_short():
-    """One editor's requests to a silent plugin fill the relay, while another's plugin answers."""
-    spell = Peer(type="plugin", name="spell", kinds=["other"], languages=["*"])
-    editor = editor_with("teh")
-    editor.ask(1, 0, "other", deadline_ms=60_000)
-    id = spell.receive()["id"]
-
-    silent, greedy = plugin("silent"), greedy_editor()
-    spell.send(type="answer", id=id, edits=[edit(0, 3)])
-    reply = editor.receive()
-    assert reply["edits"] == [{"source": "spell", **edit(0, 3)}], reply
-    for peer in [greedy, silent, editor, spell]:
-        peer.close()
-
-
-def other_plugins(count):
-    hello = dict(type="plugin", kinds=["other"], languages=["*"])
-    return [Peer(name=f"other-{i}", **hello) for i in range(count)]
-
-
 def receive_reply_or_full(editor, id):
     response = editor.receive()
     assert response["type"] == "reply" or response["code"] == "full", response
@@ -644,30 +639,52 @@ def receive_reply_or_full(editor, id):
     return response
 
 
+def ask_nobody(editor):
+    """No plugin answers this kind, so there has to be a response at once."""
+    editor.ask(99, 3, "nobody's")
+    return receive_reply_or_full(editor, 99)
+
+
 def check_recovers(editor):
     """Its document is still open, it's sent no second response, and the memory is soon free."""
     for _ in range(100):
-        editor.ask(99, 3, "nobody's")
-        if receive_reply_or_full(editor, 99)["type"] == "reply":
+        if ask_nobody(editor)["type"] == "reply":
             return
         time.sleep(0.05)
     assert False, "the relay is still full"
 
 
-def reply_beside_a_greedy_editor():
-    (spell,), editor = other_plugins(1), editor_with("teh")
+def answer_beside_a_greedy_editor(text):
+    """One editor's requests to a silent plugin fill the relay, and then another's plugin answers.
+
+    Returns the response, and the peers other than the greedy editor, which has left.
+    """
+    spell, editor = plugin("spell", kind="other"), editor_with("teh")
     editor.ask(1, 3, "other", deadline_ms=60_000)
     id = spell.receive()["id"]
     silent, greedy = plugin("silent"), greedy_editor()
-    spell.send(type="answer", id=id, edits=[edit(0, 3, "x" * 6_000_000)])
-    receive_reply_or_full(editor, 1)
+    spell.send(type="answer", id=id, edits=[edit(0, 3, text)])
+    response = receive_reply_or_full(editor, 1)
     greedy.close()
     check_recovers(editor)
-    crash(silent)
+    return response, [silent, editor, spell]
+
+
+def short_answer_when_memory_is_short():
+    reply, peers = answer_beside_a_greedy_editor("x")
+    assert reply["edits"] == [{"source": "spell", **edit(0, 3)}], reply
+    for peer in peers:
+        peer.close()
+
+
+def long_answer_when_memory_is_short():
+    _, peers = answer_beside_a_greedy_editor("x" * 6_000_000)
+    for peer in peers:
+        crash(peer)  # The relay may already have cut a plugin off.
 
 
 def reply_of_five_long_hints():
-    plugins, editor = other_plugins(5), editor_with("teh")
+    plugins, editor = many_plugins(5, "other"), editor_with("teh")
     editor.ask(1, 3, "other", deadline_ms=60_000)
     for peer in plugins:
         peer.send(type="answer", id=peer.receive()["id"], hints=[edit(0, 3, "x" * 15_000_000)])
@@ -675,28 +692,9 @@ def reply_of_five_long_hints():
     check_recovers(editor)
 
 
-@contextmanager
-def editor_that_keeps_asking():
-    """Meanwhile, an editor with next to nothing open has to get a response to every request."""
-    editor, is_over = editor_with("teh"), threading.Event()
-
-    def keep_asking():
-        while not is_over.is_set():
-            editor.ask(1, 0, "nobody's")
-            receive_reply_or_full(editor, 1)
-
-    with ThreadPoolExecutor() as pool:
-        asking = pool.submit(keep_asking)
-        try:
-            yield
-        finally:
-            is_over.set()
-        asking.result()
-
-
 def responses_to(count, hints, documents, is_crowded):
     """Two editors have that many large documents, and get `hints` from each of `count` plugins."""
-    last, *plugins = other_plugins(count + 1)
+    last, *plugins = many_plugins(count + 1, "other")
     silent, editors = plugin("silent"), [editor_with("teh"), editor_with("teh")]
     for editor in editors:
         for name in range(documents):
@@ -708,14 +706,14 @@ def responses_to(count, hints, documents, is_crowded):
     ids = [[peer.receive()["id"] for _ in editors] for peer in plugins]
     greedy = greedy_editor() if is_crowded else None
 
-    answer = answer_line(hints=hints)
+    answer = encoded(hints=hints)
     for peer, own in zip(plugins, ids):
         with suppress(ConnectionError):  # A plugin is still cut off if its answer doesn't fit.
             for id in own:
-                peer.socket.sendall(answer.replace(b"ID", b"%d" % id, 1))
+                peer.send_answer(id, answer)
         with suppress(OSError):
             peer.close()
-    with editor_that_keeps_asking():
+    with editor_that_keeps_asking(ask_nobody):
         last.socket.shutdown(socket.SHUT_WR)
         responses = [receive_reply_or_full(editor, 1) for editor in editors]
 
@@ -797,7 +795,11 @@ with running_relay():
         started = time.monotonic()
         check()
         print(f"{check.__name__}: {time.monotonic() - started:.1f} s")
-for check in [answers_when_memory_is_short, reply_beside_a_greedy_editor, reply_of_five_long_hints]:
+for check in [
+    short_answer_when_memory_is_short,
+    long_answer_when_memory_is_short,
+    reply_of_five_long_hints,
+]:
     with running_relay(STET_MEMORY="300M"):
         check()
 one_response_whatever_fills_the_memory()
