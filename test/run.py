@@ -9,19 +9,20 @@ import subprocess
 import threading
 import time
 from collections import Counter
-from concurrent.futures import ThreadPoolExecutor
+from concurrent.futures import ProcessPoolExecutor, ThreadPoolExecutor
 from contextlib import contextmanager, suppress
+from functools import partial
 from itertools import combinations, product
 
-PORT = int(os.environ["PORT"])
+PROGRAM = os.environ["PROGRAM"]
 MAX_SIZE = 1 << 20
 MAX_LINE = 16 << 20
 MAX_LATENESS = 0.1
 
 
 class Peer:
-    def __init__(self, **hello):
-        self.socket = socket.create_connection(("127.0.0.1", PORT), timeout=60)
+    def __init__(self, port, **hello):
+        self.socket = socket.create_connection(("127.0.0.1", port), timeout=60)
         self.socket.setsockopt(socket.IPPROTO_TCP, socket.TCP_NODELAY, 1)
         self.lines = self.socket.makefile("rb")
         self.send(**hello)
@@ -48,32 +49,39 @@ class Peer:
         self.socket.close()
 
 
+class Relay:
+    """A relay that's running, for peers to dial."""
+
+    def __init__(self, port):
+        self.port = port
+
+    def plugin(self, name, priority=0, kind="fix"):
+        profile = dict(name=name, kinds=[kind], languages=["*"], priority=priority)
+        return Peer(self.port, type="plugin", **profile)
+
+    def many_plugins(self, count, kind="fix"):
+        return [self.plugin(f"plugin-{i}", kind=kind) for i in range(count)]
+
+    def editor_with(self, text):
+        editor = Peer(self.port, type="editor")
+        editor.send(type="open", document="a", language="prose", version=0, text=text)
+        return editor
+
+
 @contextmanager
-def running_relay(**settings):
-    command = [os.environ["PROGRAM"], "--port", str(PORT)]
-    relay = subprocess.Popen(command, env=os.environ | settings, stdout=subprocess.PIPE)
+def running_relay(settings):
+    """It listens on any port that's free, so that several can run at once."""
+    command = [PROGRAM, "--port", "0"]
+    process = subprocess.Popen(command, env=os.environ | settings, stdout=subprocess.PIPE)
     try:
-        assert relay.stdout.readline().startswith(b"listening")
-        yield
-        relay.terminate()
-        assert relay.wait(10) == 0
+        line = process.stdout.readline()
+        assert line.startswith(b"listening")
+        yield Relay(int(line.rpartition(b":")[2]))
+        process.terminate()
+        assert process.wait(10) == 0
     finally:
-        relay.kill()
-        relay.wait()
-
-
-def plugin(name, priority=0, kind="fix"):
-    return Peer(type="plugin", name=name, kinds=[kind], languages=["*"], priority=priority)
-
-
-def many_plugins(count, kind="fix"):
-    return [plugin(f"plugin-{i}", kind=kind) for i in range(count)]
-
-
-def editor_with(text):
-    editor = Peer(type="editor")
-    editor.send(type="open", document="a", language="prose", version=0, text=text)
-    return editor
+        process.kill()
+        process.wait()
 
 
 def edit(start, end, text="x"):
@@ -174,10 +182,10 @@ def check_only_selection_changes(shown, text, selection, edits):
     assert set(text) - set(applied) <= set(shown[selection[0] : selection[1]])
 
 
-def random_typing():
+def random_typing(relay):
     """The model tells every character apart. In half the trials, they look alike to the relay."""
     rng, statuses = random.Random(1), Counter()
-    plugins = {name: plugin(name, -rank) for rank, name in enumerate(["c", "a", "b"])}
+    plugins = {name: relay.plugin(name, -rank) for rank, name in enumerate(["c", "a", "b"])}
 
     def random_span(size):
         start = rng.randint(0, size)
@@ -194,7 +202,7 @@ def random_typing():
         fresh = map(chr, codes)
         text = shown = "".join(next(fresh) for _ in range(rng.randrange(20)))
         looks = {code: rng.choice("aab") for code in codes} if trial % 2 else {}
-        editor = editor_with(text.translate(looks))
+        editor = relay.editor_with(text.translate(looks))
         if trial < 2000:
             selection = None
             editor.ask(1, len(text), deadline_ms=60_000)
@@ -237,9 +245,9 @@ def random_typing():
         peer.close()
 
 
-def typing_before_an_answer():
+def typing_before_an_answer(relay):
     """All 100 changes are sent before the plugin answers, so the reply has to fit them."""
-    spell, editor = plugin("spell"), editor_with("teh".ljust(MAX_SIZE // 2))
+    spell, editor = relay.plugin("spell"), relay.editor_with("teh".ljust(MAX_SIZE // 2))
     editor.ask(1, 3, deadline_ms=60_000)
     id = spell.receive()["id"]
     editor.socket.sendall(burst_of([edit(0, 0)] * 100))
@@ -251,10 +259,10 @@ def typing_before_an_answer():
     spell.close()
 
 
-def most_plugins_and_edits():
+def most_plugins_and_edits(relay):
     """32 plugins send 10,000 edits and hints each, after 10,000 changes to the largest document."""
-    plugins = many_plugins(32)
-    editor = editor_with("😀" * MAX_SIZE)
+    plugins = relay.many_plugins(32)
+    editor = relay.editor_with("😀" * MAX_SIZE)
     regions = [{"start": i * 100, "end": i * 100 + 50, "language": "js"} for i in range(10_000)]
     editor.ask(1, MAX_SIZE, deadline_ms=60_000, regions=regions)
     ids = [peer.receive()["id"] for peer in plugins]
@@ -273,10 +281,10 @@ def most_plugins_and_edits():
         peer.close()
 
 
-def most_edits_around_a_selection():
+def most_edits_around_a_selection(relay):
     """32 plugins send 10,000 edits and hints each, and half of the largest text is selected."""
-    plugins = many_plugins(32)
-    editor = editor_with("😀" * MAX_SIZE)
+    plugins = relay.many_plugins(32)
+    editor = relay.editor_with("😀" * MAX_SIZE)
     editor.ask(1, 750_000, start=250_000, deadline_ms=60_000, only_range=True)
     editor.send(type="change", document="a", version=1, **edit(0, 200_000, ""))
     wait_until_read(editor)
@@ -292,10 +300,10 @@ def most_edits_around_a_selection():
         peer.close()
 
 
-def time_combining(answers):
+def time_combining(relay, answers):
     """Returns how long a reply took to start once its last plugin had left, and the reply."""
-    last, editor = plugin("last"), editor_with("a" * MAX_SIZE)
-    plugins = [plugin(f"plugin-{i}", -i) for i in range(len(answers))]
+    last, editor = relay.plugin("last"), relay.editor_with("a" * MAX_SIZE)
+    plugins = [relay.plugin(f"plugin-{i}", -i) for i in range(len(answers))]
     editor.ask(1, 0, deadline_ms=60_000)
     for peer, answer in zip(plugins, answers):
         peer.send_answer(peer.receive()["id"], answer)
@@ -310,12 +318,12 @@ def time_combining(answers):
     return delay, reply
 
 
-def groups_are_as_quick_as_lone_edits():
+def groups_are_as_quick_as_lone_edits(relay):
     """Each edit goes before all that its plugin has listed so far, which is worst for a list."""
     edits = [[edit(i * 100 + n, i * 100 + n + 1) for i in range(9999, -1, -1)] for n in range(4)]
 
     def best_time(answers):
-        runs = [time_combining(answers) for _ in range(5)]
+        runs = [time_combining(relay, answers) for _ in range(5)]
         assert len(json.loads(runs[0][1])["edits"]) == 40_000
         return min(delay for delay, _ in runs)
 
@@ -326,20 +334,20 @@ def groups_are_as_quick_as_lone_edits():
         assert grouped < 5 * lone, (size, grouped, lone)  # The groups' reports take time to write.
 
 
-def most_groups():
+def most_groups(relay):
     """31 plugins send 10,000 groups each, with the longest labels, and all watch the whole text."""
     more = {"label": "\1" * 200, "watch": [{"start": 0, "end": MAX_SIZE}]}
     groups = divided([edit(i * 100, i * 100 + 99) for i in range(10_000)], 1, **more)
-    _, reply = time_combining([encoded(groups=groups)] * 31)
+    _, reply = time_combining(relay, [encoded(groups=groups)] * 31)
     assert reply.count(b'"status":"included"') == 10_000
     assert reply.count(b'"collides_with":"plugin-0"') == 300_000
     assert reply.endswith(b'"group":309999}],"collides_with":"plugin-0"}]}\n')
 
 
-def long_lines_both_ways():
+def long_lines_both_ways(relay):
     """A plugin with one thread writes long answers while long requests are queued for it."""
     text = "😀" * MAX_SIZE
-    formatter, editor = plugin("format"), editor_with(text)
+    formatter, editor = relay.plugin("format"), relay.editor_with(text)
 
     def answer_each():
         for _ in range(6):
@@ -363,10 +371,10 @@ def long_lines_both_ways():
     editor.close()
 
 
-def check_answer_counts(size, queued, then):
+def check_answer_counts(relay, size, queued, then):
     """A plugin answers the first of many requests at once, and then does `then`."""
     name = f"{then.__name__}-{size}"
-    slow, editor = plugin(name), editor_with("a" * size)
+    slow, editor = relay.plugin(name), relay.editor_with("a" * size)
     editor.ask(0, 0, deadline_ms=10_000)
     id = slow.receive()["id"]
     for later in range(1, queued + 1):
@@ -400,16 +408,16 @@ def crash(peer):
     peer.socket.close()
 
 
-def answers_of_a_plugin_that_is_behind():
+def answers_of_a_plugin_that_is_behind(relay):
     """A timely answer counts, however far behind its plugin is and whatever it does next."""
     for size, queued in [(10, 1), (100_000, 127), (MAX_SIZE, 20)]:
         for then in [hang, read_one_more, talk_nonsense, crash]:
-            check_answer_counts(size, queued, then)
+            check_answer_counts(relay, size, queued, then)
 
 
-def plugin_that_is_slower_than_the_typing():
+def plugin_that_is_slower_than_the_typing(relay):
     """It's asked every 100 ms and takes 150, so it skips what it can't finish in time."""
-    slow, editor = plugin("slow"), editor_with("teh cat")
+    slow, editor = relay.plugin("slow"), relay.editor_with("teh cat")
 
     def answer_in_time():
         for _ in range(50):
@@ -431,8 +439,8 @@ def plugin_that_is_slower_than_the_typing():
     slow.close()
 
 
-def largest_document():
-    editor = editor_with("😀" * (MAX_SIZE + 1))
+def largest_document(relay):
+    editor = relay.editor_with("😀" * (MAX_SIZE + 1))
     assert editor.receive()["code"] == "too_large"
     editor.send(type="open", document="a", language="prose", version=0, text="😀" * MAX_SIZE)
     editor.send(type="change", document="a", version=1, **edit(0, 0))
@@ -442,11 +450,11 @@ def largest_document():
     editor.close()
 
 
-def longest_request():
+def longest_request(relay):
     """Everything in it is at its limit, in characters that take six bytes to write."""
     name, document = "\1" * 64, "\1" * 4096
-    reader = plugin("reader", kind=name)
-    editor = Peer(type="editor")
+    reader = relay.plugin("reader", kind=name)
+    editor = Peer(relay.port, type="editor")
     editor.send(type="open", document=document, language=name, version=0, text="\1" * MAX_SIZE)
     starts = range(MAX_SIZE - 20_000, MAX_SIZE, 2)
     regions = [{"start": at, "end": at + 1, "language": name} for at in starts]
@@ -492,9 +500,9 @@ def time_reply(editor, deadline_ms, then=b"", kind="fix"):
     return reply, delay
 
 
-def deadline_with_a_stuck_plugin():
+def deadline_with_a_stuck_plugin(relay):
     """The plugin never reads, so its socket fills up."""
-    stuck, editor = plugin("stuck"), editor_with("😀" * MAX_SIZE)
+    stuck, editor = relay.plugin("stuck"), relay.editor_with("😀" * MAX_SIZE)
     wait_until_read(editor)
     delays = [time_reply(editor, 200)[1] for _ in range(9)]
     assert sorted(delays)[4] < 0.3, delays  # Most are on time with nothing excused.
@@ -502,9 +510,9 @@ def deadline_with_a_stuck_plugin():
     stuck.close()
 
 
-def deadline_in_a_burst_of_changes():
+def deadline_in_a_burst_of_changes(relay):
     """Each change moves the whole of the largest document, so the burst outlasts the deadline."""
-    silent, editor = plugin("silent"), editor_with("😀" * (MAX_SIZE - 1))
+    silent, editor = relay.plugin("silent"), relay.editor_with("😀" * (MAX_SIZE - 1))
     burst = burst_of([edit(0, 0), edit(0, 1, "")] * 2000)
     for _ in range(5):
         wait_until_read(editor)
@@ -514,9 +522,9 @@ def deadline_in_a_burst_of_changes():
 
 
 @contextmanager
-def editor_that_keeps_asking(ask):
+def editor_that_keeps_asking(relay, ask):
     """Meanwhile, an editor with next to nothing open is passed to `ask`, over and over."""
-    editor, is_over = editor_with("teh"), threading.Event()
+    editor, is_over = relay.editor_with("teh"), threading.Event()
 
     def keep_asking():
         while not is_over.is_set():
@@ -533,21 +541,21 @@ def editor_that_keeps_asking(ask):
 
 
 @contextmanager
-def bystander():
+def bystander(relay):
     """Meanwhile, another editor keeps asking a silent plugin, and each reply has to be on time."""
-    silent = plugin("silent", kind="other")
-    with editor_that_keeps_asking(lambda editor: time_reply(editor, 10, kind="other")):
+    silent = relay.plugin("silent", kind="other")
+    with editor_that_keeps_asking(relay, lambda editor: time_reply(editor, 10, kind="other")):
         yield
     silent.close()
 
 
-def deadline_beside_the_largest_reply():
-    plugins, editor = many_plugins(31), editor_with("a" * 5000)
+def deadline_beside_the_largest_reply(relay):
+    plugins, editor = relay.many_plugins(31), relay.editor_with("a" * 5000)
     editor.ask(1, 0, deadline_ms=60_000)
     (id,) = {peer.receive()["id"] for peer in plugins}
     edits = [edit(i, i + 1, "\n" * 750) for i in range(5000)]
     answer = encoded(edits=edits, hints=edits)
-    with bystander():
+    with bystander(relay):
         for peer in plugins:
             peer.send_answer(id, answer)
         size = 0
@@ -560,12 +568,12 @@ def deadline_beside_the_largest_reply():
         peer.close()
 
 
-def deadline_beside_long_lines():
+def deadline_beside_long_lines(relay):
     """Many peers finish a line at once, of the sort that takes longest to read."""
     junk = b'{"junk":[' + b"0," * (MAX_LINE // 2 - 50) + b'0],"type":"close"}'
-    for join in [plugin, lambda _: editor_with("")]:
+    for join in [relay.plugin, lambda _: relay.editor_with("")]:
         peers = [join(f"plugin-{i}") for i in range(12)]
-        with bystander():
+        with bystander(relay):
             for peer in peers:
                 peer.socket.sendall(junk)
             time.sleep(0.1)
@@ -576,14 +584,14 @@ def deadline_beside_long_lines():
             peer.close()
 
 
-def deadline_beside_refused_answers():
+def deadline_beside_refused_answers(relay):
     """Many plugins send the most groups that fit in a line, and are still there afterward."""
-    plugins, editor = many_plugins(12), editor_with("teh")
+    plugins, editor = relay.many_plugins(12), relay.editor_with("teh")
     answer = encoded(groups=divided([edit(0, 0)], 1) * (MAX_LINE // 67))
     assert MAX_LINE * 0.98 < len(answer) < MAX_LINE - 45  # That leaves room for the type and id.
     editor.ask(1, 0, deadline_ms=60_000)
     (id,) = {peer.receive()["id"] for peer in plugins}
-    with bystander():
+    with bystander(relay):
         for peer in plugins:
             peer.send_answer(id, answer)
         assert [each["status"] for each in editor.receive()["plugins"]] == ["refused"] * 12
@@ -593,20 +601,20 @@ def deadline_beside_refused_answers():
         peer.close()
 
 
-def deadline_beside_long_requests():
+def deadline_beside_long_requests(relay):
     """Each of many plugins is sent the document that takes longest to write."""
-    plugins, editor = many_plugins(31), editor_with("\1" * MAX_SIZE)
+    plugins, editor = relay.many_plugins(31), relay.editor_with("\1" * MAX_SIZE)
     wait_until_read(editor)
-    with bystander():
+    with bystander(relay):
         time_reply(editor, 20)
     for peer in plugins + [editor]:
         peer.close()
 
 
-def deadline_beside_many_edits():
+def deadline_beside_many_edits(relay):
     """Eight replies of 600,000 suggestions are combined at once, when the last plugin leaves."""
-    last, *plugins = many_plugins(31)
-    editors = [editor_with("a" * 10_000) for _ in range(8)]
+    last, *plugins = relay.many_plugins(31)
+    editors = [relay.editor_with("a" * 10_000) for _ in range(8)]
     edits = [edit(i, i + 1) for i in range(10_000)]
     answer = encoded(edits=edits, hints=edits)
     for editor in editors:
@@ -615,7 +623,7 @@ def deadline_beside_many_edits():
             peer.send_answer(peer.receive()["id"], answer)
     for peer in plugins:
         peer.close()
-    with bystander():
+    with bystander(relay):
         last.close()
         for editor in editors:
             assert editor.lines.readline().count(b'"answered"') == 30
@@ -623,9 +631,9 @@ def deadline_beside_many_edits():
         editor.close()
 
 
-def greedy_editor():
+def greedy_editor(relay):
     """Fills the relay with requests to a silent plugin, until it's told that there's no room."""
-    greedy = editor_with("😀" * MAX_SIZE)
+    greedy = relay.editor_with("😀" * MAX_SIZE)
     for request in range(128):
         greedy.ask(request, 0, deadline_ms=60_000)
     assert greedy.receive()["code"] == "full"
@@ -654,15 +662,15 @@ def check_recovers(editor):
     assert False, "the relay is still full"
 
 
-def answer_beside_a_greedy_editor(text):
+def answer_beside_a_greedy_editor(relay, text):
     """One editor's requests to a silent plugin fill the relay, and then another's plugin answers.
 
     Returns the response, and the peers other than the greedy editor, which has left.
     """
-    spell, editor = plugin("spell", kind="other"), editor_with("teh")
+    spell, editor = relay.plugin("spell", kind="other"), relay.editor_with("teh")
     editor.ask(1, 3, "other", deadline_ms=60_000)
     id = spell.receive()["id"]
-    silent, greedy = plugin("silent"), greedy_editor()
+    silent, greedy = relay.plugin("silent"), greedy_editor(relay)
     spell.send(type="answer", id=id, edits=[edit(0, 3, text)])
     response = receive_reply_or_full(editor, 1)
     greedy.close()
@@ -670,21 +678,21 @@ def answer_beside_a_greedy_editor(text):
     return response, [silent, editor, spell]
 
 
-def short_answer_when_memory_is_short():
-    reply, peers = answer_beside_a_greedy_editor("x")
+def short_answer_when_memory_is_short(relay):
+    reply, peers = answer_beside_a_greedy_editor(relay, "x")
     assert reply["edits"] == [{"source": "spell", **edit(0, 3)}], reply
     for peer in peers:
         peer.close()
 
 
-def long_answer_when_memory_is_short():
-    _, peers = answer_beside_a_greedy_editor("x" * 6_000_000)
+def long_answer_when_memory_is_short(relay):
+    _, peers = answer_beside_a_greedy_editor(relay, "x" * 6_000_000)
     for peer in peers:
         crash(peer)  # The relay may already have cut a plugin off.
 
 
-def reply_of_five_long_hints():
-    plugins, editor = many_plugins(5, "other"), editor_with("teh")
+def reply_of_five_long_hints(relay):
+    plugins, editor = relay.many_plugins(5, "other"), relay.editor_with("teh")
     editor.ask(1, 3, "other", deadline_ms=60_000)
     for peer in plugins:
         peer.send(type="answer", id=peer.receive()["id"], hints=[edit(0, 3, "x" * 15_000_000)])
@@ -692,10 +700,10 @@ def reply_of_five_long_hints():
     check_recovers(editor)
 
 
-def responses_to(count, hints, documents, is_crowded):
+def responses_to(relay, count, hints, documents, is_crowded):
     """Two editors have that many large documents, and get `hints` from each of `count` plugins."""
-    last, *plugins = many_plugins(count + 1, "other")
-    silent, editors = plugin("silent"), [editor_with("teh"), editor_with("teh")]
+    last, *plugins = relay.many_plugins(count + 1, "other")
+    silent, editors = relay.plugin("silent"), [relay.editor_with("teh"), relay.editor_with("teh")]
     for editor in editors:
         for name in range(documents):
             text = "a" * MAX_SIZE
@@ -704,7 +712,7 @@ def responses_to(count, hints, documents, is_crowded):
         editor.ask(2, 0, deadline_ms=60_000)
         wait_until_read(editor)
     ids = [[peer.receive()["id"] for _ in editors] for peer in plugins]
-    greedy = greedy_editor() if is_crowded else None
+    greedy = greedy_editor(relay) if is_crowded else None
 
     answer = encoded(hints=hints)
     for peer, own in zip(plugins, ids):
@@ -713,7 +721,7 @@ def responses_to(count, hints, documents, is_crowded):
                 peer.send_answer(id, answer)
         with suppress(OSError):
             peer.close()
-    with editor_that_keeps_asking(ask_nobody):
+    with editor_that_keeps_asking(relay, ask_nobody):
         last.socket.shutdown(socket.SHUT_WR)
         responses = [receive_reply_or_full(editor, 1) for editor in editors]
 
@@ -739,31 +747,31 @@ def most_hints(size):
     return [edit(0, 3, "x" * (size // 10_000))] * 10_000
 
 
-def check_growing_replies(shape, port):
-    """This runs in a process of its own, and starts its relays on `port`."""
-    global PORT
-    PORT = port
-    loads = [(1, 6), (5, 600_000), (4, 4_000_000), (5, 10_000_000), (9, 15_000_000)]
-    for documents, is_crowded in product([0, 8], [False, True]):
-        seen = []
-        for count, size in loads:
-            with running_relay(STET_MEMORY="300M"):
-                seen.append(responses_to(count, shape(size), documents, is_crowded))
-        assert seen[0] == ["reply"] * 2, seen
-        assert is_crowded or (seen[:3] == [["reply"] * 2] * 3 and "error" in seen[4]), seen
+# How many plugins answer, and with how many bytes of hints each.
+LOADS = {
+    "tiny": (1, 6),
+    "small": (5, 600_000),
+    "medium": (4, 4_000_000),
+    "large": (5, 10_000_000),
+    "huge": (9, 15_000_000),
+}
 
 
-def one_response_whatever_fills_the_memory():
+def growing_reply(shape, load, documents, is_crowded, relay):
     """Replies of each shape grow past what fits, beside open documents and waiting requests."""
-    shapes = [one_long_hint, one_escaped_hint, most_hints]
-    with multiprocessing.get_context("fork").Pool(len(shapes)) as pool:
-        pool.starmap(check_growing_replies, zip(shapes, range(PORT, PORT + len(shapes))))
+    count, size = LOADS[load]
+    seen = responses_to(relay, count, shape(size), documents, is_crowded)
+    case = (shape.__name__, load, documents, is_crowded, seen)
+    if load == "tiny" or (load in ["small", "medium"] and not is_crowded):
+        assert seen == ["reply"] * 2, case
+    if load == "huge" and not is_crowded:
+        assert "error" in seen, case
 
 
-def unusable_tokens():
+def unusable_tokens(_relay):
     """The relay mustn't start, or it would let anyone in. A scene can't set an empty variable."""
     for tokens in ["", " ", "editor", "editor:"]:
-        command = [os.environ["PROGRAM"], "--port", str(PORT + 1)]
+        command = [PROGRAM, "--port", "0"]
         run = subprocess.run(command, env={"TOKENS": tokens}, capture_output=True, timeout=5)
         assert run.returncode == 2 and b"TOKENS" in run.stderr, run
 
@@ -790,16 +798,29 @@ CHECKS = [
     deadline_beside_many_edits,
 ]
 
-with running_relay():
-    for check in CHECKS:
-        started = time.monotonic()
-        check()
-        print(f"{check.__name__}: {time.monotonic() - started:.1f} s")
-for check in [
+SHAPES = [one_long_hint, one_escaped_hint, most_hints]
+SHORT_MEMORY_CHECKS = [
     short_answer_when_memory_is_short,
     long_answer_when_memory_is_short,
     reply_of_five_long_hints,
-]:
-    with running_relay(STET_MEMORY="300M"):
-        check()
-one_response_whatever_fills_the_memory()
+    *(partial(growing_reply, *case) for case in product(SHAPES, LOADS, [0, 8], [False, True])),
+]
+
+
+def run_batch(settings, checks):
+    with running_relay(settings) as relay:
+        for check in checks:
+            started = time.monotonic()
+            check(relay)
+            name = getattr(check, "func", check).__name__
+            print(f"{name}: {time.monotonic() - started:.1f} s", flush=True)
+
+
+def run(batches, at_once=1, **settings):
+    """Each batch of checks gets a new relay, with `settings` in its environment."""
+    with ProcessPoolExecutor(at_once, multiprocessing.get_context("fork")) as pool:
+        list(pool.map(partial(run_batch, settings), batches))
+
+
+run([CHECKS])  # Many of these go by the clock, so nothing runs beside them.
+run([[check] for check in SHORT_MEMORY_CHECKS], at_once=3, STET_MEMORY="300M")
