@@ -8,8 +8,9 @@ import ./coverage { Layout }
 import ./document { ChangeError, Document, Ticket, max_size }
 import ./memory { Room, Shortage }
 import ./name { Name }
+import ./outcome { Outcome }
 import ./protocol { Change, Open, Outgoing, Refusal, Reply, Request, Written }
-import ./reply { Outcome }
+import ./reply
 import ./span { Span }
 import ./switchboard { Board, Question, Switchboard }
 import ./work

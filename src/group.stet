@@ -1,19 +1,9 @@
 // Edits that land together or not at all.
+import ./answer { Group, Proposal }
 import ./document { Document, Ticket }
 import ./merge { Batch, Merged, Suggestion, are_apart, are_clear_of, fit_together, is_blocker }
-import ./reply { Outcome, Proposal, is_allowed, lands, weight_of }
+import ./outcome { Outcome, is_allowed, lands }
 import ./span { Span }
-import ./work { item_weight }
-
-pub type Label = Text where 1 <= it.size <= 200
-
-// A group as its plugin sent it. `watch` has the ranges that it relies on but needn't change.
-pub data Group { label: Label, edits: List<Proposal>, watch: List<Span> = [] }
-  where not edits.is_empty()
-
-pub fn Group.weight(self) -> Int {
-  item_weight + @label.size + weight_of(@edits) + item_weight * @watch.size
-}
 
 pub type Verdict = outside | invalid | stale | set_aside | included
 
@@ -39,8 +29,8 @@ spec fn unmoved(proposal: Proposal) -> Suggestion {
   Suggestion { source: "", start: proposal.start, end: proposal.end, text: proposal.text }
 }
 
-spec fn Group.collides_with_itself(self) -> Bool {
-  not are_apart(@edits.map(each => unmoved(each)))
+spec fn collides_with_itself(group: Group) -> Bool {
+  not are_apart(group.edits.map(each => unmoved(each)))
 }
 
 spec fn has_changed(range: Span, document: Document, ticket: Ticket) -> Bool {
@@ -56,7 +46,7 @@ spec fn Sent.flaw(self, document: Document, ticket: Ticket) -> Verdict? {
     return :outside
   }
 
-  if @group.collides_with_itself() { return :invalid }
+  if collides_with_itself(@group) { return :invalid }
   if (any each in @group.edits { has_changed(each.span(), document, ticket) })
       or any range in @group.watch { has_changed(range, document, ticket) } {
     return :stale
@@ -361,7 +351,7 @@ spec fn is_made_of(made: Suggestion, proposal: Proposal) -> Bool {
 
 // Returns a group's edits, still in the text that was sent, or none if two of them collide.
 fn in_order(group: Group, position: Size, source: Str) -> List<Suggestion>? {
-  claim (result is none) == group.collides_with_itself()
+  claim (result is none) == collides_with_itself(group)
   claim if result is some(edits) {
     fit_together(edits)
       and edits.size == group.edits.size
@@ -383,7 +373,7 @@ fn in_order(group: Group, position: Size, source: Str) -> List<Suggestion>? {
     group: position,
   })
 
-  prove are_apart(edits) == not group.collides_with_itself()
+  prove are_apart(edits) == not collides_with_itself(group)
   edits.sort_by_int(each => each.start + each.end)
   for at in 1..edits.size {
     invariant fit_together(edits[..at])

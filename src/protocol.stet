@@ -1,10 +1,10 @@
 // The messages that the relay reads and writes. Each is one line of JSON.
 import format
 import json { Json }
+import ./answer { Group, Proposal, weight_of }
 import ./coverage { Region }
-import ./group { Group }
 import ./name { Name }
-import ./reply { Combined, Proposal, weight_of }
+import ./reply { Combined }
 import ./work { item_weight }
 
 pub const max_hello_size = 64 << 10

@@ -1,51 +1,15 @@
 // Combines the plugins' answers into one reply that fits the text as it now stands.
-import ./coverage { Coverage }
+import ./answer { Proposal }
 import ./document { Document, Ticket }
-import ./group { Group, GroupReport, Sent, are_decided, sent_by }
+import ./group { GroupReport, Sent, are_decided, sent_by }
 import ./merge {
   Merged, SetAside, Suggestion, beats_own, collide, copies, fit_together, lost_to_one_of,
 }
+import ./outcome {
+  Outcome, Status, are_ranked, follows_in_rank, has_outranked, have_own_names, is_allowed, is_from,
+  lands, rank,
+}
 import ./span { Span }
-import ./work { item_weight }
-
-// An edit or a hint as its plugin sent it, in the positions of the text that the plugin was shown.
-pub data Proposal { start: Size, end: Size, text: Text } where start <= end
-
-pub fn Proposal.span(self) -> Span {
-  claim result.start == @start and result.end == @end
-
-  Span { start: @start, end: @end }
-}
-
-// Whether all of it is within `limit`, if there is one. An insertion may be on either border.
-pub fn Proposal.is_within(self, limit: Span?) -> Bool {
-  claim result == not is_beyond(self, limit)
-
-  range = limit else return true
-  range.start <= @start and @end <= range.end
-}
-
-pub fn weight_of(proposals: [Proposal]) -> Int {
-  proposals.sum(each => item_weight + each.text.size)
-}
-
-pub type Status = answered | refused | timed_out | disconnected
-
-// What came of asking one plugin.
-pub data Outcome {
-  name: Text,
-  priority: Int,
-  coverage: Coverage,
-  selection: Span? = none,  // the request's range, if edits have to be within it
-  status: Status,
-  edits: List<Proposal> = [],
-  hints: List<Proposal> = [],
-  groups: List<Group> = [],
-}
-
-pub fn Outcome.weight(self) -> Int {
-  weight_of(@edits) + weight_of(@hints) + @groups.sum(each => each.weight())
-}
 
 // Accounts for a plugin that was asked. `stale` counts the lone edits and hints that were dropped
 // because their text had changed, and `outside` those that weren't within the parts that it covers,
@@ -58,32 +22,6 @@ pub data Combined {
   set_aside: List<SetAside>,
   plugins: List<Report>,
   groups: List<GroupReport>? = none,  // It's left out if no group was sent.
-}
-
-spec fn is_beyond(proposal: Proposal, limit: Span?) -> Bool {
-  limit is some(range) and (proposal.start < range.start or proposal.end > range.end)
-}
-
-// Whether a plugin may suggest this. `limit` is the selection for an edit, and none for a hint.
-pub spec fn is_allowed(proposal: Proposal, limit: Span?, outcome: Frozen<Outcome>) -> Bool {
-  outcome.coverage.holds(proposal.span()) and not is_beyond(proposal, limit)
-}
-
-// Whether `placed` is what the plugin proposed, under its name, and on the very characters that it
-// saw.
-pub spec fn lands(
-  placed: Suggestion,
-  proposal: Proposal,
-  limit: Span?,
-  outcome: Frozen<Outcome>,
-  document: Document,
-  ticket: Ticket,
-) -> Bool {
-  placed.source == outcome.name
-    and placed.text == proposal.text
-    and placed.end - placed.start == proposal.end - proposal.start
-    and is_allowed(proposal, limit, outcome)
-    and document.keeps(ticket, proposal.span(), placed.start - proposal.start)
 }
 
 // The same, for a lone edit or a hint.
@@ -149,20 +87,6 @@ spec fn times_placed(
   proposals.count(proposal => is_placed(placed, proposal, limit, outcome, document, ticket))
 }
 
-// The higher priority comes first, and then the name that sorts first.
-spec fn outranks(first: Frozen<Outcome>, second: Frozen<Outcome>) -> Bool {
-  first.priority > second.priority
-    or (first.priority == second.priority and first.name < second.name)
-}
-
-spec fn has_outranked(winner: Text, loser: Text, outcomes: [Frozen<Outcome>]) -> Bool {
-  any first in outcomes {
-    any second in outcomes {
-      first.name == winner and second.name == loser and outranks(first, second)
-    }
-  }
-}
-
 // Whether it lost to an edit in `edits` from a plugin of higher rank, or to an earlier or a grouped
 // one of its own.
 spec fn lost_fairly(loser: SetAside, edits: [Suggestion], outcomes: [Frozen<Outcome>]) -> Bool {
@@ -208,16 +132,6 @@ spec fn groups_lost_fairly(
   }
 }
 
-pub spec fn have_own_names(outcomes: [Frozen<Outcome>]) -> Bool {
-  every i in 0..outcomes.size {
-    every j in i + 1..outcomes.size { outcomes[i].name != outcomes[j].name }
-  }
-}
-
-spec fn is_from(source: Text, outcomes: [Frozen<Outcome>]) -> Bool {
-  any outcome in outcomes { outcome.name == source }
-}
-
 spec fn count_outside(proposals: [Proposal], limit: Span?, outcome: Frozen<Outcome>) -> Int {
   proposals.count(proposal => not is_allowed(proposal, limit, outcome))
 }
@@ -257,21 +171,6 @@ spec fn accounts_for(
     and report.stale
       == count_stale(outcome.edits, outcome.selection, outcome, document, ticket)
         + count_stale(outcome.hints, none, outcome, document, ticket)
-}
-
-spec fn are_ranked(outcomes: [Frozen<Outcome>]) -> Bool {
-  every i in 0..outcomes.size {
-    every j in i + 1..outcomes.size { not outranks(outcomes[j], outcomes[i]) }
-  }
-}
-
-// Puts outcomes in the order in which they win collisions.
-fn rank(outcomes: [Frozen<Outcome>]) -> List<Frozen<Outcome>> {
-  claim is_permutation(result, outcomes)
-  claim are_ranked(result)
-
-  // `~` reverses the order of Ints, and unlike `-` it can't overflow.
-  outcomes.sorted_by(outcome => (~outcome.priority, outcome.name[..]))
 }
 
 pub fn combine(document: Document, ticket: Ticket, outcomes: [Frozen<Outcome>]) -> Combined {
@@ -544,24 +443,6 @@ spec fn is_fair(ranked: [Frozen<Outcome>], merged: Merged, groups: [GroupReport]
   not have_own_names(ranked)
     or (groups_lost_fairly(groups, merged.edits, ranked)
       and every loser in merged.set_aside { lost_fairly(loser, merged.edits, ranked) })
-}
-
-// Every plugin that has had its turn outranks this one, and this one outranks none of them.
-proof fn follows_in_rank(ranked: [Frozen<Outcome>], at: Int) {
-  require are_ranked(ranked), 0 <= at < ranked.size
-
-  spec name = ranked[at].name
-  claim every source: Text {
-    if have_own_names(ranked) and is_from(source, ranked[..at]) {
-      source != name and has_outranked(source, name, ranked)
-    }
-  }
-
-  claim every source: Text {
-    if have_own_names(ranked) and is_from(source, ranked[..at + 1]) {
-      not has_outranked(name, source, ranked)
-    }
-  }
 }
 
 // A group's loss stays fair when edits are added that had their turn after it.

@@ -1,3 +1,4 @@
+import ./answer { Group }
 import ./coverage { Layout, Region }
 
 const ticket = Ticket(1)
@@ -11,7 +12,7 @@ fn watched(text: Str) -> Document {
 }
 
 // An answer about "teh cat sat", whose last word is code.
-fn answer(name: Str, priority: Int, edits: List<Proposal>, language: Str = "*") -> Outcome {
+fn outcome_of(name: Str, priority: Int, edits: List<Proposal>, language: Str = "*") -> Outcome {
   layout = Layout(11, "prose", [Region { start: 8, end: 11, language: "code" }])
   Outcome { name, priority, coverage: layout.coverage([copy language]), status: :answered, edits }
 }
@@ -24,7 +25,7 @@ test "late edits move, and those whose text has changed are dropped" {
   var document = watched("teh cat sat")
   document.change(Span { start: 5, end: 6 }, "oa".char_list())
   edits: List<Proposal> = [proposal(0, 3, "the"), proposal(4, 7, "dog"), proposal(8, 11, "sits")]
-  combined = combined_of(document, [Outcome { ..answer("spell", 0, edits), hints: edits }])
+  combined = combined_of(document, [Outcome { ..outcome_of("spell", 0, edits), hints: edits }])
   expect combined.edits == [
     Suggestion { source: "spell", start: 0, end: 3, text: "the" },
     Suggestion { source: "spell", start: 9, end: 12, text: "sits" },
@@ -35,15 +36,15 @@ test "late edits move, and those whose text has changed are dropped" {
 
 test "a plugin can't edit what it doesn't cover" {
   edits: List<Proposal> = [proposal(8, 11, "ok"), proposal(7, 9, "no"), proposal(11, 12, "no")]
-  combined = combined_of(watched("teh cat sat"), [answer("format", 0, edits, "code")])
+  combined = combined_of(watched("teh cat sat"), [outcome_of("format", 0, edits, "code")])
   expect combined.edits.map(each => each.text) == ["ok"]
   expect combined.plugins[0].outside == 2
 }
 
 test "priority settles a collision, and then the name does" (first: Int, second: Int) {
   var outcomes = [
-    answer("a", first, [proposal(0, 3, "A")]),
-    answer("b", second, [proposal(2, 5, "B")]),
+    outcome_of("a", first, [proposal(0, 3, "A")]),
+    outcome_of("b", second, [proposal(2, 5, "B")]),
   ]
   if each(true, false) { outcomes.reverse() }
   combined = combined_of(watched("teh cat sat"), outcomes)
@@ -56,15 +57,15 @@ test "an edit that's dropped doesn't push another aside" {
   var document = watched("teh cat sat")
   document.change(Span { start: 9, end: 10 }, [])
   outcomes = [
-    answer("format", 9, [proposal(0, 11, "")]),
-    answer("spell", 0, [proposal(0, 3, "the")]),
+    outcome_of("format", 9, [proposal(0, 11, "")]),
+    outcome_of("spell", 0, [proposal(0, 3, "the")]),
   ]
   expect combined_of(document, outcomes).edits.map(each => each.source) == ["spell"]
 }
 
 test "hints may overlap each other and the edits" {
   hints: List<Proposal> = [proposal(4, 7, "catch"), proposal(4, 7, "cattle")]
-  outcome = Outcome { ..answer("words", 0, [proposal(4, 7, "Cat")]), hints }
+  outcome = Outcome { ..outcome_of("words", 0, [proposal(4, 7, "Cat")]), hints }
   combined = combined_of(watched("teh cat sat"), [outcome])
   expect combined.hints.map(each => each.text) == ["catch", "cattle"]
   expect combined.edits.size == 1 and combined.set_aside.is_empty()
@@ -73,7 +74,7 @@ test "hints may overlap each other and the edits" {
 test "hints come by rank, and then as they were listed, repeats and all" {
   listed: List<Proposal> = [proposal(8, 11, "z"), proposal(0, 3, "a"), proposal(8, 11, "z")]
   outcomes = [("b", 0), ("c", 1), ("a", 0)].map(((name, priority)) => Outcome {
-    ..answer(name, priority, []),
+    ..outcome_of(name, priority, []),
     hints: listed,
   })
 
@@ -86,7 +87,7 @@ test "hints come by rank, and then as they were listed, repeats and all" {
 test "of a plugin's edits of the same text, the one that's listed first wins" {
   at = each(0, 3)
   edits = ["m", "z", "a", "m"].map(text => proposal(at, 3, text))
-  combined = combined_of(watched("teh cat sat"), [answer("spell", 0, edits)])
+  combined = combined_of(watched("teh cat sat"), [outcome_of("spell", 0, edits)])
   expect combined.edits.map(each => each.text) == ["m"]
   expect combined.set_aside.map(each => each.suggestion.text) == ["z", "a", "m"]
 }
@@ -95,7 +96,7 @@ test "a suggestion that's both outside and stale is counted once" {
   var document = watched("teh cat sat")
   document.change(Span { start: 0, end: 11 }, [])
   edits: List<Proposal> = [proposal(0, 3, "the"), proposal(8, 11, "sits")]
-  expect combined_of(document, [answer("format", 0, edits, "code")]).plugins
+  expect combined_of(document, [outcome_of("format", 0, edits, "code")]).plugins
     == [Report { name: "format", status: :answered, stale: 1, outside: 1 }]
 }
 
@@ -109,7 +110,7 @@ test "a selection admits the edits that are wholly within it, and every hint" {
   beyond = [(3, 3), (3, 4), (3, 5), (3, 8), (6, 8), (7, 8), (8, 8)].map(
     ((start, end)) => proposal(start, end, "no")
   )
-  outcome = Outcome { ..answer("p", 0, beyond + within), hints: beyond }
+  outcome = Outcome { ..outcome_of("p", 0, beyond + within), hints: beyond }
   combined = combined_of(watched("teh cat sat"), [outcome.about_cat()])
   expect combined.edits.map(each => each.text) == ["(", "dog", ")"]
   expect combined.set_aside.is_empty() and combined.hints.size == 7
@@ -120,14 +121,14 @@ test "an edit beyond the selection is never stale, but one within it may be" {
   var document = watched("teh cat sat")
   document.change(Span { start: 0, end: 11 }, [])
   edits: List<Proposal> = [proposal(0, 3, "the"), proposal(4, 7, "dog"), proposal(8, 11, "sits")]
-  expect combined_of(document, [answer("p", 0, edits, "prose").about_cat()]).plugins
+  expect combined_of(document, [outcome_of("p", 0, edits, "prose").about_cat()]).plugins
     == [Report { name: "p", status: :answered, stale: 1, outside: 2 }]
 }
 
 test "edits within a selection collide as any others do" {
   combined = combined_of(watched("teh cat sat"), [
-    answer("first", 1, [proposal(0, 5, "no"), proposal(5, 7, "ow")]).about_cat(),
-    answer("second", 0, [proposal(4, 5, "C"), proposal(6, 7, "r")]).about_cat(),
+    outcome_of("first", 1, [proposal(0, 5, "no"), proposal(5, 7, "ow")]).about_cat(),
+    outcome_of("second", 0, [proposal(4, 5, "C"), proposal(6, 7, "r")]).about_cat(),
   ])
   expect combined.edits.map(each => each.text) == ["C", "ow"]
   expect combined.set_aside.map(each => each.suggestion.text) == ["r"]
@@ -145,8 +146,8 @@ test "groups are numbered across plugins in order of rank, whatever becomes of t
   low = [group_of("Same", [proposal(4, 7, "dog")]), group_of("Same", [proposal(0, 12, "")])]
   high = [group_of("Far", [proposal(12, 12, "")]), group_of("Near", [proposal(8, 11, "sits")])]
   combined = combined_of(watched("teh cat sat"), [
-    Outcome { ..answer("a", 0, [proposal(0, 3, "the")]), groups: low },
-    Outcome { ..answer("b", 1, []), groups: high },
+    Outcome { ..outcome_of("a", 0, [proposal(0, 3, "the")]), groups: low },
+    Outcome { ..outcome_of("b", 1, []), groups: high },
   ])
   expect (combined.groups else []).map(each => "{each.source} {each.label}")
     == ["b Far", "b Near", "a Same", "a Same"]
@@ -159,7 +160,7 @@ test "an invalid group costs the rest of its answer nothing" {
     group_of("Twice", [proposal(0, 3, "a"), proposal(4, 7, "b"), proposal(0, 3, "a")]),
     group_of("Once", [proposal(4, 7, "dog")]),
   ]
-  outcome = Outcome { ..answer("p", 0, [proposal(0, 3, "the")]), groups }
+  outcome = Outcome { ..outcome_of("p", 0, [proposal(0, 3, "the")]), groups }
   combined = combined_of(watched("teh cat sat"), [outcome])
   expect verdicts_in(combined) == ["invalid", "included"]
   expect combined.edits.map(each => each.text) == ["the", "dog"]
@@ -170,8 +171,8 @@ test "a group that's set aside has its edits in order, as they'd have been" {
   document.change(Span { start: 0, end: 0 }, "A ".char_list())
   groups = [group_of("Both", [proposal(8, 11, "b"), proposal(0, 3, "a")])]
   combined = combined_of(document, [
-    answer("first", 1, [proposal(9, 9, "!")]),
-    Outcome { ..answer("second", 0, []), groups },
+    outcome_of("first", 1, [proposal(9, 9, "!")]),
+    Outcome { ..outcome_of("second", 0, []), groups },
   ])
   report = (combined.groups else [])[0]
   expect report.status is :set_aside and report.collides_with == "first"
@@ -187,8 +188,8 @@ test "a watched range collides with nothing" {
     Group { ..group_of("Wary", [proposal(4, 7, "dog")]), watch: [Span { start: 0, end: 11 }] },
   ]
   combined = combined_of(watched("teh cat sat"), [
-    answer("first", 1, [proposal(0, 3, "the")]),
-    Outcome { ..answer("second", 0, [proposal(8, 11, "sits")]), groups },
+    outcome_of("first", 1, [proposal(0, 3, "the")]),
+    Outcome { ..outcome_of("second", 0, [proposal(8, 11, "sits")]), groups },
   ])
   expect combined.edits.map(each => each.text) == ["the", "dog", "sits"]
 }
@@ -199,8 +200,8 @@ test "a group that reaches beyond the selection is left out whole, and blocks no
     group_of("Near", [proposal(4, 5, "C")]),
   ]
   combined = combined_of(watched("teh cat sat"), [
-    Outcome { ..answer("first", 1, []), groups }.about_cat(),
-    answer("second", 0, [proposal(6, 7, "r")]).about_cat(),
+    Outcome { ..outcome_of("first", 1, []), groups }.about_cat(),
+    outcome_of("second", 0, [proposal(6, 7, "r")]).about_cat(),
   ])
   expect verdicts_in(combined) == ["outside", "included"]
   expect combined.edits.map(each => each.text) == ["C", "r"] and combined.set_aside.is_empty()
@@ -208,6 +209,6 @@ test "a group that reaches beyond the selection is left out whole, and blocks no
 }
 
 test "a reply has no groups if none was sent" {
-  expect combined_of(watched("teh cat sat"), [answer("p", 0, [proposal(0, 3, "the")])]).groups
+  expect combined_of(watched("teh cat sat"), [outcome_of("p", 0, [proposal(0, 3, "the")])]).groups
     is none
 }

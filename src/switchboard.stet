@@ -3,11 +3,11 @@
 import clock
 import shared_state { SharedState, Table, Tx, Visitor }
 import tasks
+import ./answer { Group, Proposal }
 import ./coverage { Layout }
 import ./document { Ticket }
-import ./group { Group }
+import ./outcome { Outcome, Status, have_own_names }
 import ./protocol { Profile, Refusal }
-import ./reply { Outcome, Proposal, Status, have_own_names }
 import ./span { Span }
 
 pub const max_plugins = 32

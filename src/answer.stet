@@ -1,0 +1,38 @@
+// What a plugin suggests. Its positions are those of the text that the plugin was shown.
+import ./span { Span }
+import ./work { item_weight }
+
+// An edit or a hint as its plugin sent it.
+pub data Proposal { start: Size, end: Size, text: Text } where start <= end
+
+pub fn Proposal.span(self) -> Span {
+  claim result.start == @start and result.end == @end
+
+  Span { start: @start, end: @end }
+}
+
+pub spec fn is_beyond(proposal: Proposal, limit: Span?) -> Bool {
+  limit is some(range) and (proposal.start < range.start or proposal.end > range.end)
+}
+
+// Whether all of it is within `limit`, if there is one. An insertion may be on either border.
+pub fn Proposal.is_within(self, limit: Span?) -> Bool {
+  claim result == not is_beyond(self, limit)
+
+  range = limit else return true
+  range.start <= @start and @end <= range.end
+}
+
+pub fn weight_of(proposals: [Proposal]) -> Int {
+  proposals.sum(each => item_weight + each.text.size)
+}
+
+pub type Label = Text where 1 <= it.size <= 200
+
+// A group as its plugin sent it. `watch` has the ranges that it relies on but needn't change.
+pub data Group { label: Label, edits: List<Proposal>, watch: List<Span> = [] }
+  where not edits.is_empty()
+
+pub fn Group.weight(self) -> Int {
+  item_weight + @label.size + weight_of(@edits) + item_weight * @watch.size
+}
