@@ -11,15 +11,15 @@ pub fn Proposal.span(self) -> Span {
   Span { start: @start, end: @end }
 }
 
-pub spec fn is_beyond(proposal: Proposal, limit: Span?) -> Bool {
-  limit is some(range) and (proposal.start < range.start or proposal.end > range.end)
+pub spec fn is_beyond(proposal: Proposal, selection: Span?) -> Bool {
+  selection is some(range) and (proposal.start < range.start or proposal.end > range.end)
 }
 
-// Whether all of it is within `limit`, if there is one. An insertion may be on either border.
-pub fn Proposal.is_within(self, limit: Span?) -> Bool {
-  claim result == not is_beyond(self, limit)
+// Whether all of it is within `selection`, if there is one. An insertion may be on either border.
+pub fn Proposal.is_within(self, selection: Span?) -> Bool {
+  claim result == not is_beyond(self, selection)
 
-  range = limit else return true
+  range = selection else return true
   range.start <= @start and @end <= range.end
 }
 

@@ -78,8 +78,8 @@ pub spec fn Sent.is_all_in(
   }
 }
 
-// Whether `edits` are just this group's, in order.
-spec fn Sent.is_placed_as(
+// Whether this group lands as `edits`, which are in order and have nothing else.
+spec fn Sent.lands_whole(
   self,
   edits: [Suggestion],
   position: Int,
@@ -113,7 +113,7 @@ pub spec fn GroupReport.describes(
       @status is :set_aside | :included
     })
     and if @status is :set_aside {
-      @edits is some(own) and sent.is_placed_as(own, position, document, ticket)
+      @edits is some(own) and sent.lands_whole(own, position, document, ticket)
     } else {
       @edits is none and @collides_with is none
     }
@@ -305,7 +305,7 @@ fn decide(
   }
 
   report = GroupReport { source: outcome.name, label: group.label, status: :included }
-  edits = place(group, position, outcome, document, ticket) catch status {
+  edits = move_whole(group, position, outcome, document, ticket) catch status {
     return GroupReport { ..report, status }
   }
 
@@ -319,7 +319,7 @@ fn decide(
 
 // Moves a group's edits to where their text is now, and puts them in the document's order.
 // `position` is the group's own in the reply.
-fn place(
+fn move_whole(
   group: Group,
   position: Size,
   outcome: Frozen<Outcome>,
@@ -330,7 +330,7 @@ fn place(
   claim if sent.flaw(document, ticket) is some(flaw) {
     fails Verdict(status) and status == flaw and status is :outside | :invalid | :stale
   } else {
-    succeeds and sent.is_placed_as(result, position, document, ticket)
+    succeeds and sent.lands_whole(result, position, document, ticket)
   }
 
   if group.edits.any(each => not each.is_within(outcome.selection))

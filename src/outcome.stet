@@ -23,9 +23,9 @@ pub fn Outcome.weight(self) -> Int {
   weight_of(@edits) + weight_of(@hints) + @groups.sum(each => each.weight())
 }
 
-// Whether a plugin may suggest this. `limit` is the selection for an edit, and none for a hint.
-pub spec fn is_allowed(proposal: Proposal, limit: Span?, outcome: Frozen<Outcome>) -> Bool {
-  outcome.coverage.holds(proposal.span()) and not is_beyond(proposal, limit)
+// Whether a plugin may suggest this. `selection` is none for a hint, which isn't held to one.
+pub spec fn is_allowed(proposal: Proposal, selection: Span?, outcome: Frozen<Outcome>) -> Bool {
+  outcome.coverage.holds(proposal.span()) and not is_beyond(proposal, selection)
 }
 
 // Whether `placed` is what the plugin proposed, under its name, and on the very characters that it
@@ -33,7 +33,7 @@ pub spec fn is_allowed(proposal: Proposal, limit: Span?, outcome: Frozen<Outcome
 pub spec fn lands(
   placed: Suggestion,
   proposal: Proposal,
-  limit: Span?,
+  selection: Span?,
   outcome: Frozen<Outcome>,
   document: Document,
   ticket: Ticket,
@@ -41,7 +41,7 @@ pub spec fn lands(
   placed.source == outcome.name
     and placed.text == proposal.text
     and placed.end - placed.start == proposal.end - proposal.start
-    and is_allowed(proposal, limit, outcome)
+    and is_allowed(proposal, selection, outcome)
     and document.keeps(ticket, proposal.span(), placed.start - proposal.start)
 }
 

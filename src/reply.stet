@@ -2,19 +2,14 @@
 import ./answer { Proposal }
 import ./document { Document, Ticket }
 import ./group { GroupReport, Sent, are_decided, sent_by }
+import ./lone { Report, accounts_for, has_counted, lands_alone, times_landed }
 import ./merge {
   Merged, SetAside, Suggestion, beats_own, collide, copies, fit_together, lost_to_one_of,
 }
 import ./outcome {
-  Outcome, Status, are_ranked, follows_in_rank, has_outranked, have_own_names, is_allowed, is_from,
-  lands, rank,
+  Outcome, are_ranked, follows_in_rank, has_outranked, have_own_names, is_from, lands, rank,
 }
 import ./span { Span }
-
-// Accounts for a plugin that was asked. `stale` counts the lone edits and hints that were dropped
-// because their text had changed, and `outside` those that weren't within the parts that it covers,
-// along with the lone edits that weren't within the selection.
-pub data Report { name: Text, status: Status, stale: Int, outside: Int }
 
 pub data Combined {
   edits: List<Suggestion>,
@@ -22,18 +17,6 @@ pub data Combined {
   set_aside: List<SetAside>,
   plugins: List<Report>,
   groups: List<GroupReport>? = none,  // It's left out if no group was sent.
-}
-
-// The same, for a lone edit or a hint.
-spec fn is_placed(
-  placed: Suggestion,
-  proposal: Proposal,
-  limit: Span?,
-  outcome: Frozen<Outcome>,
-  document: Document,
-  ticket: Ticket,
-) -> Bool {
-  placed.group is none and lands(placed, proposal, limit, outcome, document, ticket)
 }
 
 spec fn is_edit_of(
@@ -44,7 +27,7 @@ spec fn is_edit_of(
 ) -> Bool {
   any outcome in outcomes {
     any proposal in outcome.edits {
-      is_placed(placed, proposal, outcome.selection, outcome, document, ticket)
+      lands_alone(placed, proposal, outcome.selection, outcome, document, ticket)
     }
   }
 }
@@ -71,20 +54,10 @@ spec fn is_hint_of(
   ticket: Ticket,
 ) -> Bool {
   any outcome in outcomes {
-    any proposal in outcome.hints { is_placed(placed, proposal, none, outcome, document, ticket) }
+    any proposal in outcome.hints {
+      lands_alone(placed, proposal, none, outcome, document, ticket)
+    }
   }
-}
-
-// How many of `proposals` belong in the reply as `placed`.
-spec fn times_placed(
-  placed: Suggestion,
-  proposals: [Proposal],
-  limit: Span?,
-  outcome: Frozen<Outcome>,
-  document: Document,
-  ticket: Ticket,
-) -> Int {
-  proposals.count(proposal => is_placed(placed, proposal, limit, outcome, document, ticket))
 }
 
 // Whether it lost to an edit in `edits` from a plugin of higher rank, or to an earlier or a grouped
@@ -132,47 +105,6 @@ spec fn groups_lost_fairly(
   }
 }
 
-spec fn count_outside(proposals: [Proposal], limit: Span?, outcome: Frozen<Outcome>) -> Int {
-  proposals.count(proposal => not is_allowed(proposal, limit, outcome))
-}
-
-spec fn is_stale(
-  proposal: Proposal,
-  limit: Span?,
-  outcome: Frozen<Outcome>,
-  document: Document,
-  ticket: Ticket,
-) -> Bool {
-  is_allowed(proposal, limit, outcome)
-    and every shift: Int { not document.keeps(ticket, proposal.span(), shift) }
-}
-
-spec fn count_stale(
-  proposals: [Proposal],
-  limit: Span?,
-  outcome: Frozen<Outcome>,
-  document: Document,
-  ticket: Ticket,
-) -> Int {
-  proposals.count(proposal => is_stale(proposal, limit, outcome, document, ticket))
-}
-
-spec fn accounts_for(
-  report: Report,
-  outcome: Frozen<Outcome>,
-  document: Document,
-  ticket: Ticket,
-) -> Bool {
-  report.name == outcome.name
-    and report.status == outcome.status
-    and report.outside
-      == count_outside(outcome.edits, outcome.selection, outcome)
-        + count_outside(outcome.hints, none, outcome)
-    and report.stale
-      == count_stale(outcome.edits, outcome.selection, outcome, document, ticket)
-        + count_stale(outcome.hints, none, outcome, document, ticket)
-}
-
 pub fn combine(document: Document, ticket: Ticket, outcomes: [Frozen<Outcome>]) -> Combined {
   claim fit_together(result.edits)
   claim every loser in result.set_aside { lost_to_one_of(loser, result.edits) }
@@ -199,14 +131,14 @@ pub fn combine(document: Document, ticket: Ticket, outcomes: [Frozen<Outcome>]) 
   claim every placed: Suggestion {
     if placed.group is none {
       copies(placed, result.edits, result.set_aside) == outcomes.sum(
-        outcome => times_placed(placed, outcome.edits, outcome.selection, outcome, document, ticket)
+        outcome => times_landed(placed, outcome.edits, outcome.selection, outcome, document, ticket)
       )
     }
   }
 
   claim every placed: Suggestion {
     result.hints.count_of(placed) == outcomes.sum(
-      outcome => times_placed(placed, outcome.hints, none, outcome, document, ticket)
+      outcome => times_landed(placed, outcome.hints, none, outcome, document, ticket)
     )
   }
 
@@ -253,13 +185,13 @@ pub fn combine(document: Document, ticket: Ticket, outcomes: [Frozen<Outcome>]) 
 
     invariant every placed: Suggestion {
       hints.count_of(placed)
-        == ranked[..at].sum(each => times_placed(placed, each.hints, none, each, document, ticket))
+        == ranked[..at].sum(each => times_landed(placed, each.hints, none, each, document, ticket))
     }
 
     var report = Report { name: outcome.name, status: outcome.status, stale: 0, outside: 0 }
     add_groups(ranked, at, document, ticket, edit merged, edit groups)
     add_lone_edits(ranked, at, document, ticket, edit merged, edit report, proof_only(groups))
-    hints.append(place(outcome.hints, none, outcome, document, ticket, edit report))
+    hints.append(lone.move_each(outcome.hints, none, outcome, document, ticket, edit report))
     plugins.push(report)
   }
 
@@ -415,7 +347,7 @@ spec fn has_lone_edits_of(
     and every placed: Suggestion {
       if placed.group is none {
         copies(placed, merged.edits, merged.set_aside) == done.sum(
-          each => times_placed(placed, each.edits, each.selection, each, document, ticket)
+          each => times_landed(placed, each.edits, each.selection, each, document, ticket)
         )
       }
     }
@@ -542,7 +474,7 @@ fn add_lone_edits(
   )
 
   outcome = ranked[at]
-  offered = place(outcome.edits, outcome.selection, outcome, document, ticket, edit report)
+  offered = lone.move_each(outcome.edits, outcome.selection, outcome, document, ticket, edit report)
   spec before = merged
   proof follows_in_rank(ranked, at)
   prove every each in offered { each.source == outcome.name and each.group is none }
@@ -559,65 +491,4 @@ fn add_lone_edits(
   prove if have_own_names(ranked) {
     every loser in before.set_aside { lost_fairly(loser, merged.edits, ranked) }
   }
-}
-
-spec fn has_counted(
-  before: Report,
-  after: Report,
-  proposals: [Proposal],
-  limit: Span?,
-  outcome: Frozen<Outcome>,
-  document: Document,
-  ticket: Ticket,
-) -> Bool {
-  after.name == before.name
-    and after.status == before.status
-    and after.outside == before.outside + count_outside(proposals, limit, outcome)
-    and after.stale == before.stale + count_stale(proposals, limit, outcome, document, ticket)
-}
-
-// Moves proposals to where their text is now, and counts those that have to be dropped. `limit` is
-// in the text that the plugin was shown.
-fn place(
-  proposals: [Proposal],
-  limit: Span?,
-  outcome: Frozen<Outcome>,
-  document: Document,
-  ticket: Ticket,
-  edit report: Report,
-) -> List<Suggestion> {
-  claim every placed: Suggestion {
-    result.has(placed) == any proposal in proposals {
-      is_placed(placed, proposal, limit, outcome, document, ticket)
-    }
-  }
-
-  claim every placed: Suggestion {
-    result.count_of(placed) == times_placed(placed, proposals, limit, outcome, document, ticket)
-  }
-
-  claim has_counted(old report, report, proposals, limit, outcome, document, ticket)
-
-  var suggestions = List<Suggestion>()
-  for at, proposal in proposals {
-    invariant every placed: Suggestion {
-      suggestions.count_of(placed)
-        == times_placed(placed, proposals[..at], limit, outcome, document, ticket)
-    }
-
-    if not proposal.is_within(limit) or not outcome.coverage.holds(proposal.span()) {
-      report.outside += 1
-    } else if document.follow(ticket, proposal.span()) is some(now) {
-      suggestions.push(Suggestion {
-        source: outcome.name,
-        start: now.start,
-        end: now.end,
-        text: proposal.text,
-      })
-    } else {
-      report.stale += 1
-    }
-  }
-
-  suggestions
 }
