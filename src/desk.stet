@@ -365,7 +365,7 @@ fn write_reply(request: Pending, file: File, outcomes: [Frozen<Outcome>]) -> Fro
   claim if succeeds { is_made_from(result.message, request, file, outcomes) }
   claim if fails Shortage(_) { Room.contain failed }
 
-  weight = outcomes.sum(each => each.value.weight())
+  weight = outcomes.sum(each => each.answer.weight())
   room = memory.room_for_reply(weight)
   response = room.contain(() => work.run(weight, () => {
     written = reply_to(request, file, outcomes).written(2 * weight)

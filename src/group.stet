@@ -22,7 +22,7 @@ pub data GroupReport {
 pub spec data Sent { outcome: Frozen<Outcome>, group: Group }
 
 pub spec fn sent_by(outcome: Frozen<Outcome>) -> [Sent] {
-  outcome.groups.map(group => Sent { outcome, group })
+  outcome.answer.groups.map(group => Sent { outcome, group })
 }
 
 spec fn unmoved(proposal: Proposal) -> Suggestion {
@@ -179,7 +179,7 @@ pub fn decide_all(
 ) {
   proved require every each in merged.edits { not each.is_in_group_from(reports.size) }
   spec first = old reports.size
-  claim reports.size == first + outcome.groups.size and reports[..first] == old reports
+  claim reports.size == first + outcome.answer.groups.size and reports[..first] == old reports
   claim merged.set_aside == old merged.set_aside
   claim every each in old merged.edits { merged.edits.has(each) }
   claim every each: Suggestion {
@@ -194,7 +194,7 @@ pub fn decide_all(
   }
 
   var batch = Batch()
-  for done, group in outcome.groups {
+  for done, group in outcome.answer.groups {
     invariant reports.size == first + done and reports[..first] == old reports
 
     // The batch has only this turn's edits.
@@ -266,7 +266,7 @@ pub proof fn decided_in_turn(
   document: Document,
   ticket: Ticket,
 ) {
-  require reports.size == earlier.size + outcome.groups.size
+  require reports.size == earlier.size + outcome.answer.groups.size
   require are_decided(earlier, reports[..earlier.size], before, document, ticket)
   require are_decided_from(earlier.size, outcome, reports, after, document, ticket)
   require every each in before { after.has(each) }

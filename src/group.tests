@@ -1,3 +1,4 @@
+import ./answer { Answer }
 import ./coverage { Layout, Region }
 
 const ticket = Ticket(1)
@@ -23,7 +24,9 @@ fn moved(
     watch: watch.map(((start, end)) => Span { start, end }),
   }
 
-  outcome = Frozen.of(Outcome { name: "p", priority: 0, coverage, selection, status: :answered })
+  answer = Answer { id: ticket, groups: [group] }
+  outcome =
+    Frozen.of(Outcome { name: "p", priority: 0, coverage, selection, status: :answered, answer })
   move_whole(group, 0, outcome, document, ticket).map(each => (each.start, each.end))
 }
 

@@ -131,9 +131,9 @@ pub spec fn accounts_for(
   report.name == outcome.name
     and report.status == outcome.status
     and report.outside
-      == count_outside(outcome.edits, outcome.selection, outcome)
-        + count_outside(outcome.hints, none, outcome)
+      == count_outside(outcome.answer.edits, outcome.selection, outcome)
+        + count_outside(outcome.answer.hints, none, outcome)
     and report.stale
-      == count_stale(outcome.edits, outcome.selection, outcome, document, ticket)
-        + count_stale(outcome.hints, none, outcome, document, ticket)
+      == count_stale(outcome.answer.edits, outcome.selection, outcome, document, ticket)
+        + count_stale(outcome.answer.hints, none, outcome, document, ticket)
 }

@@ -1,5 +1,5 @@
 // What came of asking each plugin, what it may suggest, and the order in which plugins take turns.
-import ./answer { Group, Proposal, is_beyond, weight_of }
+import ./answer { Answer, Proposal, is_beyond }
 import ./coverage { Coverage }
 import ./document { Document, Ticket }
 import ./merge { Suggestion }
@@ -14,13 +14,7 @@ pub data Outcome {
   coverage: Coverage,
   selection: Span? = none,  // the request's range, if edits have to be within it
   status: Status,
-  edits: List<Proposal> = [],
-  hints: List<Proposal> = [],
-  groups: List<Group> = [],
-}
-
-pub fn Outcome.weight(self) -> Int {
-  weight_of(@edits) + weight_of(@hints) + @groups.sum(each => each.weight())
+  answer: Answer,  // It stays empty unless the status is `answered`.
 }
 
 // Whether a plugin may suggest this. `selection` is none for a hint, which isn't held to one.

@@ -4,8 +4,9 @@ import shared_state
 import tasks
 import server/config
 import server/listener { Connection }
+import ./answer { Answer }
 import ./document { Ticket }
-import ./protocol { Answer, Forwarded, Outgoing, Profile, Refusal }
+import ./protocol { Forwarded, Outgoing, Profile, Refusal }
 import ./switchboard { Board, Question }
 import ./wire
 import ./work { max_light_weight }
@@ -73,13 +74,8 @@ fn send_questions(socket: net.ConnId, profile: Profile) {
 
 // The name comes from the connection, so a plugin can't speak for another.
 fn pass_on(name: Str, answer: Answer) {
-  claim before switchboard.Switchboard.settle(_, _, ticket, source, status, edits, hints, groups) {
-    ticket == Ticket(answer.id)
-      and source == name
-      and status is :answered
-      and edits == answer.edits
-      and hints == answer.hints
-      and groups == answer.groups
+  claim before switchboard.Switchboard.settle(_, _, source, status, recorded) {
+    source == name and status is :answered and recorded == answer
   }
 
   // However much others have filled the relay, an ordinary answer is passed on.
@@ -90,35 +86,17 @@ fn pass_on(name: Str, answer: Answer) {
     fail Refusal.full.problem()
   }
 
-  shared_state.change(Board, (board, tx) => {
-    board.settle(
-      edit tx,
-      Ticket(answer.id),
-      name,
-      :answered,
-      answer.edits,
-      answer.hints,
-      answer.groups,
-    )
-  })
+  shared_state.change(Board, (board, tx) => board.settle(edit tx, name, :answered, answer))
 }
 
 // The request stops waiting for this plugin, which is told nothing.
-fn refuse(name: Str, id: Int) {
+fn refuse(name: Str, id: Ticket) {
   claim succeeds and switchboard.Switchboard.settle called
-  claim before switchboard.Switchboard.settle(_, _, ticket, source, status, edits, hints, groups) {
-    ticket == Ticket(id)
-      and source == name
-      and status is :refused
-      and edits.is_empty()
-      and hints.is_empty()
-      and groups.is_empty()
+  claim before switchboard.Switchboard.settle(_, _, source, status, recorded) {
+    source == name and status is :refused and recorded.id == id and recorded.is_empty()
   }
 
-  shared_state.change(
-    Board,
-    (board, tx) => board.settle(edit tx, Ticket(id), name, :refused, [], [], []),
-  )
+  shared_state.change(Board, (board, tx) => board.settle(edit tx, name, :refused, Answer { id }))
 }
 
 fn next_question(name: Str) -> (Ticket, Frozen<Question>)? {

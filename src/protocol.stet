@@ -1,8 +1,9 @@
 // The messages that the relay reads and writes. Each is one line of JSON.
 import format
 import json { Json }
-import ./answer { Group, Proposal, weight_of }
+import ./answer { Answer }
 import ./coverage { Region }
+import ./document { Ticket }
 import ./name { Name }
 import ./reply { Combined }
 import ./work { item_weight }
@@ -65,16 +66,9 @@ pub data Request {
 pub type FromPlugin = | answer(Answer)
 pub FromPlugin is Json { tag = :member("type") }
 
-pub data Answer {
-  id: Int,
-  edits: List<Proposal> = [],
-  hints: List<Proposal> = [],
-  groups: List<Group> = [],
-}
-
 // An answer that has too much isn't a bad message, since any long file can cause one. It's refused
 // by itself, and only its id is left.
-pub type Screened = accepted(Answer) | refused(id: Int)
+pub type Screened = accepted(Answer) | refused(id: Ticket)
 
 pub fn screen(take message: FromPlugin) -> Screened {
   :answer(answer) = take message
@@ -82,10 +76,6 @@ pub fn screen(take message: FromPlugin) -> Screened {
     or answer.hints.size > max_proposals
     or answer.groups.sum(each => each.watch.size) > max_watched
   if has_too_much { :refused(answer.id) } else { :accepted(answer) }
-}
-
-pub fn Answer.weight(self) -> Int {
-  weight_of(@edits) + weight_of(@hints) + @groups.sum(each => each.weight())
 }
 
 // ## What the relay sends

@@ -62,8 +62,8 @@ test "a label has 1 to 200 bytes" {
 test "the limits on edits and watched ranges are for all of an answer's groups" {
   full = [group_with(edits: 4000, watched: 6000), group_with(edits: 6000, watched: 4000)]
   expect screened(full) is :accepted(_)
-  expect screened([group_with(edits: 4000), group_with(edits: 6001)]) is :refused(1)
-  expect screened([group_with(watched: 6000), group_with(watched: 4001)]) is :refused(1)
+  expect screened([group_with(edits: 4000), group_with(edits: 6001)]) == :refused(Ticket(1))
+  expect screened([group_with(watched: 6000), group_with(watched: 4001)]) == :refused(Ticket(1))
 }
 
 test "a group with no edits, a backward range or an unknown field is refused" {

@@ -48,14 +48,16 @@ pub fn combine(document: Document, ticket: Ticket, outcomes: [Frozen<Outcome>]) 
   claim every placed: Suggestion {
     if placed.group is none {
       copies(placed, result.edits, result.set_aside) == outcomes.sum(
-        outcome => times_landed(placed, outcome.edits, outcome.selection, outcome, document, ticket)
+        outcome => times_landed(
+          placed, outcome.answer.edits, outcome.selection, outcome, document, ticket,
+        )
       )
     }
   }
 
   claim every placed: Suggestion {
     result.hints.count_of(placed) == outcomes.sum(
-      outcome => times_landed(placed, outcome.hints, none, outcome, document, ticket)
+      outcome => times_landed(placed, outcome.answer.hints, none, outcome, document, ticket)
     )
   }
 
@@ -101,14 +103,15 @@ pub fn combine(document: Document, ticket: Ticket, outcomes: [Frozen<Outcome>]) 
     }
 
     invariant every placed: Suggestion {
-      hints.count_of(placed)
-        == ranked[..at].sum(each => times_landed(placed, each.hints, none, each, document, ticket))
+      hints.count_of(placed) == ranked[..at].sum(
+        each => times_landed(placed, each.answer.hints, none, each, document, ticket)
+      )
     }
 
     var report = Report { name: outcome.name, status: outcome.status, stale: 0, outside: 0 }
     add_groups(ranked, at, document, ticket, edit merged, edit groups)
     add_lone_edits(ranked, at, document, ticket, edit merged, edit report, proof_only(groups))
-    hints.append(lone.move_each(outcome.hints, none, outcome, document, ticket, edit report))
+    hints.append(lone.move_each(outcome.answer.hints, none, outcome, document, ticket, edit report))
     plugins.push(report)
   }
 

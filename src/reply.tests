@@ -1,4 +1,4 @@
-import ./answer { Group }
+import ./answer { Answer, Group }
 import ./coverage { Layout, Region }
 
 const ticket = Ticket(1)
@@ -12,9 +12,18 @@ fn watched(text: Str) -> Document {
 }
 
 // An answer about "teh cat sat", whose last word is code.
-fn outcome_of(name: Str, priority: Int, edits: List<Proposal>, language: Str = "*") -> Outcome {
+fn outcome_of(
+  name: Str,
+  priority: Int,
+  edits: List<Proposal>,
+  language: Str = "*",
+  hints: List<Proposal> = [],
+  groups: List<Group> = [],
+) -> Outcome {
   layout = Layout(11, "prose", [Region { start: 8, end: 11, language: "code" }])
-  Outcome { name, priority, coverage: layout.coverage([copy language]), status: :answered, edits }
+  coverage = layout.coverage([copy language])
+  answer = Answer { id: ticket, edits, hints, groups }
+  Outcome { name, priority, coverage, status: :answered, answer }
 }
 
 fn combined_of(document: Document, outcomes: [Outcome]) -> Combined {
@@ -25,7 +34,7 @@ test "late edits move, and those whose text has changed are dropped" {
   var document = watched("teh cat sat")
   document.change(Span { start: 5, end: 6 }, "oa".char_list())
   edits: List<Proposal> = [proposal(0, 3, "the"), proposal(4, 7, "dog"), proposal(8, 11, "sits")]
-  combined = combined_of(document, [Outcome { ..outcome_of("spell", 0, edits), hints: edits }])
+  combined = combined_of(document, [outcome_of("spell", 0, edits, hints: edits)])
   expect combined.edits == [
     Suggestion { source: "spell", start: 0, end: 3, text: "the" },
     Suggestion { source: "spell", start: 9, end: 12, text: "sits" },
@@ -65,7 +74,7 @@ test "an edit that's dropped doesn't push another aside" {
 
 test "hints may overlap each other and the edits" {
   hints: List<Proposal> = [proposal(4, 7, "catch"), proposal(4, 7, "cattle")]
-  outcome = Outcome { ..outcome_of("words", 0, [proposal(4, 7, "Cat")]), hints }
+  outcome = outcome_of("words", 0, [proposal(4, 7, "Cat")], hints: hints)
   combined = combined_of(watched("teh cat sat"), [outcome])
   expect combined.hints.map(each => each.text) == ["catch", "cattle"]
   expect combined.edits.size == 1 and combined.set_aside.is_empty()
@@ -73,9 +82,8 @@ test "hints may overlap each other and the edits" {
 
 test "hints come by rank, and then as they were listed, repeats and all" {
   listed: List<Proposal> = [proposal(8, 11, "z"), proposal(0, 3, "a"), proposal(8, 11, "z")]
-  outcomes = [("b", 0), ("c", 1), ("a", 0)].map(((name, priority)) => Outcome {
-    ..outcome_of(name, priority, []),
-    hints: listed,
+  outcomes = [("b", 0), ("c", 1), ("a", 0)].map(((name, priority)) => {
+    outcome_of(name, priority, [], hints: listed)
   })
 
   combined = combined_of(watched("teh cat sat"), outcomes)
@@ -110,7 +118,7 @@ test "a selection admits the edits that are wholly within it, and every hint" {
   beyond = [(3, 3), (3, 4), (3, 5), (3, 8), (6, 8), (7, 8), (8, 8)].map(
     ((start, end)) => proposal(start, end, "no")
   )
-  outcome = Outcome { ..outcome_of("p", 0, beyond + within), hints: beyond }
+  outcome = outcome_of("p", 0, beyond + within, hints: beyond)
   combined = combined_of(watched("teh cat sat"), [outcome.about_cat()])
   expect combined.edits.map(each => each.text) == ["(", "dog", ")"]
   expect combined.set_aside.is_empty() and combined.hints.size == 7
@@ -146,8 +154,8 @@ test "groups are numbered across plugins in order of rank, whatever becomes of t
   low = [group_of("Same", [proposal(4, 7, "dog")]), group_of("Same", [proposal(0, 12, "")])]
   high = [group_of("Far", [proposal(12, 12, "")]), group_of("Near", [proposal(8, 11, "sits")])]
   combined = combined_of(watched("teh cat sat"), [
-    Outcome { ..outcome_of("a", 0, [proposal(0, 3, "the")]), groups: low },
-    Outcome { ..outcome_of("b", 1, []), groups: high },
+    outcome_of("a", 0, [proposal(0, 3, "the")], groups: low),
+    outcome_of("b", 1, [], groups: high),
   ])
   expect (combined.groups else []).map(each => "{each.source} {each.label}")
     == ["b Far", "b Near", "a Same", "a Same"]
@@ -160,7 +168,7 @@ test "an invalid group costs the rest of its answer nothing" {
     group_of("Twice", [proposal(0, 3, "a"), proposal(4, 7, "b"), proposal(0, 3, "a")]),
     group_of("Once", [proposal(4, 7, "dog")]),
   ]
-  outcome = Outcome { ..outcome_of("p", 0, [proposal(0, 3, "the")]), groups }
+  outcome = outcome_of("p", 0, [proposal(0, 3, "the")], groups: groups)
   combined = combined_of(watched("teh cat sat"), [outcome])
   expect verdicts_in(combined) == ["invalid", "included"]
   expect combined.edits.map(each => each.text) == ["the", "dog"]
@@ -172,7 +180,7 @@ test "a group that's set aside has its edits in order, as they'd have been" {
   groups = [group_of("Both", [proposal(8, 11, "b"), proposal(0, 3, "a")])]
   combined = combined_of(document, [
     outcome_of("first", 1, [proposal(9, 9, "!")]),
-    Outcome { ..outcome_of("second", 0, []), groups },
+    outcome_of("second", 0, [], groups: groups),
   ])
   report = (combined.groups else [])[0]
   expect report.status is :set_aside and report.collides_with == "first"
@@ -189,7 +197,7 @@ test "a watched range collides with nothing" {
   ]
   combined = combined_of(watched("teh cat sat"), [
     outcome_of("first", 1, [proposal(0, 3, "the")]),
-    Outcome { ..outcome_of("second", 0, [proposal(8, 11, "sits")]), groups },
+    outcome_of("second", 0, [proposal(8, 11, "sits")], groups: groups),
   ])
   expect combined.edits.map(each => each.text) == ["the", "dog", "sits"]
 }
@@ -200,7 +208,7 @@ test "a group that reaches beyond the selection is left out whole, and blocks no
     group_of("Near", [proposal(4, 5, "C")]),
   ]
   combined = combined_of(watched("teh cat sat"), [
-    Outcome { ..outcome_of("first", 1, []), groups }.about_cat(),
+    outcome_of("first", 1, [], groups: groups).about_cat(),
     outcome_of("second", 0, [proposal(6, 7, "r")]).about_cat(),
   ])
   expect verdicts_in(combined) == ["outside", "included"]

@@ -3,7 +3,7 @@
 import clock
 import shared_state { SharedState, Table, Tx, Visitor }
 import tasks
-import ./answer { Group, Proposal }
+import ./answer { Answer }
 import ./coverage { Layout }
 import ./document { Ticket }
 import ./outcome { Outcome, Status, have_own_names }
@@ -92,7 +92,7 @@ pub fn Switchboard.leave(edit self, edit tx: Tx, name: Str) {
         == ((other != name or not tickets[..at].has(each)) and (old self).waits_for(each, other))
     }
 
-    @settle(edit tx, ticket, name, :disconnected, [], [], [])
+    @settle(edit tx, name, :disconnected, Answer { id: ticket })
   }
 }
 
@@ -113,65 +113,50 @@ pub fn Switchboard.next_question(edit self, name: Str) -> (Ticket, Frozen<Questi
 
 // Records what came of asking a plugin. It's ignored if the call is over, if the plugin hasn't
 // been sent it, or if it has already answered.
-pub fn Switchboard.settle(
-  edit self,
-  edit tx: Tx,
-  ticket: Ticket,
-  name: Str,
-  status: Status,
-  edits: List<Proposal>,
-  hints: List<Proposal>,
-  groups: List<Group>,
-) {
+pub fn Switchboard.settle(edit self, edit tx: Tx, name: Str, status: Status, answer: Answer) {
   claim every other: Ticket {
-    other == ticket or identical(@calls.get(other), (old @calls).get(other))
+    other == answer.id or identical(@calls.get(other), (old @calls).get(other))
   }
 
   // Only that plugin's own outcome changes, and only once.
-  claim if (old @calls).get(ticket) is some(was) {
-    @calls.get(ticket) is some(now)
+  claim if (old @calls).get(answer.id) is some(was) {
+    @calls.get(answer.id) is some(now)
       and now.outcomes.size == was.outcomes.size
       and every i, before in was.outcomes {
         now.outcomes[i] == before
           or (before.name == name
             and before.status is :timed_out
-            and now.outcomes[i].value == Outcome { ..before.value, status, edits, hints, groups })
+            and now.outcomes[i].value == Outcome { ..before.value, status, answer })
       }
   }
 
   // A plugin can't answer what it hasn't been sent.
-  claim if (old self).has_yet_to_send(ticket, name) {
-    identical(@calls.get(ticket), (old @calls).get(ticket))
+  claim if (old self).has_yet_to_send(answer.id, name) {
+    identical(@calls.get(answer.id), (old @calls).get(answer.id))
   }
 
   // An answer that's awaited is kept.
-  claim if (old @calls).get(ticket) is some(was)
-      and not (old self).has_yet_to_send(ticket, name)
+  claim if (old @calls).get(answer.id) is some(was)
+      and not (old self).has_yet_to_send(answer.id, name)
       and (any before in was.outcomes { before.name == name and before.status is :timed_out }) {
-    @calls.get(ticket) is some(now) and any after in now.outcomes {
-      after.name == name
-        and after.status == status
-        and after.edits == edits
-        and after.hints == hints
-        and after.groups == groups
+    @calls.get(answer.id) is some(now) and any after in now.outcomes {
+      after.name == name and after.status == status and after.answer == answer
     }
   }
 
   claim every each: Ticket, other: Text {
-    if status is not :timed_out and not (old self).has_yet_to_send(ticket, name) {
+    if status is not :timed_out and not (old self).has_yet_to_send(answer.id, name) {
       @waits_for(each, other)
-        == ((each != ticket or other != name) and (old self).waits_for(each, other))
+        == ((each != answer.id or other != name) and (old self).waits_for(each, other))
     }
   }
 
-  if @plugins.get(name) is some(plugin) and plugin.unsent.has(ticket) { return }
-  edit call = @calls.get_to_edit(ticket) else return
+  if @plugins.get(name) is some(plugin) and plugin.unsent.has(answer.id) { return }
+  edit call = @calls.get_to_edit(answer.id) else return
   at = call.outcomes.find_where(each => each.name == name and each.status is :timed_out) else return
   call.outcomes[at].edit_value(outcome => {
     outcome.status = status
-    outcome.edits = edits
-    outcome.hints = hints
-    outcome.groups = groups
+    outcome.answer = answer
   })
 
   if call.is_settled() { tx.wake_all(call_settled) }
@@ -205,7 +190,7 @@ pub fn Switchboard.ask(edit self, edit tx: Tx, ticket: Ticket, question: Frozen<
   claim @calls.get(ticket) is some(call) and every outcome: Outcome {
     call.outcomes.any(each => each.value == outcome) == any name: Text {
       (old @plugins).get(name) is some(plugin)
-        and invite(name, plugin.profile.value, question.value) == outcome
+        and invite(ticket, name, plugin.profile.value, question.value) == outcome
     }
   }
 
@@ -228,11 +213,11 @@ pub fn Switchboard.ask(edit self, edit tx: Tx, ticket: Ticket, question: Frozen<
     invariant every outcome: Outcome {
       outcomes.any(each => each.value == outcome) == any each in names[..at] {
         (old @plugins).get(each) is some(plugin)
-          and invite(each, plugin.profile.value, question.value) == outcome
+          and invite(ticket, each, plugin.profile.value, question.value) == outcome
       }
     }
 
-    outcome = invite(name, @plugins.at(name).profile.value, question.value) else continue
+    outcome = invite(ticket, name, @plugins.at(name).profile.value, question.value) else continue
     outcomes.push(Frozen.of(outcome))
     @plugins.at_to_edit(name).unsent.push(ticket)
     tx.wake_all(question_added.derive_from_text(name))
@@ -253,7 +238,7 @@ spec fn is_queued(was: Plugin, now: Plugin, ticket: Ticket, question: Question) 
 }
 
 // Returns the outcome that stands until a plugin answers, or none if it's not to be asked.
-fn invite(name: Str, profile: Profile, question: Question) -> Outcome? {
+fn invite(ticket: Ticket, name: Str, profile: Profile, question: Question) -> Outcome? {
   claim (result is not none) == concerns(question, profile)
   claim if result is some(outcome) {
     outcome.name == name
@@ -261,16 +246,21 @@ fn invite(name: Str, profile: Profile, question: Question) -> Outcome? {
       and outcome.coverage.is_of(question.layout, profile.languages)
       and outcome.selection == (if question.only_range { question.span } else { none })
       and outcome.status is :timed_out
-      and outcome.edits.is_empty()
-      and outcome.hints.is_empty()
-      and outcome.groups.is_empty()
+      and outcome.answer.is_empty()
   }
 
   if not profile.kinds.any(kind => kind == question.kind) { return none }
   coverage = question.layout.coverage(profile.languages)
   if not coverage.meets(question.span) { return none }
   selection = if question.only_range { question.span } else { none }
-  Outcome { name, priority: profile.priority, coverage, selection, status: :timed_out }
+  Outcome {
+    name,
+    priority: profile.priority,
+    coverage,
+    selection,
+    status: :timed_out,
+    answer: Answer { id: ticket },
+  }
 }
 
 fn Call.is_settled(self) -> Bool { @outcomes.all(outcome => outcome.status is not :timed_out) }

@@ -1,3 +1,4 @@
+import ./answer { Proposal }
 import ./coverage { Region }
 
 fn Switchboard.add(edit self, name: Str, kind: Str = "fix", language: Str = "*") {
@@ -23,7 +24,10 @@ fn Switchboard.ask_about(edit self, start: Size, end: Size) -> Ticket {
 
 fn Switchboard.answer(edit self, ticket: Ticket, name: Str, text: Str) {
   var tx = Tx.for_test()
-  @settle(edit tx, ticket, name, :answered, [Proposal { start: 0, end: 3, text }], [], [])
+  @settle(edit tx, name, :answered, Answer {
+    id: ticket,
+    edits: [Proposal { start: 0, end: 3, text }],
+  })
 }
 
 test "a question goes to the plugins that answer its kind and cover its range" {
@@ -50,7 +54,7 @@ test "only the first answer of a plugin that was asked counts" {
   board.answer(ticket, "asked", "first")
   board.answer(ticket, "asked", "second")
   expect board.is_settled(ticket)
-  expect board.outcomes(ticket).map(each => each.edits[0].text) == ["first"]
+  expect board.outcomes(ticket).map(each => each.answer.edits[0].text) == ["first"]
 }
 
 test "a plugin that leaves keeps what it answered, and isn't waited for" {

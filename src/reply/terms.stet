@@ -10,7 +10,7 @@ spec fn is_edit_of(
   ticket: Ticket,
 ) -> Bool {
   any outcome in outcomes {
-    any proposal in outcome.edits {
+    any proposal in outcome.answer.edits {
       lands_alone(placed, proposal, outcome.selection, outcome, document, ticket)
     }
   }
@@ -23,7 +23,7 @@ spec fn is_grouped_edit_of(
   ticket: Ticket,
 ) -> Bool {
   any outcome in outcomes {
-    any sent in outcome.groups {
+    any sent in outcome.answer.groups {
       any proposal in sent.edits {
         lands(placed, proposal, outcome.selection, outcome, document, ticket)
       }
@@ -38,7 +38,7 @@ spec fn is_hint_of(
   ticket: Ticket,
 ) -> Bool {
   any outcome in outcomes {
-    any proposal in outcome.hints {
+    any proposal in outcome.answer.hints {
       lands_alone(placed, proposal, none, outcome, document, ticket)
     }
   }

@@ -59,7 +59,7 @@ fn add_lone_edits(
   claim has_counted(
     old report,
     report,
-    ranked[at].edits,
+    ranked[at].answer.edits,
     ranked[at].selection,
     ranked[at],
     document,
@@ -67,7 +67,8 @@ fn add_lone_edits(
   )
 
   outcome = ranked[at]
-  offered = lone.move_each(outcome.edits, outcome.selection, outcome, document, ticket, edit report)
+  offered =
+    lone.move_each(outcome.answer.edits, outcome.selection, outcome, document, ticket, edit report)
   spec before = merged
   proof follows_in_rank(ranked, at)
   prove every each in offered { each.source == outcome.name and each.group is none }
@@ -104,7 +105,7 @@ spec fn has_lone_edits_of(
     and every placed: Suggestion {
       if placed.group is none {
         copies(placed, merged.edits, merged.set_aside) == done.sum(
-          each => times_landed(placed, each.edits, each.selection, each, document, ticket)
+          each => times_landed(placed, each.answer.edits, each.selection, each, document, ticket)
         )
       }
     }
