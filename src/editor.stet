@@ -33,7 +33,7 @@ fn take_turn(edit connection: Connection, edit desk: Desk, edit lines: LineReade
   if desk.next_due(Clock.monotonic()) is some(response) {
     wire.send_line(edit connection, response.line)
   } else if lines.poll(edit connection) is some(line) {
-    message = wire.decode<FromEditor>(line)
+    message = wire.decode(line, protocol.parse<FromEditor>)
     handle(edit desk, message.value) catch Problem(problem) {
       wire.send(edit connection, :error(problem))
     }

@@ -4,10 +4,9 @@ import shared_state
 import tasks
 import server/config
 import server/listener { Connection }
-import ./answer { Answer }
 import ./document { Ticket }
-import ./protocol { Forwarded, Outgoing, Profile, Refusal }
-import ./switchboard { Board, Question }
+import ./protocol { Forwarded, Outgoing, Profile, Refusal, Screened }
+import ./switchboard { Board, Question, Switchboard }
 import ./wire
 import ./work { max_light_weight }
 
@@ -24,7 +23,6 @@ fn leave(name: Str) {
 // plugin hasn't read yet.
 pub fn serve(edit connection: Connection, profile: Profile) {
   claim before pass_on(name, _) { name == profile.name }
-  claim before refuse(name, _) { name == profile.name }
   claim before next_question(name) { name == profile.name }
 
   shared_state.change(Board, (board, _) => board.join(profile)) catch refusal {
@@ -42,12 +40,8 @@ pub fn serve(edit connection: Connection, profile: Profile) {
 
 fn read_answers(edit connection: Connection, name: Str) {
   loop {
-    screened = wire.decode_answer(connection.read_line(protocol.max_line_size))
-    match screened.value {
-      :accepted(answer) => pass_on(name, answer)
-      :refused(id) => refuse(name, id)
-    }
-
+    screened = wire.decode(connection.read_line(protocol.max_line_size), protocol.parse_answer)
+    pass_on(name, screened.value)
     connection.mark_idle()
   }
 }
@@ -72,31 +66,26 @@ fn send_questions(socket: net.ConnId, profile: Profile) {
   }
 }
 
-// The name comes from the connection, so a plugin can't speak for another.
-fn pass_on(name: Str, answer: Answer) {
-  claim before switchboard.Switchboard.settle(_, _, source, status, recorded) {
-    source == name and status is :answered and recorded == answer
+// The name comes from the connection, so a plugin can't speak for another. One whose answer was
+// refused is told nothing, and the request just stops waiting for it.
+fn pass_on(name: Str, screened: Screened) {
+  claim before Switchboard.settle(_, _, source, status, answer) {
+    source == name and status == screened.status and answer == screened.answer
   }
 
   // However much others have filled the relay, an ordinary answer is passed on.
-  claim if answer.weight() <= 64 << 10 { succeeds and switchboard.Switchboard.settle called }
+  claim if screened.status is :refused or screened.answer.weight() <= 64 << 10 {
+    succeeds and Switchboard.settle called
+  }
 
-  weight = answer.weight()
+  weight = screened.answer.weight()
   if weight > max_light_weight and not config.has_memory_for_growth(weight) {
     fail Refusal.full.problem()
   }
 
-  shared_state.change(Board, (board, tx) => board.settle(edit tx, name, :answered, answer))
-}
-
-// The request stops waiting for this plugin, which is told nothing.
-fn refuse(name: Str, id: Ticket) {
-  claim succeeds and switchboard.Switchboard.settle called
-  claim before switchboard.Switchboard.settle(_, _, source, status, recorded) {
-    source == name and status is :refused and recorded.id == id and recorded.is_empty()
-  }
-
-  shared_state.change(Board, (board, tx) => board.settle(edit tx, name, :refused, Answer { id }))
+  shared_state.change(Board, (board, tx) => {
+    board.settle(edit tx, name, screened.status, screened.answer)
+  })
 }
 
 fn next_question(name: Str) -> (Ticket, Frozen<Question>)? {

@@ -3,8 +3,8 @@ import format
 import json { Json }
 import ./answer { Answer }
 import ./coverage { Region }
-import ./document { Ticket }
 import ./name { Name }
+import ./outcome { Status }
 import ./reply { Combined }
 import ./work { item_weight }
 
@@ -63,19 +63,31 @@ pub data Request {
 
 // ## What a plugin sends
 
-pub type FromPlugin = | answer(Answer)
-pub FromPlugin is Json { tag = :member("type") }
+type FromPlugin = | answer(Answer)
+FromPlugin is Json { tag = :member("type") }
 
 // An answer that has too much isn't a bad message, since any long file can cause one. It's refused
 // by itself, and only its id is left.
-pub type Screened = accepted(Answer) | refused(id: Ticket)
+pub type Screened { pub readonly status: Status, pub readonly answer: Answer }
+  claim @status is :answered or (@status is :refused and @answer.is_empty())
 
-pub fn screen(take message: FromPlugin) -> Screened {
-  :answer(answer) = take message
+pub fn parse_answer(line: [u8]) -> Screened fails Problem {
+  :answer(answer) = parse<FromPlugin>(line)
+  screen(answer)
+}
+
+fn screen(take answer: Answer) -> Screened {
+  claim result.answer.id == old answer.id
+  claim result.status is :refused or result.answer == old answer
+
   has_too_much = answer.edits.size + answer.groups.sum(each => each.edits.size) > max_proposals
     or answer.hints.size > max_proposals
     or answer.groups.sum(each => each.watch.size) > max_watched
-  if has_too_much { :refused(answer.id) } else { :accepted(answer) }
+  if has_too_much {
+    return Screened { status: :refused, answer: Answer { id: answer.id } }
+  }
+
+  Screened { status: :answered, answer }
 }
 
 // ## What the relay sends

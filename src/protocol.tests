@@ -1,3 +1,5 @@
+import ./document { Ticket }
+
 // Messages of every kind, with a `$` in place of each string.
 const hellos: List<Text> = [
   `{"type":"editor","token":$}`,
@@ -46,7 +48,7 @@ fn answer_of(groups: [Text]) -> Text {
 
 fn are_groups_accepted(groups: [Text]) -> Bool { is_accepted<FromPlugin>(answer_of(groups)) }
 
-fn screened(groups: [Text]) -> Screened { screen(parse<FromPlugin>(answer_of(groups))) }
+fn screened(groups: [Text]) -> Screened { parse_answer(answer_of(groups)) }
 
 fn group_with(label: Str = "a", edits: Size = 1, watched: Size = 0) -> Text {
   edit_list = List.filled(edits, `{"start":0,"end":0,"text":""}`).join(",")
@@ -61,9 +63,10 @@ test "a label has 1 to 200 bytes" {
 
 test "the limits on edits and watched ranges are for all of an answer's groups" {
   full = [group_with(edits: 4000, watched: 6000), group_with(edits: 6000, watched: 4000)]
-  expect screened(full) is :accepted(_)
-  expect screened([group_with(edits: 4000), group_with(edits: 6001)]) == :refused(Ticket(1))
-  expect screened([group_with(watched: 6000), group_with(watched: 4001)]) == :refused(Ticket(1))
+  expect screened(full).status is :answered
+  refused = Screened { status: :refused, answer: Answer { id: Ticket(1) } }
+  expect screened([group_with(edits: 4000), group_with(edits: 6001)]) == refused
+  expect screened([group_with(watched: 6000), group_with(watched: 4001)]) == refused
 }
 
 test "a group with no edits, a backward range or an unknown field is refused" {

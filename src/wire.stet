@@ -1,8 +1,7 @@
 // Reads and writes messages without holding up the other connections.
-import json { Json }
 import tasks
 import server/listener { Connection, EndReason }
-import ./protocol { Forwarded, FromPlugin, Outgoing, Screened, max_line_size }
+import ./protocol { Forwarded, Outgoing, Problem, max_line_size }
 import ./work
 
 const never_woken = tasks.Notify.new()
@@ -45,12 +44,11 @@ pub fn encode(take request: Forwarded) -> Frozen<Text>? {
   work.run(weight, () => message.line())
 }
 
-pub fn decode<T: Json + Copy + Owned>(line: [u8]) -> Frozen<T> {
-  work.run(line.size, () => protocol.parse<T>(line)) else fail EndReason.aborted
-}
-
-// The job also screens the answer, so that one which has too much is never freed on this core.
-pub fn decode_answer(line: [u8]) -> Frozen<Screened> {
-  work.run(line.size, () => protocol.screen(protocol.parse<FromPlugin>(line)))
-    else fail EndReason.aborted
+// Whatever `parse` throws away, such as an answer that has too much, is freed in the same job, and
+// so never holds up this core.
+pub inline fn decode<T: Copy + Owned>(
+  line: [u8],
+  parse: pure fn([u8]) -> T fails Problem,
+) -> Frozen<T> {
+  work.run(line.size, () => parse(line)) else fail EndReason.aborted
 }
