@@ -2,7 +2,6 @@
 // connection, and no other editor sees them.
 import format
 import shared_state
-import server/config
 import server/listener { EndReason }
 import ./coverage { Layout }
 import ./document { ChangeError, Document, Ticket, max_size }
@@ -59,7 +58,7 @@ pub unique type Desk {
 
 pub fn Desk.new() -> Desk { Desk {} }
 
-spec fn responds_to(response: Outgoing, id: Int) -> Bool {
+spec fn has_id(response: Outgoing, id: Int) -> Bool {
   match response {
     :reply(sent) => sent.id == id
     :error(problem) => problem.id == id
@@ -69,14 +68,13 @@ spec fn responds_to(response: Outgoing, id: Int) -> Bool {
 
 // How many responses the editor is still owed under `id`.
 spec fn Desk.owed(self, id: Int) -> Int {
-  @pending.count(request => request.id == id) + @abandoned.count(error => responds_to(error, id))
+  @pending.count(request => request.id == id) + @abandoned.count(error => has_id(error, id))
 }
 
 // Whether just the responses that were owed before are owed now, apart from `given`.
 spec fn Desk.owes_as(self, before: Desk, given: Frozen<Written>?) -> Bool {
   every id: Int {
-    @owed(id)
-      == before.owed(id) - Int(given is some(response) and responds_to(response.message, id))
+    @owed(id) == before.owed(id) - Int(given is some(response) and has_id(response.message, id))
   }
 }
 
@@ -161,8 +159,8 @@ pub fn Desk.close(edit self, name: Str) {
 
   for at, request in @pending {
     invariant every id: Int {
-      @abandoned.count(error => responds_to(error, id))
-        == (old @abandoned).count(error => responds_to(error, id))
+      @abandoned.count(error => has_id(error, id))
+        == (old @abandoned).count(error => has_id(error, id))
           + @pending[..at].count(each => each.document == name and each.id == id)
     }
 
@@ -195,7 +193,7 @@ pub fn Desk.ask(edit self, request: Request, now: MonotonicTime) fails Refusal |
       and request.end <= was.document.text.size
       and coverage.fit_in(request.regions, was.document.text.size)
       and old @pending.size < max_pending
-      and config.has_memory_for_growth never returned false
+      and memory.can_accept_request never returned false
       and Room.contain never failed)
 
   // The plugins are asked about the text that's watched, under the same ticket and deadline.
@@ -222,7 +220,7 @@ pub fn Desk.ask(edit self, request: Request, now: MonotonicTime) fails Refusal |
   if request.end > size { fail Refusal.out_of_range }
   layout = Layout(size, file.language, request.regions) catch _ { fail Refusal.bad_regions }
   if @pending.size >= max_pending { fail Refusal.too_many_requests }
-  if not config.has_memory_for_growth(protocol.max_line_size) { fail Refusal.full }
+  if not memory.can_accept_request() { fail Refusal.full }
 
   deadline = now + Duration.from_ms(request.deadline_ms)
   question = make_question(request, file, layout, deadline) catch Shortage(_) { fail Refusal.full }
@@ -286,7 +284,7 @@ pub fn Desk.next_due(edit self, now: MonotonicTime) -> Frozen<Written>? {
   // No reply is cut short by another's deadline.
   claim if succeeds and result is some(response) {
     (old @abandoned).first() == response.message or any request in old @pending {
-      request.deadline <= now and is_reply_to(request, response.message, old @files)
+      request.deadline <= now and is_response_to(request, response.message, old @files)
     }
   }
 
@@ -294,11 +292,11 @@ pub fn Desk.next_due(edit self, now: MonotonicTime) -> Frozen<Written>? {
   @finish(try @pending.find_where(request => request.deadline <= now))
 }
 
-// Returns a reply that no plugin has anything more to add to.
+// Returns the response to a request that no plugin has anything more to add to.
 pub fn Desk.next_settled(edit self) -> Frozen<Written>? {
   claim if succeeds { @owes_as(old self, result) and @has_texts_of(old self) }
   claim if succeeds and result is some(response) {
-    any request in old @pending { is_reply_to(request, response.message, old @files) }
+    any request in old @pending { is_response_to(request, response.message, old @files) }
   }
 
   tickets = @tickets()
@@ -306,18 +304,18 @@ pub fn Desk.next_settled(edit self) -> Frozen<Written>? {
   response = @finish(at)
 
   // Naming the request saves the prover a long search.
-  prove is_reply_to((old @pending)[at], response.message, old @files)
+  prove is_response_to((old @pending)[at], response.message, old @files)
   response
 }
 
 // Whether `response` combines the answers that the switchboard gave for this request's ticket, on
 // its own document, and names that document's version. If that didn't fit in memory, it's the error
 // that says so.
-spec fn is_reply_to(request: Pending, response: Outgoing, files: Map<Text, File>) -> Bool {
+spec fn is_response_to(request: Pending, response: Outgoing, files: Map<Text, File>) -> Bool {
   (Room.contain failed and is_full_error(response, request))
     or (files.get(request.document) is some(file)
       and any Switchboard.outcomes(_, ticket) returned outcomes {
-        ticket == request.ticket and is_made_from(response, request, file, outcomes)
+        ticket == request.ticket and is_reply_from(response, request, file, outcomes)
       })
 }
 
@@ -328,7 +326,7 @@ spec fn is_full_error(response: Outgoing, request: Pending) -> Bool {
     and problem.id == request.id
 }
 
-spec fn is_made_from(
+spec fn is_reply_from(
   response: Outgoing,
   request: Pending,
   file: File,
@@ -342,7 +340,10 @@ spec fn is_made_from(
 }
 
 fn Desk.finish(edit self, at: Int) -> Frozen<Written> {
-  claim if succeeds { is_reply_to((old @pending)[at], result.message, old @files) }
+  claim if succeeds {
+    is_response_to((old @pending)[at], result.message, old @files)
+  }
+
   claim if succeeds { @owes_as(old self, result) and @has_texts_of(old self) }
 
   request = @pending[at]
@@ -360,19 +361,16 @@ fn Desk.finish(edit self, at: Int) -> Frozen<Written> {
 }
 
 // The job that makes the reply also writes it, so that its many parts are never copied or freed on
-// this core. As JSON they take up to about twice their weight.
+// this core.
 fn write_reply(request: Pending, file: File, outcomes: [Frozen<Outcome>]) -> Frozen<Written> {
-  claim if succeeds { is_made_from(result.message, request, file, outcomes) }
+  claim if succeeds { is_reply_from(result.message, request, file, outcomes) }
   claim if fails Shortage(_) { Room.contain failed }
 
   weight = outcomes.sum(each => each.answer.weight())
   room = memory.room_for_reply(weight)
   response = room.contain(() => work.run(weight, () => {
-    written = reply_to(request, file, outcomes).written(2 * weight)
-
-    // Freezing copies the line, and the runtime doesn't hold that copy to the room. A third allows
-    // for both, with their spare capacity.
-    if written.line.size > room.bytes / 3 { fail Shortage {} }
+    written = reply_to(request, file, outcomes).written(memory.likely_reply_size(weight))
+    if not room.can_freeze_reply(written.line.size) { fail Shortage {} }
     written
   }))
 
@@ -380,7 +378,7 @@ fn write_reply(request: Pending, file: File, outcomes: [Frozen<Outcome>]) -> Fro
 }
 
 fn reply_to(request: Pending, file: File, outcomes: [Frozen<Outcome>]) -> Outgoing {
-  claim is_made_from(result, request, file, outcomes)
+  claim is_reply_from(result, request, file, outcomes)
 
   combined = reply.combine(file.document, request.ticket, outcomes)
   :reply(Reply {

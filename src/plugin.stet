@@ -2,13 +2,12 @@
 import net
 import shared_state
 import tasks
-import server/config
 import server/listener { Connection }
 import ./document { Ticket }
+import ./memory
 import ./protocol { Forwarded, Outgoing, Profile, Refusal, Screened }
 import ./switchboard { Board, Question, Switchboard }
 import ./wire
-import ./work { max_light_weight }
 
 const time_to_finish_line = 1s
 
@@ -73,16 +72,13 @@ fn pass_on(name: Str, screened: Screened) {
     source == name and status == screened.status and answer == screened.answer
   }
 
-  // However much others have filled the relay, an ordinary answer is passed on.
+  // The relay's own check on memory never turns away a refusal or a small answer. Either can still
+  // be lost if memory runs out, since the runtime then stops this connection.
   claim if screened.status is :refused or screened.answer.weight() <= 64 << 10 {
     succeeds and Switchboard.settle called
   }
 
-  weight = screened.answer.weight()
-  if weight > max_light_weight and not config.has_memory_for_growth(weight) {
-    fail Refusal.full.problem()
-  }
-
+  if not memory.can_keep_answer(screened.answer.weight()) { fail Refusal.full.problem() }
   shared_state.change(Board, (board, tx) => {
     board.settle(edit tx, name, screened.status, screened.answer)
   })

@@ -139,10 +139,10 @@ pub fn Refusal.about(self, document: Str, id: Int? = none) -> Problem {
   Problem { ..@problem(), document, id }
 }
 
-// `room` is a guess at its size. A long line that outgrows it is copied, which can't be paused.
-pub fn Outgoing.line(self, room: Int = 0) -> Text {
+// `capacity` is a guess at its size. A long line that outgrows it is copied, which can't be paused.
+pub fn Outgoing.line(self, capacity: Int = 0) -> Text {
   var line = ""
-  line.reserve(room)
+  line.reserve(capacity)
   json.encode_to(self, edit line)
   line.push('\n')
   line
@@ -151,10 +151,10 @@ pub fn Outgoing.line(self, room: Int = 0) -> Text {
 // A message's line. Only proofs keep the message itself, since a large one is slow to free.
 pub type Written { pub readonly line: Text, pub readonly message: ProofOnly<Outgoing> }
 
-pub fn Outgoing.written(self, room: Int = 0) -> Written {
-  claim result.message == self and result.line == @line(room)
+pub fn Outgoing.written(self, capacity: Int = 0) -> Written {
+  claim result.message == self and result.line == @line(capacity)
 
-  Written { line: @line(room), message: proof_only(self) }
+  Written { line: @line(capacity), message: proof_only(self) }
 }
 
 // Unknown fields are refused, since a misspelled one would otherwise be lost without a word.
