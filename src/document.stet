@@ -103,29 +103,11 @@ pub fn Document.change(edit self, span: Span, typed: [Char]) fails ChangeError {
   claim every ticket: Ticket { @is_watched(ticket) == (old self).is_watched(ticket) }
   claim if fails { identical(self, old self) }
 
-  // A change costs no request any text that lies to either side of it.
-  claim every ticket: Ticket, kept: Span, shift: Int {
-    if succeeds and kept.start < kept.end and (old self).keeps(ticket, kept, shift) {
-      (kept.end + shift > span.start or @keeps(ticket, kept, shift))
-        and (kept.start + shift < span.end
-          or @keeps(ticket, kept, shift + typed.size - span.size()))
-    }
-  }
-
-  // Nor does it cost an insertion its place, if it leaves the character on each side alone.
-  claim every ticket: Ticket, gap: Span, shift: Int {
-    if succeeds and gap.start == gap.end and (old self).keeps(ticket, gap, shift) {
-      (gap.start + shift >= span.start or @keeps(ticket, gap, shift))
-        and (gap.start + shift <= span.end or @keeps(ticket, gap, shift + typed.size - span.size()))
-    }
-  }
-
   // What's in the change's way is lost, and nothing else is.
   claim if succeeds {
-    replacement = Replacement { start: span.start, end: span.end, inserted: typed.size }
     every ticket: Ticket, kept: Span, shift: Int {
       if (old self).keeps(ticket, kept, shift) {
-        if replacement.shift_of(kept, shift) is some(moved) {
+        if shift_after(span, typed.size, kept, shift) is some(moved) {
           @keeps(ticket, kept, moved)
         } else {
           every anywhere: Int { not @keeps(ticket, kept, anywhere) }
@@ -159,15 +141,14 @@ pub fn Document.change(edit self, span: Span, typed: [Char]) fails ChangeError {
   }
 }
 
-// `start..end` gave way to `inserted` characters.
-spec data Replacement { start: Int, end: Int, inserted: Int }
-
-// How far a span that had moved by `shift` has moved now, or none if it was in the way. An empty
-// span needs the character on each side of it.
-spec fn Replacement.shift_of(self, kept: Span, shift: Int) -> Int? {
+// How far a span that had moved by `shift` has moved once `changed` has given way to `inserted`
+// characters, or none if it was in the way. An empty span needs the character on each side of it.
+spec fn shift_after(changed: Span, inserted: Int, kept: Span, shift: Int) -> Int? {
   margin = if kept.start == kept.end { 1 } else { 0 }
-  if (@start == @end and @inserted == 0) or kept.end + shift + margin <= @start { return shift }
-  if kept.start + shift - margin >= @end { shift + @inserted + @start - @end } else { none }
+  if changed.start == changed.end and inserted == 0 { return shift }
+  if kept.end + shift + margin <= changed.start { return shift }
+  if kept.start + shift - margin < changed.end { return none }
+  shift + inserted + changed.start - changed.end
 }
 
 spec fn differ_only_in(before: [Char], after: [Char], changed: Span, inserted: Int) -> Bool {
@@ -188,8 +169,7 @@ fn Watch.record(
 ) {
   proved require fits(@drift, @asked, before) and differ_only_in(before, after, changed, inserted)
   claim fits(@drift, @asked, after) and @asked == old @asked
-  claim spares(old @drift, @drift, changed, inserted)
-  claim loses(old @drift, @drift, Replacement { start: changed.start, end: changed.end, inserted })
+  claim loses(old @drift, @drift, changed, inserted)
   claim forgets(old @drift, @drift, changed)
   claim revives_nothing(old @drift, @drift)
 
@@ -197,20 +177,10 @@ fn Watch.record(
   @drift.record(changed, inserted)
 }
 
-spec fn spares(before: Drift, after: Drift, changed: Span, inserted: Int) -> Bool {
-  every kept: Span, shift: Int {
-    if kept.start < kept.end and before.keeps(kept, shift) {
-      (kept.end + shift > changed.start or after.keeps(kept, shift))
-        and (kept.start + shift < changed.end
-          or after.keeps(kept, shift + inserted + changed.start - changed.end))
-    }
-  }
-}
-
-spec fn loses(before: Drift, after: Drift, replacement: Replacement) -> Bool {
+spec fn loses(before: Drift, after: Drift, changed: Span, inserted: Int) -> Bool {
   every kept: Span, shift: Int {
     if before.keeps(kept, shift) {
-      if replacement.shift_of(kept, shift) is some(moved) {
+      if shift_after(changed, inserted, kept, shift) is some(moved) {
         after.keeps(kept, moved)
       } else {
         every anywhere: Int { not after.keeps(kept, anywhere) }
