@@ -39,12 +39,12 @@ pub unique type Desk {
 }
   // A request's document is open, and tracks changes for it until it's over, and no longer.
   claim every request in @pending {
-    @files.get(request.document) is some(file) and file.document.is_watched(request.ticket)
+    @files.get(request.document) is some(file) and file.document.is_tracking(request.ticket)
   }
 
   claim every name, file in @files {
     every ticket: Ticket {
-      if file.document.is_watched(ticket) {
+      if file.document.is_tracking(ticket) {
         any request in @pending { request.document == name and request.ticket == ticket }
       }
     }
@@ -196,7 +196,7 @@ pub fn Desk.ask(edit self, request: Request, now: MonotonicTime) fails Refusal |
       and memory.can_accept_request never returned false
       and Room.contain never failed)
 
-  // The plugins are asked about the text that's watched, under the same ticket and deadline.
+  // The plugins are asked about the text that's tracked, under the same ticket and deadline.
   claim if succeeds {
     @pending.last() is some(added)
       and added.document == request.document
@@ -226,7 +226,7 @@ pub fn Desk.ask(edit self, request: Request, now: MonotonicTime) fails Refusal |
   question = make_question(request, file, layout, deadline) catch Shortage(_) { fail Refusal.full }
   ticket = shared_state.change(Board, (board, _) => board.issue_ticket())
   @pending.push(Pending { ticket, id: request.id, document: request.document, deadline })
-  file.document.watch(ticket)
+  file.document.track(ticket)
   shared_state.change(Board, (board, tx) => board.ask(edit tx, ticket, question))
 }
 
@@ -355,7 +355,7 @@ fn Desk.finish(edit self, at: Int) -> Frozen<Written> {
     Frozen.of(Outgoing.error(Refusal.full.about(request.document, request.id)).written())
   }
 
-  file.document.stop_watching(ticket)
+  file.document.stop_tracking(ticket)
   _ = @pending.remove(at)
   response
 }

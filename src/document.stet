@@ -9,15 +9,16 @@ pub type ChangeError = out_of_range | too_large
 // Numbers a request among all those that the relay has had.
 pub type Ticket = distinct Int
 
-// `asked` is the text that the plugins were shown, and `size` is its size.
-type Watch { asked: ProofOnly<List<Char>>, size: Size, drift: Drift }
+// Follows the document for one request. `asked` is the text that the plugins were shown, and
+// `size` is its size.
+type Tracker { asked: ProofOnly<List<Char>>, size: Size, drift: Drift }
   claim @size == @asked.size
 
-pub type Document { pub readonly text: List<Char>, watches: Map<Ticket, Watch> = Map() }
+pub type Document { pub readonly text: List<Char>, trackers: Map<Ticket, Tracker> = Map() }
   claim @text.size <= max_size
 
   // Wherever a drift says that a character is, it's there.
-  claim every _, watch in @watches { fits(watch.drift, watch.asked, @text) }
+  claim every _, tracker in @trackers { fits(tracker.drift, tracker.asked, @text) }
 
 spec fn fits(drift: Drift, asked: [Char], text: [Char]) -> Bool {
   every was: Int, now: Int {
@@ -29,35 +30,35 @@ spec fn fits(drift: Drift, asked: [Char], text: [Char]) -> Bool {
   }
 }
 
-pub spec fn Document.is_watched(self, ticket: Ticket) -> Bool { @watches.has(ticket) }
+pub spec fn Document.is_tracking(self, ticket: Ticket) -> Bool { @trackers.has(ticket) }
 
 // The text as it was when the request was made.
 pub spec fn Document.asked(self, ticket: Ticket) -> [Char] {
-  if @watches.get(ticket) is some(watch) { watch.asked } else { [] }
+  if @trackers.get(ticket) is some(tracker) { tracker.asked } else { [] }
 }
 
 // Whether the characters of `span` in that text are all still there, `shift` places further on.
 pub spec fn Document.keeps(self, ticket: Ticket, span: Span, shift: Int) -> Bool {
-  @watches.get(ticket) is some(watch) and watch.drift.keeps(span, shift)
+  @trackers.get(ticket) is some(tracker) and tracker.drift.keeps(span, shift)
 }
 
 // Whether the character that was at `was` in that text is still there, and is at `now`.
 spec fn Document.carries(self, ticket: Ticket, was: Int, now: Int) -> Bool {
-  @watches.get(ticket) is some(watch) and watch.drift.carries(was, now)
+  @trackers.get(ticket) is some(tracker) and tracker.drift.carries(was, now)
 }
 
-// Whether each request that both are watching has seen the same changes in both.
+// Whether each request that both are tracking has seen the same changes in both.
 pub spec fn Document.tracks_as(self, other: Document) -> Bool {
   every ticket: Ticket {
-    if @watches.has(ticket) and other.watches.has(ticket) {
-      @watches.get(ticket) == other.watches.get(ticket)
+    if @trackers.has(ticket) and other.trackers.has(ticket) {
+      @trackers.get(ticket) == other.trackers.get(ticket)
     }
   }
 }
 
 pub fn Document.new(take text: List<Char>) -> Document fails ChangeError {
   claim if succeeds {
-    every ticket: Ticket { not result.is_watched(ticket) }
+    every ticket: Ticket { not result.is_tracking(ticket) }
   }
 
   claim fails == (old text.size > max_size)
@@ -68,27 +69,31 @@ pub fn Document.new(take text: List<Char>) -> Document fails ChangeError {
 }
 
 // Starts to track changes for a request, whose plugins are shown the text as it is now.
-pub fn Document.watch(edit self, ticket: Ticket) {
-  require not @watches.has(ticket)
-  claim @is_watched(ticket) and @asked(ticket) == @text and @text == old @text
+pub fn Document.track(edit self, ticket: Ticket) {
+  require not @trackers.has(ticket)
+  claim @is_tracking(ticket) and @asked(ticket) == @text and @text == old @text
   claim every span: Span {
     if span.end <= @text.size { @keeps(ticket, span, 0) }
   }
 
   claim every other: Ticket {
-    other == ticket or @watches.get(other) == (old @watches).get(other)
+    other == ticket or @trackers.get(other) == (old @trackers).get(other)
   }
 
-  @watches[ticket] = Watch { asked: proof_only(@text), size: @text.size, drift: Drift(@text.size) }
+  @trackers[ticket] = Tracker {
+    asked: proof_only(@text),
+    size: @text.size,
+    drift: Drift(@text.size),
+  }
 }
 
-pub fn Document.stop_watching(edit self, ticket: Ticket) {
-  claim not @is_watched(ticket) and @text == old @text
+pub fn Document.stop_tracking(edit self, ticket: Ticket) {
+  claim not @is_tracking(ticket) and @text == old @text
   claim every other: Ticket {
-    other == ticket or @watches.get(other) == (old @watches).get(other)
+    other == ticket or @trackers.get(other) == (old @trackers).get(other)
   }
 
-  @watches.swap_remove(ticket)
+  @trackers.swap_remove(ticket)
 }
 
 // Replaces all of `span` with `typed`, even where the new characters are the same as the old.
@@ -100,7 +105,7 @@ pub fn Document.change(edit self, span: Span, typed: [Char]) fails ChangeError {
   }
 
   claim every ticket: Ticket { @asked(ticket) == (old self).asked(ticket) }
-  claim every ticket: Ticket { @is_watched(ticket) == (old self).is_watched(ticket) }
+  claim every ticket: Ticket { @is_tracking(ticket) == (old self).is_tracking(ticket) }
   claim if fails { identical(self, old self) }
 
   // What's in the change's way is lost, and nothing else is.
@@ -136,8 +141,8 @@ pub fn Document.change(edit self, span: Span, typed: [Char]) fails ChangeError {
   spec before = @text
   @text.replace_range(span.start, span.end, copy typed)
   prove differ_only_in(before, @text, span, typed.size)
-  for _, edit watch in @watches {
-    watch.record(span, typed.size, proof_only(before), proof_only(@text))
+  for _, edit tracker in @trackers {
+    tracker.record(span, typed.size, proof_only(before), proof_only(@text))
   }
 }
 
@@ -160,7 +165,7 @@ spec fn differ_only_in(before: [Char], after: [Char], changed: Span, inserted: I
     }
 }
 
-fn Watch.record(
+fn Tracker.record(
   edit self,
   changed: Span,
   inserted: Size,
@@ -211,15 +216,17 @@ pub proof fn Document.keeps_order(self, ticket: Ticket, first: Span, second: Spa
       first.end + one <= second.start + other and first.start + one < second.end + other
     }
   } by {
-    if @watches.get(ticket) is some(watch) { watch.drift.keeps_order(first, one, second, other) }
+    if @trackers.get(ticket) is some(tracker) {
+      tracker.drift.keeps_order(first, one, second, other)
+    }
   }
 }
 
 pub fn Document.size_when_asked(self, ticket: Ticket) -> Size {
   claim result == @asked(ticket).size
 
-  watch = @watches.get(ticket) else panic("a request is watched until it has its reply")
-  watch.size
+  tracker = @trackers.get(ticket) else panic("a request is tracked until it has its reply")
+  tracker.size
 }
 
 // Returns where `span` of the text that a request was made about is now, or none if it has changed.
@@ -250,6 +257,6 @@ pub fn Document.follow(self, ticket: Ticket, span: Span) -> Span? {
       }
   }
 
-  watch = @watches.get(ticket) else panic("a request is watched until it has its reply")
-  watch.drift.follow(span)
+  tracker = @trackers.get(ticket) else panic("a request is tracked until it has its reply")
+  tracker.drift.follow(span)
 }

@@ -3,9 +3,9 @@ const second = Ticket(2)
 
 fn span(start: Size, end: Size) -> Span { Span { start, end } }
 
-fn watched(text: Str) -> Document {
+fn tracked(text: Str) -> Document {
   var document = Document(text.char_list())
-  document.watch(first)
+  document.track(first)
   document
 }
 
@@ -14,9 +14,9 @@ fn Document.type_over(edit self, start: Size, end: Size, text: Str) {
 }
 
 test "each request follows the text from its own moment" {
-  var document = watched("teh cat")
+  var document = tracked("teh cat")
   document.type_over(0, 0, "é😀 ")
-  document.watch(second)
+  document.track(second)
   expect Text.from_chars(document.text) == "é😀 teh cat"
   document.type_over(0, 1, "")
   expect document.follow(first, span(4, 7)) == span(6, 9)
@@ -25,34 +25,34 @@ test "each request follows the text from its own moment" {
 }
 
 test "text that's sent again has changed, even where it's the same" {
-  var document = watched("teh cat sat")
+  var document = tracked("teh cat sat")
   document.type_over(0, 11, each("teh cat sat", "teh horse sat"))
   expect document.follow(first, each(span(0, 11), span(0, 3), span(4, 7), span(8, 11))) is none
 }
 
 test "an edit doesn't land on a twin that took its text's place" {
-  var document = watched("teh teh")
+  var document = tracked("teh teh")
   document.type_over(0, 4, "")
   expect document.follow(first, span(0, 3)) is none
   expect document.follow(first, span(4, 7)) == span(0, 3)
 }
 
 test "an insertion doesn't survive a line that's sent again" {
-  var document = watched("a+b")
+  var document = tracked("a+b")
   document.type_over(0, 3, "a-b")
   at = each(0..4)
   expect document.follow(first, span(at, at)) is none
 }
 
 test "where a change could have dropped either of two twins, neither is kept" {
-  var document = watched("aab")
+  var document = tracked("aab")
   document.type_over(0, 3, "ab")
   at = each(0..3)
   expect document.follow(first, span(at, at + 1)) is none
 }
 
 test "an empty range that's replaced with nothing changes nothing" {
-  var document = watched("teh")
+  var document = tracked("teh")
   at = each(0..4)
   document.type_over(at, at, "")
   expect document.follow(first, span(0, 3)) == span(0, 3)
@@ -60,7 +60,7 @@ test "an empty range that's replaced with nothing changes nothing" {
 }
 
 test "text that's deleted and typed again has changed" {
-  var document = watched("teh cat")
+  var document = tracked("teh cat")
   document.type_over(0, 3, "")
   document.type_over(0, 0, "teh")
   expect document.follow(first, span(0, 3)) is none

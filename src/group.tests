@@ -14,7 +14,7 @@ fn moved(
   selection: Span? = none,
 ) -> List<Range> {
   var document = Document("ab cd".char_list())
-  document.watch(ticket)
+  document.track(ticket)
   for (start, end, text) in changes { document.change(Span { start, end }, text.char_list()) }
   layout = Layout(5, "prose", [Region { start: 3, end: 5, language: "css" }])
   coverage = layout.coverage([copy language])

@@ -5,9 +5,9 @@ const ticket = Ticket(1)
 
 fn proposal(start: Size, end: Size, text: Str) -> Proposal { Proposal { start, end, text } }
 
-fn watched(text: Str) -> Document {
+fn tracked(text: Str) -> Document {
   var document = Document(text.char_list())
-  document.watch(ticket)
+  document.track(ticket)
   document
 }
 
@@ -31,7 +31,7 @@ fn combined_of(document: Document, outcomes: [Outcome]) -> Combined {
 }
 
 test "late edits move, and those whose text has changed are dropped" {
-  var document = watched("teh cat sat")
+  var document = tracked("teh cat sat")
   document.change(Span { start: 5, end: 6 }, "oa".char_list())
   edits: List<Proposal> = [proposal(0, 3, "the"), proposal(4, 7, "dog"), proposal(8, 11, "sits")]
   combined = combined_of(document, [outcome_of("spell", 0, edits, hints: edits)])
@@ -45,7 +45,7 @@ test "late edits move, and those whose text has changed are dropped" {
 
 test "a plugin can't edit what it doesn't cover" {
   edits: List<Proposal> = [proposal(8, 11, "ok"), proposal(7, 9, "no"), proposal(11, 12, "no")]
-  combined = combined_of(watched("teh cat sat"), [outcome_of("format", 0, edits, "code")])
+  combined = combined_of(tracked("teh cat sat"), [outcome_of("format", 0, edits, "code")])
   expect combined.edits.map(each => each.text) == ["ok"]
   expect combined.plugins[0].outside == 2
 }
@@ -56,14 +56,14 @@ test "priority settles a collision, and then the name does" (first: Int, second:
     outcome_of("b", second, [proposal(2, 5, "B")]),
   ]
   if each(true, false) { outcomes.reverse() }
-  combined = combined_of(watched("teh cat sat"), outcomes)
+  combined = combined_of(tracked("teh cat sat"), outcomes)
   winner = if first >= second { "a" } else { "b" }
   expect combined.edits.map(each => each.source) == [winner]
   expect combined.set_aside.map(each => each.collides_with) == [winner]
 }
 
 test "an edit that's dropped doesn't push another aside" {
-  var document = watched("teh cat sat")
+  var document = tracked("teh cat sat")
   document.change(Span { start: 9, end: 10 }, [])
   outcomes = [
     outcome_of("format", 9, [proposal(0, 11, "")]),
@@ -75,7 +75,7 @@ test "an edit that's dropped doesn't push another aside" {
 test "hints may overlap each other and the edits" {
   hints: List<Proposal> = [proposal(4, 7, "catch"), proposal(4, 7, "cattle")]
   outcome = outcome_of("words", 0, [proposal(4, 7, "Cat")], hints: hints)
-  combined = combined_of(watched("teh cat sat"), [outcome])
+  combined = combined_of(tracked("teh cat sat"), [outcome])
   expect combined.hints.map(each => each.text) == ["catch", "cattle"]
   expect combined.edits.size == 1 and combined.set_aside.is_empty()
 }
@@ -86,7 +86,7 @@ test "hints come by rank, and then as they were listed, repeats and all" {
     outcome_of(name, priority, [], hints: listed)
   })
 
-  combined = combined_of(watched("teh cat sat"), outcomes)
+  combined = combined_of(tracked("teh cat sat"), outcomes)
   expect combined.hints.map(each => each.source + each.text)
     == ["cz", "ca", "cz", "az", "aa", "az", "bz", "ba", "bz"]
   expect combined.plugins.map(each => each.name) == ["c", "a", "b"]
@@ -95,13 +95,13 @@ test "hints come by rank, and then as they were listed, repeats and all" {
 test "of a plugin's edits of the same text, the one that's listed first wins" {
   at = each(0, 3)
   edits = ["m", "z", "a", "m"].map(text => proposal(at, 3, text))
-  combined = combined_of(watched("teh cat sat"), [outcome_of("spell", 0, edits)])
+  combined = combined_of(tracked("teh cat sat"), [outcome_of("spell", 0, edits)])
   expect combined.edits.map(each => each.text) == ["m"]
   expect combined.set_aside.map(each => each.suggestion.text) == ["z", "a", "m"]
 }
 
 test "a suggestion that's both outside and stale is counted once" {
-  var document = watched("teh cat sat")
+  var document = tracked("teh cat sat")
   document.change(Span { start: 0, end: 11 }, [])
   edits: List<Proposal> = [proposal(0, 3, "the"), proposal(8, 11, "sits")]
   expect combined_of(document, [outcome_of("format", 0, edits, "code")]).plugins
@@ -119,14 +119,14 @@ test "a selection admits the edits that are wholly within it, and every hint" {
     ((start, end)) => proposal(start, end, "no")
   )
   outcome = outcome_of("p", 0, beyond + within, hints: beyond)
-  combined = combined_of(watched("teh cat sat"), [outcome.about_cat()])
+  combined = combined_of(tracked("teh cat sat"), [outcome.about_cat()])
   expect combined.edits.map(each => each.text) == ["(", "dog", ")"]
   expect combined.set_aside.is_empty() and combined.hints.size == 7
   expect combined.plugins == [Report { name: "p", status: :answered, stale: 0, outside: 7 }]
 }
 
 test "an edit beyond the selection is never stale, but one within it may be" {
-  var document = watched("teh cat sat")
+  var document = tracked("teh cat sat")
   document.change(Span { start: 0, end: 11 }, [])
   edits: List<Proposal> = [proposal(0, 3, "the"), proposal(4, 7, "dog"), proposal(8, 11, "sits")]
   expect combined_of(document, [outcome_of("p", 0, edits, "prose").about_cat()]).plugins
@@ -134,7 +134,7 @@ test "an edit beyond the selection is never stale, but one within it may be" {
 }
 
 test "edits within a selection collide as any others do" {
-  combined = combined_of(watched("teh cat sat"), [
+  combined = combined_of(tracked("teh cat sat"), [
     outcome_of("first", 1, [proposal(0, 5, "no"), proposal(5, 7, "ow")]).about_cat(),
     outcome_of("second", 0, [proposal(4, 5, "C"), proposal(6, 7, "r")]).about_cat(),
   ])
@@ -153,7 +153,7 @@ fn verdicts_in(combined: Combined) -> List<Text> {
 test "groups are numbered across plugins in order of rank, whatever becomes of them" {
   low = [group_of("Same", [proposal(4, 7, "dog")]), group_of("Same", [proposal(0, 12, "")])]
   high = [group_of("Far", [proposal(12, 12, "")]), group_of("Near", [proposal(8, 11, "sits")])]
-  combined = combined_of(watched("teh cat sat"), [
+  combined = combined_of(tracked("teh cat sat"), [
     outcome_of("a", 0, [proposal(0, 3, "the")], groups: low),
     outcome_of("b", 1, [], groups: high),
   ])
@@ -169,13 +169,13 @@ test "an invalid group costs the rest of its answer nothing" {
     group_of("Once", [proposal(4, 7, "dog")]),
   ]
   outcome = outcome_of("p", 0, [proposal(0, 3, "the")], groups: groups)
-  combined = combined_of(watched("teh cat sat"), [outcome])
+  combined = combined_of(tracked("teh cat sat"), [outcome])
   expect verdicts_in(combined) == ["invalid", "included"]
   expect combined.edits.map(each => each.text) == ["the", "dog"]
 }
 
 test "a group that's set aside has its edits in order, as they'd have been" {
-  var document = watched("teh cat sat")
+  var document = tracked("teh cat sat")
   document.change(Span { start: 0, end: 0 }, "A ".char_list())
   groups = [group_of("Both", [proposal(8, 11, "b"), proposal(0, 3, "a")])]
   combined = combined_of(document, [
@@ -195,7 +195,7 @@ test "a watched range collides with nothing" {
   groups = [
     Group { ..group_of("Wary", [proposal(4, 7, "dog")]), watch: [Span { start: 0, end: 11 }] },
   ]
-  combined = combined_of(watched("teh cat sat"), [
+  combined = combined_of(tracked("teh cat sat"), [
     outcome_of("first", 1, [proposal(0, 3, "the")]),
     outcome_of("second", 0, [proposal(8, 11, "sits")], groups: groups),
   ])
@@ -207,7 +207,7 @@ test "a group that reaches beyond the selection is left out whole, and blocks no
     group_of("Far", [proposal(4, 7, "dog"), proposal(8, 11, "sits")]),
     group_of("Near", [proposal(4, 5, "C")]),
   ]
-  combined = combined_of(watched("teh cat sat"), [
+  combined = combined_of(tracked("teh cat sat"), [
     outcome_of("first", 1, [], groups: groups).about_cat(),
     outcome_of("second", 0, [proposal(6, 7, "r")]).about_cat(),
   ])
@@ -217,6 +217,6 @@ test "a group that reaches beyond the selection is left out whole, and blocks no
 }
 
 test "a reply has no groups if none was sent" {
-  expect combined_of(watched("teh cat sat"), [outcome_of("p", 0, [proposal(0, 3, "the")])]).groups
+  expect combined_of(tracked("teh cat sat"), [outcome_of("p", 0, [proposal(0, 3, "the")])]).groups
     is none
 }

@@ -9,7 +9,7 @@ pub proof fn changes_only_the_selection(
   outcomes: [Frozen<Outcome>],
   selection: Span,
 ) {
-  require document.is_watched(ticket)
+  require document.is_tracking(ticket)
   require every outcome in outcomes { outcome.selection == selection }
 
   claim if combine(document, ticket, outcomes) returns combined {
