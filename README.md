@@ -48,7 +48,7 @@ Each message is one line of JSON over TCP, and its `type` says what it is. Posit
 | `open` | document, language, version, text | `version` is any integer of the editor's. |
 | `change` | document, version, start, end, text | `text` has replaced that range. |
 | `close` | document | |
-| `request` | id, document, kind, start, end, [regions], [deadline_ms], [only_range] | `kind` is any word that plugins know, such as `format`. `regions` lists the parts in other languages as `{start, end, language}`, and they can't overlap or run past the end. The deadline is 1,000 ms by default. |
+| `request` | id, document, kind, start, end, [regions], [deadline_ms], [only_range] | `kind` is any word that plugins know, such as `format`. `regions` lists the parts in other languages as `{start, end, language}`, and they can't overlap or run past the end. The deadline is 1,000 ms by default, and `only_range` is `false`. |
 
 | A plugin sends | With | |
 |-|-|-|
@@ -124,11 +124,11 @@ The proofs go one function at a time, from a message that has been read to one t
 - **A reply's edits never overlap,** and no two insert at one place.
 - **A late suggestion lands on the very characters that its plugin saw,** and an insertion lands between the same two. It's stale exactly when a change has replaced or split that text.
 - **No suggestion is made up or lost in combining.** Each is under the name of the plugin that sent it. Every lone edit or hint that's neither stale nor outside is in the reply or set aside, and the counts are exact.
-- **An edit is set aside only for a collision with one that's in the reply,** from a plugin of higher rank or from its own.
+- **A lone edit or a group is set aside only if it collides with an edit that's in the reply,** from a plugin of higher rank or from its own.
 - **A group lands whole or not at all,** and has the status that the table gives.
-- **A request is queued for just the plugins that it concerns,** and none can edit outside its regions.
+- **A request is queued for just the plugins that it concerns,** and no plugin can edit outside its regions.
 - **With `only_range`, a reply changes nothing outside the selection,** whatever has been typed since.
-- **Only a plugin's first answer counts,** and it changes no other plugin's. None of a refused one counts.
+- **Only a plugin's first answer counts,** and it changes no other plugin's. Nothing in a refused answer counts.
 - **Each request that's accepted is owed exactly one response.** A reply is made from that request's own answers and document, and names the document's version. A response that's due is sent before that editor's next line is read.
 - **A change that fits an open document is applied,** and a valid request is accepted if there's room for it.
 - **With TOKENS, a peer is served only once its token has been accepted for its name,** and the editors' token never admits a plugin.
